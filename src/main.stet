@@ -1,0 +1,35 @@
+// The Jade Saw Yard: a trading game that's played over TCP, a line at a time.
+import cli
+import net
+import system
+import tasks
+import server/listener
+import server/saved_state
+import ./state { database }
+import ./talk
+
+data Options is cli.Cli {
+  listen: net.Address,  // where players connect
+  data: cli.File?,      // the folder that the yard is saved in (data by default)
+}
+
+fn serve(options: Options) {
+  has_listened = listener.serve(
+    options.listen.host,
+    options.listen.port,
+    talk.options,
+    port => Console.line("listening on {options.listen.line_with_port(port)}"),
+    connection => talk.handle_connection(edit connection),
+    talk.send_goodbye,
+  )
+  if not has_listened { tasks.quit(1) }
+}
+
+fn main() {
+  system.private_file_modes()  // The saved data shows what's inside every boulder.
+  options = cli.read<Options>("jade-saw-yard")
+  folder: Path = options.data?.path() else "data"
+  with saved_state.Store = database.open_in(folder, saved_state.Options {}) {
+    database.upkeep().run(() => serve(options))
+  }
+}

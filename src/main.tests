@@ -1,0 +1,67 @@
+// These tests run the real main on a simulated network, disk and clock.
+import tasks
+import server/scenarios { checkpoint, power_loss, send_sigterm, start, write_bytes }
+
+with scenarios
+
+fn with_server(scenario: fn()) {
+  scenarios.run(main, settings: ["--listen", "127.0.0.1:8090"], scenario)
+}
+
+// Sends a line on the named connection, which stays open, and returns all that has arrived there.
+fn send(connection: Str, line: Str) -> Text {
+  write_bytes(connection, "{line}\n", 2s).bytes().utf8_lossy()
+}
+
+// Joins on a connection that's named after the player. Returns the line to log in with.
+fn join(name: Str) -> Text {
+  (_, rest) = send(name, "join {name}").cut_text("come back with: ")
+  (rest else panic("{name} couldn't join")).lines()[0]
+}
+
+test "a player's key still works after a power failure" {
+  with_server(() => {
+    login = join("ann")
+    power_loss()
+    start([])
+    expect send("again", login).ends_with("Welcome back, ann.\n")
+    expect send("again", "me") == "ann has 10000 coins.\n"
+  })
+}
+
+test "another player's key is refused, and ends the connection" {
+  with_server(() => {
+    _ = join("ann")
+    forged = join("bo").replace("login bo", each("login ann", "login nobody"))
+    reply = write_bytes("thief", "{forged}\nme\n", 2s)
+    expect reply.bytes().ends_with("! That name and key don't match.\n")
+    expect reply.is_closed()
+  })
+}
+
+test "of clients who ask for one name at once, only one gets it" {
+  with_server(() => {
+    replies = simulate(only: [], () => tasks.map_index(3, i => send("client-{i}", "join ann")))
+    expect replies.count(reply => reply.contains("Welcome, ann.")) == 1
+    expect replies.count(reply => reply.contains("! That name is taken.")) == 2
+  })
+}
+
+test "a line that isn't a command ends a stranger's connection, but not a player's" {
+  with_server(() => {
+    expect write_bytes("stranger", "EHLO there\njoin ann\n", 2s).is_closed()
+    _ = join("ann")
+    expect send("ann", "mee\nme") == "! That isn't a command. Try: help\nann has 10000 coins.\n"
+    expect send("ann", "join bo") == "! You're signed in already.\n"
+  })
+}
+
+test "a shutdown doesn't wait for an idle player" {
+  with_server(() => {
+    _ = join("ann")
+    since = checkpoint()
+    send_sigterm()
+    expect since.exit_codes() == [0]
+    expect checkpoint().at - since.at < 1000
+  })
+}

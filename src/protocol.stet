@@ -1,0 +1,37 @@
+// Turns a line from a client into a request.
+import ./players { Name }
+import ./refusal { Refusal }
+
+pub type Request = join(Name) | login(Name, key: Text) | query(Query) | quit
+
+// A request that only reads.
+pub type Query = help | me
+
+pub table Verb | form: Str        | summary: Str {
+  join         | "join NAME"      | "become a player, and get your key"
+  login        | "login NAME KEY" | "come back as that player"
+  me           | "me"             | "your coins, shares, orders and receipts"
+  help         | "help"           | "this list"
+  quit         | "quit"           | "leave"
+}
+
+// Returns none for a blank line.
+pub fn parse(line: [u8]) -> Request? {
+  text = line.utf8_lossy().lower_ascii()
+  words = text.words().list()
+  verb = Verb.from_name(try words.first()) else fail Refusal.unknown_command
+  parse_arguments(verb, words[1..]) else fail Refusal.usage(verb.form)
+}
+
+fn parse_arguments(verb: Verb, arguments: [Str]) -> Request? {
+  match (verb, arguments) {
+    (:join, [name]) => :join(parse_name(name))
+    (:login, [name, key]) => :login(parse_name(name), key)
+    (:me, []) => :query(:me)
+    (:help, []) => :query(:help)
+    (:quit, []) => :quit
+    else => none
+  }
+}
+
+fn parse_name(word: Str) -> Name { Name.of(word) else fail Refusal.bad_name }

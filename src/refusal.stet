@@ -1,0 +1,25 @@
+// Why the yard turned a request down. A refused request changes nothing.
+pub type Refusal =
+  | unknown_command
+  | usage(Text)
+  | bad_name
+  | name_taken
+  | yard_full
+  | wrong_key
+  | not_signed_in
+  | already_signed_in
+  | too_fast
+
+pub fn Refusal.message(self) -> Text {
+  match self {
+    :unknown_command => "That isn't a command. Try: help"
+    :usage(form) => "Write it as: {form}"
+    :bad_name => "A name is 1 to 16 letters or digits, and can't be \"dealer\"."
+    :name_taken => "That name is taken."
+    :yard_full => "The yard has no room for another player."
+    :wrong_key => "That name and key don't match."
+    :not_signed_in => "Sign in first, with: join NAME, or: login NAME KEY"
+    :already_signed_in => "You're signed in already."
+    :too_fast => "That's too many too quickly. Try again in a while."
+  }
+}

@@ -1,0 +1,119 @@
+// Handles one connection. A change gets its reply only once it's on disk.
+import error
+import net
+import server/auth_throttle
+import server/listener
+import server/rate
+import server/rules
+import ./players { Name }
+import ./protocol
+import ./refusal { Refusal }
+import ./state { database }
+import ./views
+
+const max_line_size = 1_024
+const joins_per_address = rate.Rate { name: "joins", n: 60, per: 1h, burst: 200 }
+
+const greeting = """
+  Welcome to the Jade Saw Yard.
+  New here? Type: join NAME    Been before? Type: login NAME KEY    Or try: help
+  """
+
+pub const options: listener.Options = listener.Options {
+  idle_timeout: 10m,
+  read_timeout: 2m,
+  shutdown_timeout: 4s,
+  files_per_connection: 0,
+  memory_per_connection: 256 << 10,
+}
+
+// `player` is none until the client signs in.
+type Session { player: Name? = none, is_over: Bool = false }
+
+pub fn handle_connection(edit connection: listener.Connection) {
+  var session = Session {}
+  connection.send("{greeting}\n")
+  while not session.is_over {
+    // A player may only be watching. TCP keepalive drops one who has gone.
+    if session.player is not none { connection.idle_timeout = forever }
+
+    connection.mark_idle()  // A shutdown doesn't wait for a connection that is between requests.
+    line = connection.read_line(max_line_size)
+    if session.reply_to(line, connection) is some(reply) { connection.send("{reply}\n") }
+  }
+}
+
+pub fn send_goodbye(socket: net.Conn, reason: listener.EndReason) {
+  goodbye = match reason {
+    :full => "! The yard is too crowded. Try again later.\n"
+    :idle => "! You've been quiet too long. Goodbye.\n"
+    :draining => "! The yard is closing.\n"
+    :too_long => "! That line is too long. Goodbye.\n"
+    :stopped(_) | :closed | :aborted => return
+  }
+
+  _ = Net.write(socket, goodbye)
+}
+
+fn Session.reply_to(edit self, line: [u8], connection: listener.Connection) -> Text? {
+  @carry_out(try protocol.parse(line), connection) catch e {
+    match e {
+      Refusal(reason) => {
+        // A stranger may be guessing keys, or speaking another protocol. A player has made a typo.
+        @is_over = @player is none and reason is :unknown_command | :wrong_key
+        "! {reason.message()}"
+      }
+      error.Error(failure) => {
+        Log.line("can't save a change: {failure}")
+        outcome = if failure.had_no_effect() { "nothing was done" } else { "check what was done" }
+        "! The yard can't write in its books, so {outcome}."
+      }
+    }
+  }
+}
+
+fn Session.carry_out(
+  edit self,
+  request: protocol.Request,
+  connection: listener.Connection,
+) -> Text {
+  match request {
+    :join(name) => @join(name, connection)
+    :login(name, key) => @login(name, key, connection)
+    :query(query) => views.answer(database.state(), @player, query)
+    :quit => {
+      @is_over = true
+      "Goodbye."
+    }
+  }
+}
+
+fn Session.join(edit self, name: Name, connection: listener.Connection) -> Text {
+  if @player is not none { fail Refusal.already_signed_in }
+  if not rate.spend(joins_per_address, "{connection.source()}", 1) { fail Refusal.too_fast }
+
+  key = players.new_key()
+  key_hash = players.hash_key(key)
+  database.change(rules.no_caller(), (state, _) => state.join(name, key_hash))
+  @player = name
+  """
+    Welcome, {name}. You have {players.starting_coins} coins.
+    Keep this line, to come back with: login {name} {key}
+    """
+}
+
+fn Session.login(edit self, name: Name, key: Str, connection: listener.Connection) -> Text {
+  if @player is not none { fail Refusal.already_signed_in }
+  outcome = auth_throttle.attempt(
+    auth_throttle.from_conn(connection.socket).unless_long_token_text(key),
+    () => if (try database.state().players.get(name)).has_key(key) { some(name) } else { none },
+  )
+
+  match outcome {
+    :valid(player) => @player = player
+    :invalid => fail Refusal.wrong_key
+    :try_later => fail Refusal.too_fast
+  }
+
+  "Welcome back, {name}."
+}
