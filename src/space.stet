@@ -1,0 +1,113 @@
+// Places in a boulder. A piece keeps the coordinates of the boulder that it was cut from.
+
+pub const columns = 8
+pub const rows = 6
+pub const layers = 4
+
+// These count from 0. Players see columns as letters, and rows and layers from 1.
+pub type Column = Int where 0 <= it < columns
+pub type Row = Int where 0 <= it < rows
+pub type Layer = Int where 0 <= it < layers
+
+pub data Cell { column: Column, row: Row, layer: Layer }
+
+pub table Axis | size: Int {
+  column       | columns
+  row          | rows
+  layer        | layers
+}
+
+// How players write a position along this axis.
+pub fn Axis.label(self, position: Int) -> Text {
+  if self is :column { "{Char(u8(Int('a') + position))}" } else { "{position + 1}" }
+}
+
+pub fn Axis.parse_label(self, label: Str) -> Int? {
+  for position in 0..@size {
+    if @label(position) == label { return position }
+  }
+
+  none
+}
+
+// ## Cells
+
+// As in "c4/2", which is column c, row 4, layer 2.
+pub fn Cell.label(self) -> Text {
+  "{Axis.column.label(@column)}{Axis.row.label(@row)}/{Axis.layer.label(@layer)}"
+}
+
+pub fn Cell.parse(label: Str) -> Cell? { whole.cells().first_where(cell => cell.label() == label) }
+
+pub fn Cell.along(self, axis: Axis) -> Int {
+  match axis {
+    :column => @column
+    :row => @row
+    :layer => @layer
+  }
+}
+
+fn Cell.moved_to(self, axis: Axis, position: Int) -> Cell {
+  require 0 <= position < axis.size
+
+  match axis {
+    :column => Cell { ..self, column: position }
+    :row => Cell { ..self, row: position }
+    :layer => Cell { ..self, layer: position }
+  }
+}
+
+// ## Regions
+
+// A box of cells, which includes both corners.
+pub data Region { low: Cell, high: Cell }
+  where low.column <= high.column and low.row <= high.row and low.layer <= high.layer
+
+pub const whole = Region {
+  low: Cell { column: 0, row: 0, layer: 0 },
+  high: Cell { column: columns - 1, row: rows - 1, layer: layers - 1 },
+}
+
+pub fn Region.label(self) -> Text {
+  if @low == @high { @low.label() } else { "{@low.label()}-{@high.label()}" }
+}
+
+pub fn Region.length(self, axis: Axis) -> Int { @high.along(axis) - @low.along(axis) + 1 }
+
+pub fn Region.volume(self) -> Int { @length(:column) * @length(:row) * @length(:layer) }
+
+pub fn Region.contains(self, cell: Cell) -> Bool {
+  @low.column <= cell.column <= @high.column
+    and @low.row <= cell.row <= @high.row
+    and @low.layer <= cell.layer <= @high.layer
+}
+
+// In reading order, a layer at a time.
+pub fn Region.cells(self) -> List<Cell> {
+  claim every cell in result { @contains(cell) }
+
+  var cells = List<Cell>()
+  for layer in @low.layer..=@high.layer {
+    for row in @low.row..=@high.row {
+      for column in @low.column..=@high.column { cells.push(Cell { column, row, layer }) }
+    }
+  }
+
+  cells
+}
+
+// The cells of this region that share a face with `cell`.
+pub fn Region.neighbors(self, cell: Cell) -> List<Cell> {
+  var neighbors = List<Cell>()
+  for axis in Axis.all {
+    position = cell.along(axis)
+    if position > @low.along(axis) { neighbors.push(cell.moved_to(axis, position - 1)) }
+    if position < @high.along(axis) { neighbors.push(cell.moved_to(axis, position + 1)) }
+  }
+
+  neighbors
+}
+
+pub fn Region.has_on_surface(self, cell: Cell) -> Bool {
+  @contains(cell) and @neighbors(cell).size < 6
+}
