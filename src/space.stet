@@ -84,16 +84,34 @@ pub fn Region.contains(self, cell: Cell) -> Bool {
 
 // In reading order, a layer at a time.
 pub fn Region.cells(self) -> List<Cell> {
-  claim every cell in result { @contains(cell) }
+  claim every cell: Cell { result.has(cell) == @contains(cell) }
 
   var cells = List<Cell>()
-  for layer in @low.layer..=@high.layer {
-    for row in @low.row..=@high.row {
-      for column in @low.column..=@high.column { cells.push(Cell { column, row, layer }) }
+  for layer in @low.layer..@high.layer + 1 {
+    invariant @is_listed_up_to(cells, layer, 0, 0)
+
+    for row in @low.row..@high.row + 1 {
+      invariant @is_listed_up_to(cells, layer, row, 0)
+
+      for column in @low.column..@high.column + 1 {
+        invariant @is_listed_up_to(cells, layer, row, column)
+
+        cells.push(Cell { column, row, layer })
+      }
     }
   }
 
   cells
+}
+
+spec fn Region.is_listed_up_to(self, cells: [Cell], layer: Int, row: Int, column: Int) -> Bool {
+  every cell: Cell {
+    cells.has(cell)
+      == (@contains(cell)
+        and (cell.layer < layer
+          or (cell.layer == layer
+            and (cell.row < row or (cell.row == row and cell.column < column)))))
+  }
 }
 
 // The cells of this region that share a face with `cell`.
@@ -110,4 +128,30 @@ pub fn Region.neighbors(self, cell: Cell) -> List<Cell> {
 
 pub fn Region.has_on_surface(self, cell: Cell) -> Bool {
   @contains(cell) and @neighbors(cell).size < 6
+}
+
+pub fn Region.overlaps(self, other: Region) -> Bool {
+  claim result or every cell: Cell { not (@contains(cell) and other.contains(cell)) }
+
+  @low.column <= other.high.column
+    and other.low.column <= @high.column
+    and @low.row <= other.high.row
+    and other.low.row <= @high.row
+    and @low.layer <= other.high.layer
+    and other.low.layer <= @high.layer
+}
+
+// How many cells a box spans along each axis.
+pub data Extent { columns: Int, rows: Int, layers: Int }
+  where @columns >= 1 and @rows >= 1 and @layers >= 1
+
+// The box that starts at `low`, or none if it would stick out of this region.
+pub fn Region.box_at(self, low: Cell, extent: Extent) -> Region? {
+  high = Cell {
+    column: try Column.of(low.column + extent.columns - 1),
+    row: try Row.of(low.row + extent.rows - 1),
+    layer: try Layer.of(low.layer + extent.layers - 1),
+  }
+
+  if @contains(low) and @contains(high) { Region { low, high } } else { none }
 }
