@@ -1,6 +1,11 @@
 // Shorthands that the tests share.
+import server/saved_state
+import ./pieces { Piece, PieceId }
+import ./players
 import ./space { Cell, Region }
+import ./state { State }
 import ./stone { Boulder, Grain, Interior }
+import ./work
 
 pub fn cell(label: Str) -> Cell { Cell.parse(label) else panic("there's no such cell") }
 
@@ -18,4 +23,32 @@ pub fn boulder_with(patches: [(Str, Grain)]) -> Boulder {
   }
 
   Boulder(interior)
+}
+
+pub const first = PieceId(1)
+
+// A yard with the players ann, bo and cy, whose `first` piece is a river boulder with these
+// patches. No other boulder arrives.
+pub fn yard_with(patches: [(Str, Grain)]) -> State {
+  var state = State.new()
+  state.beats_to_arrival = 1_000_000
+  for name in ["ann", "bo", "cy"] { state.join(name, players.hash_key(name)) }
+
+  boulder = state.add_boulder(boulder_with(patches))
+  _ = state.add_piece(Piece.uncut(boulder, :river))
+  state
+}
+
+pub fn keeps_rules(before: State, after: State) -> Bool {
+  var tx = saved_state.fake_tx("", Moment.epoch())
+  saved_state.run_rules(before, after, edit tx)
+  tx.broken_rule is none
+}
+
+pub fn pass_beats(edit state: State, count: Int) {
+  for seed in 0..count {
+    before = copy state
+    work.beat(edit state, u64(seed))
+    expect keeps_rules(before, state)
+  }
 }

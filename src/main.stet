@@ -4,13 +4,29 @@ import net
 import system
 import tasks
 import server/listener
+import server/rules
 import server/saved_state
 import ./state { database }
 import ./talk
+import ./work
 
 data Options is cli.Cli {
   listen: net.Address,  // where players connect
   data: cli.File?,      // the folder that the yard is saved in (data by default)
+  beat: Beat = 10s,     // how long one stroke of the saw takes, which sets the whole game's pace
+}
+
+type Beat = Duration where it > 0s, "has to be longer than 0s"
+
+fn keep_time(beat: Beat) {
+  loop {
+    seed = Random.bytes(8).load_le64(0)
+    database.change(rules.no_caller(), (state, _) => work.beat(edit state, seed)) catch e {
+      if not tasks.is_canceled() { Log.line("can't save a beat: {e}") }
+    }
+
+    if tasks.sleep(beat) is not :woke { return }
+  }
 }
 
 fn serve(options: Options) {
@@ -21,6 +37,7 @@ fn serve(options: Options) {
     port => Console.line("listening on {options.listen.line_with_port(port)}"),
     connection => talk.handle_connection(edit connection),
     talk.send_goodbye,
+    background: () => keep_time(options.beat),
   )
   if not has_listened { tasks.quit(1) }
 }

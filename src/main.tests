@@ -65,3 +65,7 @@ test "a shutdown doesn't wait for an idle player" {
     expect checkpoint().at - since.at < 1000
   })
 }
+
+test "a guest can see the boulder that arrives as the yard opens" {
+  with_server(() => { expect send("guest", "look 1").contains("#1 is 8x6x4") })
+}

@@ -1,15 +1,18 @@
 // Turns a line from a client into a request.
+import ./pieces { PieceId }
 import ./players { Name }
 import ./refusal { Refusal }
 
 pub type Request = join(Name) | login(Name, key: Text) | query(Query) | quit
 
 // A request that only reads.
-pub type Query = help | me
+pub type Query = help | me | yard | look(PieceId)
 
 pub table Verb | form: Str        | summary: Str {
   join         | "join NAME"      | "become a player, and get your key"
   login        | "login NAME KEY" | "come back as that player"
+  yard         | "yard"           | "list the pieces in the yard"
+  look         | "look PIECE"     | "draw a piece, with its holders, orders and votes"
   me           | "me"             | "your coins, shares, orders and receipts"
   help         | "help"           | "this list"
   quit         | "quit"           | "leave"
@@ -27,6 +30,8 @@ fn parse_arguments(verb: Verb, arguments: [Str]) -> Request? {
   match (verb, arguments) {
     (:join, [name]) => :join(parse_name(name))
     (:login, [name, key]) => :login(parse_name(name), key)
+    (:yard, []) => :query(:yard)
+    (:look, [piece]) => :query(:look(try parse_piece(piece)))
     (:me, []) => :query(:me)
     (:help, []) => :query(:help)
     (:quit, []) => :quit
@@ -35,3 +40,5 @@ fn parse_arguments(verb: Verb, arguments: [Str]) -> Request? {
 }
 
 fn parse_name(word: Str) -> Name { Name.of(word) else fail Refusal.bad_name }
+
+fn parse_piece(word: Str) -> PieceId? { PieceId(try word.trim_prefix("#").to_int()) }

@@ -9,6 +9,7 @@ pub type Refusal =
   | not_signed_in
   | already_signed_in
   | too_fast
+  | no_such_piece
 
 pub fn Refusal.message(self) -> Text {
   match self {
@@ -21,5 +22,6 @@ pub fn Refusal.message(self) -> Text {
     :not_signed_in => "Sign in first, with: join NAME, or: login NAME KEY"
     :already_signed_in => "You're signed in already."
     :too_fast => "That's too many too quickly. Try again in a while."
+    :no_such_piece => "There's no such piece. It may have been cut or carved. Try: yard"
   }
 }

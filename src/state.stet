@@ -1,8 +1,10 @@
 // All that the yard saves, and the rules that every change to it has to follow.
 import server/saved_state
 import server/store
+import ./pieces { BoulderId, Piece, PieceId }
 import ./players { Coins, KeyHash, Name, Player }
 import ./refusal { Refusal }
+import ./stone { Boulder }
 
 const max_players = 100_000
 
@@ -13,12 +15,19 @@ fn Books.owed_to_players(self) -> i128 { @granted }
 
 pub type State {
   pub players: store.Table<Name, Player> = store.Table(max_rows: max_players),
+  pub boulders: store.Table<BoulderId, Boulder> = store.Table(),
+  pub pieces: store.Table<PieceId, Piece> = store.Table(),
   pub books: Books = Books {},
+  pub beats_to_arrival: Size = 0,
+  boulders_made: Size = 0,
+  pieces_made: Size = 0,
 }
 
 pub State is store.Tables
 
 pub const database = saved_state.Database<State>.new()
+
+pub fn State.new() -> State { State {} }
 
 pub State is saved_state.Stored {
   // This runs after every change, and nothing is saved if a rule is broken.
@@ -26,6 +35,16 @@ pub State is saved_state.Stored {
     coins_add_up = after.players.total_change(before.players, player => player.coins)
       == after.books.owed_to_players() - before.books.owed_to_players()
     tx.guard_rule("no coin is made or lost", coins_add_up)
+
+    interiors_are_fixed = after.boulders.all_changes(before.boulders, (_, was, now) => {
+      if was is some(earlier) and now is some(later) {
+        later.has_same_interior(earlier)
+      } else {
+        true
+      }
+    })
+
+    tx.guard_rule("a boulder's interior never changes", interiors_are_fixed)
   }
 }
 
@@ -41,3 +60,32 @@ pub fn State.join(edit self, name: Name, key_hash: KeyHash) {
 pub fn State.player(self, name: Name) -> Player {
   @players.get(name) else panic("a player is never removed")
 }
+
+// ## Boulders and pieces
+
+pub fn State.add_boulder(edit self, take boulder: Boulder) -> BoulderId {
+  @boulders_made += 1
+  id = BoulderId(@boulders_made)
+  @boulders.insert(id, boulder)
+  id
+}
+
+pub fn State.boulder(self, id: BoulderId) -> Boulder {
+  @boulders.get(id) else panic("a boulder is kept as long as any piece of it")
+}
+
+pub fn State.boulder_to_edit(edit self, id: BoulderId) -> edit Boulder {
+  edit boulder =
+    @boulders.get_to_edit(id) else panic("a boulder is kept as long as any piece of it")
+  boulder
+}
+
+// A number is never used again, so a late command can't land on another piece.
+pub fn State.add_piece(edit self, take piece: Piece) -> PieceId {
+  @pieces_made += 1
+  id = PieceId(@pieces_made)
+  @pieces.insert(id, piece)
+  id
+}
+
+pub fn State.piece(self, id: PieceId) -> Piece { @pieces.get(id) else fail Refusal.no_such_piece }
