@@ -1,6 +1,6 @@
 // These tests run the real main on a simulated network, disk and clock.
 import tasks
-import server/scenarios { checkpoint, power_loss, send_sigterm, start, write_bytes }
+import server/scenarios { checkpoint, power_loss, send_sigterm, start, wait, write_bytes }
 
 with scenarios
 
@@ -68,4 +68,14 @@ test "a shutdown doesn't wait for an idle player" {
 
 test "a guest can see the boulder that arrives as the yard opens" {
   with_server(() => { expect send("guest", "look 1").contains("#1 is 8x6x4") })
+}
+
+test "news reaches a silent player, unless they've turned it off" {
+  with_server(() => {
+    for name in ["ann", "bo"] { _ = join(name) }
+    expect send("bo", "news off") == "The news is off.\n"
+    wait(150s)
+    expect send("ann", "").contains("* #2 arrives")
+    expect send("bo", "") == ""
+  })
 }

@@ -3,7 +3,7 @@ import ./pieces { PieceId }
 import ./players { Name }
 import ./refusal { Refusal }
 
-pub type Request = join(Name) | login(Name, key: Text) | query(Query) | quit
+pub type Request = join(Name) | login(Name, key: Text) | query(Query) | follow_news(Bool) | quit
 
 // A request that only reads.
 pub type Query = help | me | yard | look(PieceId)
@@ -14,6 +14,7 @@ pub table Verb | form: Str        | summary: Str {
   yard         | "yard"           | "list the pieces in the yard"
   look         | "look PIECE"     | "draw a piece, with its holders, orders and votes"
   me           | "me"             | "your coins, shares, orders and receipts"
+  news         | "news on|off"    | "start or stop the news, whose lines begin with *"
   help         | "help"           | "this list"
   quit         | "quit"           | "leave"
 }
@@ -33,6 +34,8 @@ fn parse_arguments(verb: Verb, arguments: [Str]) -> Request? {
     (:yard, []) => :query(:yard)
     (:look, [piece]) => :query(:look(try parse_piece(piece)))
     (:me, []) => :query(:me)
+    (:news, ["on"]) => :follow_news(true)
+    (:news, ["off"]) => :follow_news(false)
     (:help, []) => :query(:help)
     (:quit, []) => :quit
     else => none

@@ -1,6 +1,7 @@
 // All that the yard saves, and the rules that every change to it has to follow.
 import server/saved_state
 import server/store
+import ./news { News }
 import ./pieces { BoulderId, Piece, PieceId }
 import ./players { Coins, KeyHash, Name, Player }
 import ./refusal { Refusal }
@@ -17,6 +18,7 @@ pub type State {
   pub players: store.Table<Name, Player> = store.Table(max_rows: max_players),
   pub boulders: store.Table<BoulderId, Boulder> = store.Table(),
   pub pieces: store.Table<PieceId, Piece> = store.Table(),
+  pub news: News = News(),
   pub books: Books = Books {},
   pub beats_to_arrival: Size = 0,
   boulders_made: Size = 0,

@@ -27,8 +27,8 @@ pub const options: listener.Options = listener.Options {
   memory_per_connection: 256 << 10,
 }
 
-// `player` is none until the client signs in.
-type Session { player: Name? = none, is_over: Bool = false }
+// `player` is none until the client signs in, and `news_seen` is none while the news is off.
+type Session { player: Name? = none, news_seen: Size? = none, is_over: Bool = false }
 
 pub fn handle_connection(edit connection: listener.Connection) {
   var session = Session {}
@@ -37,8 +37,7 @@ pub fn handle_connection(edit connection: listener.Connection) {
     // A player may only be watching. TCP keepalive drops one who has gone.
     if session.player is not none { connection.idle_timeout = forever }
 
-    connection.mark_idle()  // A shutdown doesn't wait for a connection that is between requests.
-    line = connection.read_line(max_line_size)
+    line = session.next_line(edit connection)
     if session.reply_to(line, connection) is some(reply) { connection.send("{reply}\n") }
   }
 }
@@ -53,6 +52,38 @@ pub fn send_goodbye(socket: net.Conn, reason: listener.EndReason) {
   }
 
   _ = Net.write(socket, goodbye)
+}
+
+// Waits for the client's next line, and meanwhile passes on the news.
+fn Session.next_line(edit self, edit connection: listener.Connection) -> List<u8> {
+  while @news_seen is some(seen) {
+    (lines, count) = unread_news(seen, @player)
+    @news_seen = count
+    connection.send(lines)
+    more = database.watch(state => state.news.count > count) catch _ {
+      fail listener.EndReason.aborted
+    }
+
+    connection.mark_idle()
+    return connection.read_line_or(max_line_size, more.key, () => more.is_due()) else continue
+  }
+
+  connection.mark_idle()  // A shutdown doesn't wait for a connection that is between requests.
+  connection.read_line(max_line_size)
+}
+
+fn unread_news(seen: Size, reader: Name?) -> (Text, Size) {
+  state = database.state()
+  (state.news.since(seen, reader), state.news.count)
+}
+
+fn Session.follow_news(edit self) {
+  if @news_seen is none { @news_seen = database.state().news.count }
+}
+
+fn Session.sign_in(edit self, name: Name) {
+  @player = name
+  @follow_news()
 }
 
 fn Session.reply_to(edit self, line: [u8], connection: listener.Connection) -> Text? {
@@ -81,6 +112,10 @@ fn Session.carry_out(
     :join(name) => @join(name, connection)
     :login(name, key) => @login(name, key, connection)
     :query(query) => views.answer(database.state(), @player, query)
+    :follow_news(is_on) => {
+      if is_on { @follow_news() } else { @news_seen = none }
+      "The news is {if is_on { "on" } else { "off" }}."
+    }
     :quit => {
       @is_over = true
       "Goodbye."
@@ -95,7 +130,7 @@ fn Session.join(edit self, name: Name, connection: listener.Connection) -> Text 
   key = players.new_key()
   key_hash = players.hash_key(key)
   database.change(rules.no_caller(), (state, _) => state.join(name, key_hash))
-  @player = name
+  @sign_in(name)
   """
     Welcome, {name}. You have {players.starting_coins} coins.
     Keep this line, to come back with: login {name} {key}
@@ -110,7 +145,7 @@ fn Session.login(edit self, name: Name, key: Str, connection: listener.Connectio
   )
 
   match outcome {
-    :valid(player) => @player = player
+    :valid(player) => @sign_in(player)
     :invalid => fail Refusal.wrong_key
     :try_later => fail Refusal.too_fast
   }

@@ -21,5 +21,6 @@ fn receive_boulder(edit state: State, seed: u64) {
   var rng = random.new(seed)
   origin = Origin.all[rng.below(Origin.all.size)]
   boulder = state.add_boulder(Boulder(quarry.dig(origin, edit rng)))
-  _ = state.add_piece(Piece.uncut(boulder, origin))
+  id = state.add_piece(Piece.uncut(boulder, origin))
+  state.news.tell(:everyone, "#{id} arrives, a {origin.name} boulder: {origin.reputation}.")
 }
