@@ -5,3 +5,6 @@ limits src/main.stet
   may listen on $--listen
   may read $BACKUP_SENT
   may edit $--data, data
+
+  // These are the only ways to see inside a boulder.
+  only src/actions may use src/stone.Boulder.shine

@@ -41,3 +41,9 @@ fn layer_panel(chart: Chart, piece: Region, layer: space.Layer) -> List<Text> {
 pub fn legend() -> Text {
   "{unseen} unseen   {Grain.all.map(grain => "{grain.symbol} {grain.name}").join("   ")}"
 }
+
+// As in "4 rock, 2 green".
+pub fn tally(grains: [Grain]) -> Text {
+  kinds = Grain.all.filter(kind => grains.has(kind))
+  kinds.map(kind => "{grains.count(grain => grain == kind)} {kind.name}").join(", ")
+}

@@ -1,10 +1,13 @@
 // Shorthands that the tests share.
 import server/saved_state
+import ./actions
 import ./pieces { Piece, PieceId }
-import ./players
+import ./players { Name }
+import ./protocol
 import ./space { Cell, Region }
 import ./state { State }
 import ./stone { Boulder, Grain, Interior }
+import ./views
 import ./work
 
 pub fn cell(label: Str) -> Cell { Cell.parse(label) else panic("there's no such cell") }
@@ -50,5 +53,20 @@ pub fn pass_beats(edit state: State, count: Int) {
     before = copy state
     work.beat(edit state, u64(seed))
     expect keeps_rules(before, state)
+  }
+}
+
+// Runs a player's command as the server would, and returns the reply.
+pub fn play(edit state: State, name: Name, line: Str) -> Text {
+  match protocol.parse(line) {
+    some(:query(query)) => views.answer(state, name, query)
+    some(:act(action)) => {
+      var draft = copy state
+      reply = actions.perform(edit draft, name, action)
+      expect keeps_rules(state, draft)
+      state = draft
+      reply
+    }
+    else => panic("that command needs a connection")
   }
 }

@@ -79,3 +79,9 @@ test "news reaches a silent player, unless they've turned it off" {
     expect send("bo", "") == ""
   })
 }
+
+test "a guest can't act" {
+  with_server(() => {
+    expect send("guest", "lamp 1 a1/1").contains("! Sign in first")
+  })
+}

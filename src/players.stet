@@ -12,6 +12,9 @@ pub type Name = Text
     and it.bytes.all(byte => byte is 'a'..='z' | '0'..='9')
     and it != "dealer"
 
+// The server plays the dealer, who sells the boulders and the lamp oil.
+pub type Trader = dealer | player(Name)
+
 pub type KeyHash = [u8; 32]
 
 pub data Player { key_hash: KeyHash, coins: Coins }

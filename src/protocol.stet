@@ -2,21 +2,32 @@
 import ./pieces { PieceId }
 import ./players { Name }
 import ./refusal { Refusal }
+import ./space { Cell }
 
-pub type Request = join(Name) | login(Name, key: Text) | query(Query) | follow_news(Bool) | quit
+pub type Request =
+  | join(Name)
+  | login(Name, key: Text)
+  | query(Query)
+  | act(Action)
+  | follow_news(Bool)
+  | quit
 
 // A request that only reads.
 pub type Query = help | me | yard | look(PieceId)
 
-pub table Verb | form: Str        | summary: Str {
-  join         | "join NAME"      | "become a player, and get your key"
-  login        | "login NAME KEY" | "come back as that player"
-  yard         | "yard"           | "list the pieces in the yard"
-  look         | "look PIECE"     | "draw a piece, with its holders, orders and votes"
-  me           | "me"             | "your coins, shares, orders and receipts"
-  news         | "news on|off"    | "start or stop the news, whose lines begin with *"
-  help         | "help"           | "this list"
-  quit         | "quit"           | "leave"
+// A request that changes the game, which only a player can make.
+pub type Action = lamp(PieceId, Cell)
+
+pub table Verb | form: Str         | summary: Str {
+  join         | "join NAME"       | "become a player, and get your key"
+  login        | "login NAME KEY"  | "come back as that player"
+  yard         | "yard"            | "list the pieces in the yard"
+  look         | "look PIECE"      | "draw a piece, with its holders, orders and votes"
+  lamp         | "lamp PIECE CELL" | "shine a lamp in at a surface cell, as in: lamp 1 c4/1"
+  me           | "me"              | "your coins, shares, orders and receipts"
+  news         | "news on|off"     | "start or stop the news, whose lines begin with *"
+  help         | "help"            | "this list"
+  quit         | "quit"            | "leave"
 }
 
 // Returns none for a blank line.
@@ -33,6 +44,7 @@ fn parse_arguments(verb: Verb, arguments: [Str]) -> Request? {
     (:login, [name, key]) => :login(parse_name(name), key)
     (:yard, []) => :query(:yard)
     (:look, [piece]) => :query(:look(try parse_piece(piece)))
+    (:lamp, [piece, cell]) => :act(:lamp(try parse_piece(piece), try Cell.parse(cell)))
     (:me, []) => :query(:me)
     (:news, ["on"]) => :follow_news(true)
     (:news, ["off"]) => :follow_news(false)

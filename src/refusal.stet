@@ -10,6 +10,8 @@ pub type Refusal =
   | already_signed_in
   | too_fast
   | no_such_piece
+  | not_on_surface
+  | too_few_coins(free: Int)
 
 pub fn Refusal.message(self) -> Text {
   match self {
@@ -23,5 +25,7 @@ pub fn Refusal.message(self) -> Text {
     :already_signed_in => "You're signed in already."
     :too_fast => "That's too many too quickly. Try again in a while."
     :no_such_piece => "There's no such piece. It may have been cut or carved. Try: yard"
+    :not_on_surface => "That cell isn't on the surface of this piece."
+    :too_few_coins(free) => "You have only {free} coins to spend."
   }
 }

@@ -3,21 +3,25 @@ import server/saved_state
 import server/store
 import ./news { News }
 import ./pieces { BoulderId, Piece, PieceId }
-import ./players { Coins, KeyHash, Name, Player }
+import ./players { Coins, KeyHash, Name, Player, Trader }
 import ./refusal { Refusal }
-import ./stone { Boulder }
+import ./stone { Boulder, Chart }
 
 const max_players = 100_000
 
-// Where the coins in the players' purses came from.
-pub data Books { granted: Coins = 0 }
+// Where the coins in the players' purses came from. The dealer's credit has no limit.
+pub data Books { granted: Coins = 0, dealer_profit: Int = 0 }
 
-fn Books.owed_to_players(self) -> i128 { @granted }
+fn Books.owed_to_players(self) -> i128 { i128(@granted) - @dealer_profit }
+
+// What one player's lamp has shown of one boulder.
+data Notebook { chart: Chart }
 
 pub type State {
   pub players: store.Table<Name, Player> = store.Table(max_rows: max_players),
   pub boulders: store.Table<BoulderId, Boulder> = store.Table(),
   pub pieces: store.Table<PieceId, Piece> = store.Table(),
+  notebooks: store.Table<(BoulderId, Name), Notebook> = store.Table(),
   pub news: News = News(),
   pub books: Books = Books {},
   pub beats_to_arrival: Size = 0,
@@ -63,6 +67,29 @@ pub fn State.player(self, name: Name) -> Player {
   @players.get(name) else panic("a player is never removed")
 }
 
+pub fn State.check_can_spend(self, name: Name, coins: Coins) {
+  free = @player(name).coins
+  if coins > free { fail Refusal.too_few_coins(free) }
+}
+
+// The payer has to have the coins.
+pub fn State.pay(edit self, from: Trader, to: Trader, coins: Coins) {
+  @adjust_purse(from, -coins)
+  @adjust_purse(to, coins)
+}
+
+fn State.adjust_purse(edit self, trader: Trader, change: Int) {
+  match trader {
+    :dealer => @books.dealer_profit += change
+    :player(name) => @player_to_edit(name).coins += change
+  }
+}
+
+fn State.player_to_edit(edit self, name: Name) -> edit Player {
+  edit player = @players.get_to_edit(name) else panic("a player is never removed")
+  player
+}
+
 // ## Boulders and pieces
 
 pub fn State.add_boulder(edit self, take boulder: Boulder) -> BoulderId {
@@ -91,3 +118,22 @@ pub fn State.add_piece(edit self, take piece: Piece) -> PieceId {
 }
 
 pub fn State.piece(self, id: PieceId) -> Piece { @pieces.get(id) else fail Refusal.no_such_piece }
+
+// ## What each player has seen
+
+pub fn State.remember(edit self, name: Name, boulder: BoulderId, lit: Chart) {
+  var notebook = @notebooks.get((boulder, name)) else Notebook { chart: Chart() }
+  for cell, grain in lit { notebook.chart[cell] = grain }
+
+  @notebooks.put((boulder, name), notebook)
+}
+
+// All that a viewer may know of a boulder. `viewer` is none for a guest.
+pub fn State.chart_for(self, viewer: Name?, boulder: BoulderId) -> Chart {
+  var chart = @boulder(boulder).exposed
+  if viewer is some(name) and @notebooks.get((boulder, name)) is some(notebook) {
+    for cell, grain in notebook.chart { chart[cell] = grain }
+  }
+
+  chart
+}

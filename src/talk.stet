@@ -5,6 +5,7 @@ import server/auth_throttle
 import server/listener
 import server/rate
 import server/rules
+import ./actions
 import ./players { Name }
 import ./protocol
 import ./refusal { Refusal }
@@ -13,6 +14,7 @@ import ./views
 
 const max_line_size = 1_024
 const joins_per_address = rate.Rate { name: "joins", n: 60, per: 1h, burst: 200 }
+const actions_per_player = rate.Rate { name: "actions", n: 5, per: 1s, burst: 100 }
 
 const greeting = """
   Welcome to the Jade Saw Yard.
@@ -112,6 +114,7 @@ fn Session.carry_out(
     :join(name) => @join(name, connection)
     :login(name, key) => @login(name, key, connection)
     :query(query) => views.answer(database.state(), @player, query)
+    :act(action) => act(@player else fail Refusal.not_signed_in, action)
     :follow_news(is_on) => {
       if is_on { @follow_news() } else { @news_seen = none }
       "The news is {if is_on { "on" } else { "off" }}."
@@ -121,6 +124,11 @@ fn Session.carry_out(
       "Goodbye."
     }
   }
+}
+
+fn act(name: Name, action: protocol.Action) -> Text {
+  if not rate.spend(actions_per_player, name, 1) { fail Refusal.too_fast }
+  database.change(rules.no_caller(), (state, _) => actions.perform(edit state, name, action))
 }
 
 fn Session.join(edit self, name: Name, connection: listener.Connection) -> Text {

@@ -14,7 +14,7 @@ pub fn answer(state: State, viewer: Name?, query: Query) -> Text {
     :help => Verb.all.map(verb => "{verb.form.pad_end(26)}{verb.summary}")
     :me => account(state, viewer else fail Refusal.not_signed_in)
     :yard => yard(state)
-    :look(id) => look(state, id)
+    :look(id) => look(state, viewer, id)
   }
 
   lines.join("\n")
@@ -35,12 +35,12 @@ fn yard(state: State) -> List<Text> {
   in_columns(rows)
 }
 
-fn look(state: State, id: PieceId) -> List<Text> {
+fn look(state: State, viewer: Name?, id: PieceId) -> List<Text> {
   piece = state.piece(id)
   var lines: List<Text> = [
     "#{id} is {dimensions(piece.region)}, with {piece.origin.name} skin: {piece.origin.reputation}.",
   ]
-  lines.append(drawing.layers(state.boulder(piece.boulder).exposed, piece.region))
+  lines.append(drawing.layers(state.chart_for(viewer, piece.boulder), piece.region))
   lines.push(drawing.legend())
   lines
 }
