@@ -8,10 +8,19 @@ import ./stone { Grain, Interior }
 // Where a boulder came from, which its skin shows. It has up to `veins` veins and `cracks` cracks.
 // `radius` is a typical vein's, in cells, and `imperial` is the chance that one has an imperial
 // core.
-pub table Origin | veins: Int | cracks: Int | radius: F64 | imperial: F64 | reputation: Str {
-  river          | 2          | 1           | 1.6         | 0.1           | "steady, and seldom badly cracked"
-  mountain       | 3          | 3           | 1.8         | 0.15          | "rich, but often shattered"
-  black          | 2          | 2           | 1.3         | 0.6           | "a gamble, with thin veins of the best color"
+// `typical_grade` is the average total grade of such boulders, as measured over thousands.
+pub table Origin | veins: Int | cracks: Int | radius: F64 | imperial: F64 | typical_grade: Int {
+  river          | 2          | 1           | 1.6         | 0.1           | 118
+  mountain       | 3          | 3           | 1.8         | 0.15          | 171
+  black          | 2          | 2           | 1.3         | 0.6           | 110
+}
+
+pub fn Origin.reputation(self) -> Str {
+  match self {
+    :river => "steady, and seldom badly cracked"
+    :mountain => "rich, but often shattered"
+    :black => "a gamble, with thin veins of the best color"
+  }
 }
 
 type Vector = [F64; 3]

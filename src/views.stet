@@ -38,7 +38,7 @@ fn yard(state: State) -> List<Text> {
 fn look(state: State, viewer: Name?, id: PieceId) -> List<Text> {
   piece = state.piece(id)
   var lines: List<Text> = [
-    "#{id} is {dimensions(piece.region)}, with {piece.origin.name} skin: {piece.origin.reputation}.",
+    "#{id} is {dimensions(piece.region)}, with {piece.origin.name} skin: {piece.origin.reputation()}.",
   ]
   lines.append(drawing.layers(state.chart_for(viewer, piece.boulder), piece.region))
   lines.push(drawing.legend())

@@ -22,5 +22,5 @@ fn receive_boulder(edit state: State, seed: u64) {
   origin = Origin.all[rng.below(Origin.all.size)]
   boulder = state.add_boulder(Boulder(quarry.dig(origin, edit rng)))
   id = state.add_piece(Piece.uncut(boulder, origin))
-  state.news.tell(:everyone, "#{id} arrives, a {origin.name} boulder: {origin.reputation}.")
+  state.news.tell(:everyone, "#{id} arrives, a {origin.name} boulder: {origin.reputation()}.")
 }

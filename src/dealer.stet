@@ -1,0 +1,34 @@
+// The dealer's prices. He appraises a piece just once, from what everyone can see as it arrives or
+// comes off the saw. So a player with a lamp, or an eye on the blade, can know better.
+import ./quarry { Origin }
+import ./shares
+import ./space { Region }
+import ./stone { Chart }
+
+// Over many boulders, the carvers pay about this many strings for each point of grade in one.
+const strings_per_grade = 2
+
+// What he expects one share to pay.
+pub fn appraise(origin: Origin, piece: Region, exposed: Chart) -> Size {
+  seen = piece.cells().filter_map(cell => exposed.get(cell))
+  unseen = piece.volume() - seen.size
+
+  // He guesses how rich the stone is, counting a cell that he has seen as three that he hasn't.
+  boulder_volume = space.whole.volume()
+  evidence = 3 * seen.sum(grain => grain.grade) * boulder_volume + unseen * origin.typical_grade
+  weight = (3 * seen.size + unseen) * boulder_volume
+  strings_per_grade * piece.volume() * evidence / weight
+}
+
+// What he asks for his next share, which climbs from 90% to 120% of his appraisal as they sell.
+pub fn ask(appraisal: Size, stock: Int) -> Int {
+  require 1 <= stock <= shares.per_piece
+
+  // Nobody can make money by buying from him and selling straight back.
+  claim result > bid(appraisal)
+
+  sold = shares.per_piece - stock
+  appraisal * (900 + 3 * sold) / 1000 + 1
+}
+
+pub fn bid(appraisal: Size) -> Size { appraisal * 3 / 4 }
