@@ -15,6 +15,10 @@ pub type Name = Text
 // The server plays the dealer, who sells the boulders and the lamp oil.
 pub type Trader = dealer | player(Name)
 
+pub fn Trader.label(self) -> Text {
+  if self is :player(name) { name } else { "dealer" }
+}
+
 pub type KeyHash = [u8; 32]
 
 pub data Player { key_hash: KeyHash, coins: Coins }

@@ -12,6 +12,7 @@ pub type Refusal =
   | no_such_piece
   | not_on_surface
   | too_few_coins(free: Int)
+  | too_few_shares(held: Int)
 
 pub fn Refusal.message(self) -> Text {
   match self {
@@ -27,5 +28,6 @@ pub fn Refusal.message(self) -> Text {
     :no_such_piece => "There's no such piece. It may have been cut or carved. Try: yard"
     :not_on_surface => "That cell isn't on the surface of this piece."
     :too_few_coins(free) => "You have only {free} coins to spend."
+    :too_few_shares(held) => "You hold {held.with_noun("share", "shares")} of that piece."
   }
 }
