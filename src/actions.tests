@@ -26,3 +26,49 @@ test "a lamp can't be held inside a piece, or lit without coins" {
   _ = play(edit state, "ann", "lamp 1 c3/1")
   expect play(edit state, "ann", "lamp 1 c3/1") fails :too_few_coins(0)
 }
+
+test "a trade moves coins one way and shares the other, and both sides hear of it" {
+  var state = yard_with([])
+  expect play(edit state, "ann", "buy 1 2 at 300") == "#1 ann buys 2 shares from dealer for 427."
+  expect play(edit state, "ann", "sell 1 2 at 200") == "Your order to sell 2 at 200 waits on #1."
+  expect play(edit state, "bo", "buy 1 1 at 250") == "#1 bo buys 1 share from ann for 200."
+  expect state.player("bo").coins == 9_800
+  expect state.news.since(0, "ann") == "* #1 bo buys 1 share from ann for 200.\n"
+  expect play(edit state, "ann", "me") == """
+    ann has 9773 coins.
+    #1: 1 share
+    #1: waiting to sell 1 at 200
+    Lately:
+      #1 ann buys 2 shares from dealer for 427.
+      #1 bo buys 1 share from ann for 200.
+    """
+  expect play(edit state, "cy", "look 1").contains("""
+    Holders: dealer 98, ann 1, bo 1
+    For sale: ann 1 at 200, dealer 98 from 214 up
+    Wanted: dealer any at 177
+    """)
+}
+
+test "coins behind a bid can't be spent until it's replaced or withdrawn" {
+  var state = yard_with([])
+  _ = play(edit state, "ann", "buy 1 100 at 100")
+  expect play(edit state, "ann", "lamp 1 a1/1") fails :too_few_coins(0)
+  expect play(edit state, "ann", "buy 1 100 at 101") fails :too_few_coins(10_000)
+
+  _ = play(edit state, "ann", each("buy 1 99 at 100", "cancel 1"))
+  _ = play(edit state, "ann", "lamp 1 a1/1")
+  expect play(edit state, "bo", "cancel 1") fails :no_order
+}
+
+test "whoever has the lowest of too many bids is told that it's dropped" {
+  var state = yard_with([])
+  for i in 0..100 {
+    state.join("p{i}", [0; 32])
+    _ = play(edit state, "p{i}", "buy 1 1 at 5")
+  }
+
+  notice = "#1 has too many bids, so your order to buy 1 at 5 is dropped."
+  expect play(edit state, "ann", "buy 1 1 at 5") == notice
+  _ = play(edit state, "ann", "buy 1 1 at 6")
+  expect state.player("p99").receipts == [notice]
+}

@@ -15,6 +15,8 @@ pub type Side = buy | sell
 // `limit` is the worst price for a share that the owner will take.
 pub data Order { owner: Name, side: Side, count: Count, limit: Price }
 
+pub fn Order.terms(self) -> Text { "{@side.name} {@count} at {@limit}" }
+
 // One share that changed hands.
 pub data Fill { other_party: Trader, price: Price }
 
@@ -61,7 +63,7 @@ spec fn is_on_offer(fill: Fill, side: Side, orders: [Order]) -> Bool {
 }
 
 // None if he has no shares to sell, or thinks they aren't worth buying.
-fn Market.dealer_price(self, side: Side) -> Price? {
+pub fn Market.dealer_price(self, side: Side) -> Price? {
   stock = @register.held_by(:dealer)
   match side {
     :buy => if stock > 0 { dealer.ask(@appraisal, stock) } else { none }

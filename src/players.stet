@@ -21,7 +21,8 @@ pub fn Trader.label(self) -> Text {
 
 pub type KeyHash = [u8; 32]
 
-pub data Player { key_hash: KeyHash, coins: Coins }
+// `receipts` has the latest few, so that a player can see what happened while they were away.
+pub data Player { key_hash: KeyHash, coins: Coins, receipts: List<Text> = [] }
 
 // The yard makes up the keys, so that nobody sends a password of their own over plain TCP.
 pub fn new_key() -> Text { codec.hex(Random.bytes(16)) }

@@ -1,4 +1,5 @@
 // Turns a line from a client into a request.
+import ./market { Count, Price, Side }
 import ./pieces { PieceId }
 import ./players { Name }
 import ./refusal { Refusal }
@@ -16,18 +17,21 @@ pub type Request =
 pub type Query = help | me | yard | look(PieceId)
 
 // A request that changes the game, which only a player can make.
-pub type Action = lamp(PieceId, Cell)
+pub type Action = lamp(PieceId, Cell) | order(PieceId, Side, Count, limit: Price) | cancel(PieceId)
 
-pub table Verb | form: Str         | summary: Str {
-  join         | "join NAME"       | "become a player, and get your key"
-  login        | "login NAME KEY"  | "come back as that player"
-  yard         | "yard"            | "list the pieces in the yard"
-  look         | "look PIECE"      | "draw a piece, with its holders, orders and votes"
-  lamp         | "lamp PIECE CELL" | "shine a lamp in at a surface cell, as in: lamp 1 c4/1"
-  me           | "me"              | "your coins, shares, orders and receipts"
-  news         | "news on|off"     | "start or stop the news, whose lines begin with *"
-  help         | "help"            | "this list"
-  quit         | "quit"            | "leave"
+pub table Verb | form: Str                   | summary: Str {
+  join         | "join NAME"                 | "become a player, and get your key"
+  login        | "login NAME KEY"            | "come back as that player"
+  yard         | "yard"                      | "list the pieces in the yard"
+  look         | "look PIECE"                | "draw a piece, with its holders, orders and votes"
+  lamp         | "lamp PIECE CELL"           | "shine a lamp in at a surface cell, as in: lamp 1 c4/1"
+  buy          | "buy PIECE COUNT at PRICE"  | "buy shares for at most that each, as in: buy 1 10 at 300"
+  sell         | "sell PIECE COUNT at PRICE" | "sell shares for at least that each"
+  cancel       | "cancel PIECE"              | "withdraw your waiting order"
+  me           | "me"                        | "your coins, shares, orders and receipts"
+  news         | "news on|off"               | "start or stop the news, whose lines begin with *"
+  help         | "help"                      | "this list"
+  quit         | "quit"                      | "leave"
 }
 
 // Returns none for a blank line.
@@ -45,6 +49,9 @@ fn parse_arguments(verb: Verb, arguments: [Str]) -> Request? {
     (:yard, []) => :query(:yard)
     (:look, [piece]) => :query(:look(try parse_piece(piece)))
     (:lamp, [piece, cell]) => :act(:lamp(try parse_piece(piece), try Cell.parse(cell)))
+    (:buy, [piece, count, "at", price]) => :act(try parse_order(:buy, piece, count, price))
+    (:sell, [piece, count, "at", price]) => :act(try parse_order(:sell, piece, count, price))
+    (:cancel, [piece]) => :act(:cancel(try parse_piece(piece)))
     (:me, []) => :query(:me)
     (:news, ["on"]) => :follow_news(true)
     (:news, ["off"]) => :follow_news(false)
@@ -57,3 +64,9 @@ fn parse_arguments(verb: Verb, arguments: [Str]) -> Request? {
 fn parse_name(word: Str) -> Name { Name.of(word) else fail Refusal.bad_name }
 
 fn parse_piece(word: Str) -> PieceId? { PieceId(try word.trim_prefix("#").to_int()) }
+
+fn parse_order(side: Side, piece: Str, count_word: Str, price_word: Str) -> Action? {
+  count = Count.of(try count_word.to_int()) else fail Refusal.bad_count
+  limit = Price.of(try price_word.to_int()) else fail Refusal.bad_price
+  :order(try parse_piece(piece), side, count, limit)
+}

@@ -8,6 +8,7 @@ import ./refusal { Refusal }
 import ./stone { Boulder, Chart }
 
 const max_players = 100_000
+const max_receipts = 10
 
 // Where the coins in the players' purses came from. The dealer's credit has no limit.
 pub data Books { granted: Coins = 0, dealer_profit: Int = 0 }
@@ -67,8 +68,13 @@ pub fn State.player(self, name: Name) -> Player {
   @players.get(name) else panic("a player is never removed")
 }
 
+// These coins stay in the purse, but can't be spent on anything else, so every bid is good.
+pub fn State.promised_by(self, name: Name) -> Coins {
+  @pieces.all().values().sum(piece => piece.market.promised_by(name))
+}
+
 pub fn State.check_can_spend(self, name: Name, coins: Coins) {
-  free = @player(name).coins
+  free = @player(name).coins - @promised_by(name)
   if coins > free { fail Refusal.too_few_coins(free) }
 }
 
@@ -83,6 +89,18 @@ fn State.adjust_purse(edit self, trader: Trader, change: Int) {
     :dealer => @books.dealer_profit += change
     :player(name) => @player_to_edit(name).coins += change
   }
+}
+
+pub fn State.give_receipt(edit self, name: Name, text: Str) {
+  edit player = @player_to_edit(name)
+  player.receipts.push(text)
+  if player.receipts.size > max_receipts { _ = player.receipts.remove(0) }
+}
+
+// Tells one player now, and keeps a receipt in case they're away.
+pub fn State.notify(edit self, name: Name, text: Str) {
+  @news.tell(:only(name), text)
+  @give_receipt(name, text)
 }
 
 fn State.player_to_edit(edit self, name: Name) -> edit Player {
@@ -118,6 +136,11 @@ pub fn State.add_piece(edit self, take piece: Piece) -> PieceId {
 }
 
 pub fn State.piece(self, id: PieceId) -> Piece { @pieces.get(id) else fail Refusal.no_such_piece }
+
+pub fn State.piece_to_edit(edit self, id: PieceId) -> edit Piece fails Refusal {
+  edit piece = @pieces.get_to_edit(id) else fail Refusal.no_such_piece
+  piece
+}
 
 // ## What each player has seen
 

@@ -1,6 +1,7 @@
 // The replies to requests that only read.
 import unicode
 import ./drawing
+import ./market { Market, Side }
 import ./pieces { PieceId }
 import ./players { Name }
 import ./protocol { Query, Verb }
@@ -8,12 +9,14 @@ import ./refusal { Refusal }
 import ./space { Axis, Region }
 import ./state { State }
 
+const max_orders_shown = 5
+
 // `viewer` is none for a guest.
 pub fn answer(state: State, viewer: Name?, query: Query) -> Text {
   lines = match query {
     :help => Verb.all.map(verb => "{verb.form.pad_end(26)}{verb.summary}")
     :me => account(state, viewer else fail Refusal.not_signed_in)
-    :yard => yard(state)
+    :yard => yard(state, viewer)
     :look(id) => look(state, viewer, id)
   }
 
@@ -21,15 +24,37 @@ pub fn answer(state: State, viewer: Name?, query: Query) -> Text {
 }
 
 fn account(state: State, name: Name) -> List<Text> {
-  ["{name} has {state.player(name).coins} coins."]
+  player = state.player(name)
+  promised = state.promised_by(name)
+  var lines: List<Text> = ["{name} has {player.coins} coins."]
+  if promised > 0 { lines.push("{promised} of them are set aside for bids.") }
+
+  for (id, piece) in state.pieces.all().to_list() {
+    held = piece.market.register.held_by(:player(name))
+    if held > 0 { lines.push("#{id}: {held.with_noun("share", "shares")}") }
+    if piece.market.order_of(name) is some(order) {
+      lines.push("#{id}: waiting to {order.terms()}")
+    }
+  }
+
+  if not player.receipts.is_empty() { lines.push("Lately:") }
+  lines + player.receipts.map(receipt => "  {receipt}")
 }
 
-fn yard(state: State) -> List<Text> {
+fn yard(state: State, viewer: Name?) -> List<Text> {
   if state.pieces.size() == 0 { return ["The yard is empty. A boulder is on its way."] }
 
-  var rows: List<List<Text>> = [["piece", "skin", "size"]]
+  var rows: List<List<Text>> = [["piece", "skin", "size", "bid", "ask", "yours"]]
   for (id, piece) in state.pieces.all().to_list() {
-    rows.push(["#{id}", piece.origin.name, dimensions(piece.region)])
+    held = if viewer is some(name) { piece.market.register.held_by(:player(name)) } else { 0 }
+    rows.push([
+      "#{id}",
+      piece.origin.name,
+      dimensions(piece.region),
+      best_price(piece.market, :sell),
+      best_price(piece.market, :buy),
+      "{held}",
+    ])
   }
 
   in_columns(rows)
@@ -42,7 +67,38 @@ fn look(state: State, viewer: Name?, id: PieceId) -> List<Text> {
   ]
   lines.append(drawing.layers(state.chart_for(viewer, piece.boulder), piece.region))
   lines.push(drawing.legend())
-  lines
+  lines + market_report(piece.market)
+}
+
+fn market_report(market: Market) -> List<Text> {
+  holders = market.register.holdings.entry_list().sorted_by(entry => -entry.value)
+  [
+    "Holders: {holders.map(entry => "{entry.key.label()} {entry.value}").join(", ")}",
+    "For sale: {offers_to(market, :buy)}",
+    "Wanted: {offers_to(market, :sell)}",
+  ]
+}
+
+// The best offers for someone who wants to take this side.
+fn offers_to(market: Market, side: Side) -> Text {
+  orders = market.orders
+    .filter(order => order.side != side)
+    .sorted_by(order => if side is :buy { order.limit } else { -order.limit })
+  var offers = orders.first_items(max_orders_shown)
+    .map(order => "{order.owner} {order.count} at {order.limit}")
+  if orders.size > max_orders_shown { offers.push("{orders.size - max_orders_shown} more") }
+  if market.dealer_price(side) is some(price) {
+    stock = market.register.held_by(:dealer)
+    offers.push(
+      if side is :buy { "dealer {stock} from {price} up" } else { "dealer any at {price}" }
+    )
+  }
+
+  if offers.is_empty() { "none" } else { offers.join(", ") }
+}
+
+fn best_price(market: Market, side: Side) -> Text {
+  if market.best_for(side) is some(fill) { "{fill.price}" } else { "-" }
 }
 
 fn dimensions(region: Region) -> Text { Axis.all.map(axis => "{region.length(axis)}").join("x") }
