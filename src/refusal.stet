@@ -16,6 +16,8 @@ pub type Refusal =
   | no_order
   | bad_count
   | bad_price
+  | bad_cut
+  | too_large_to_carve(max_cells: Int)
 
 pub fn Refusal.message(self) -> Text {
   match self {
@@ -35,5 +37,7 @@ pub fn Refusal.message(self) -> Text {
     :no_order => "You have no order waiting on that piece."
     :bad_count => "An order is for 1 to 100 shares."
     :bad_price => "A price is 1 to 1000000 coins for each share."
+    :bad_cut => "A cut has to leave both halves at least 2 cells thick."
+    :too_large_to_carve(max_cells) => "The carvers only take a piece of up to {max_cells} cells."
   }
 }

@@ -114,6 +114,13 @@ spec fn Region.is_listed_up_to(self, cells: [Cell], layer: Int, row: Int, column
   }
 }
 
+// The part of this region from position `first` to `last` along an axis.
+pub fn Region.slice(self, axis: Axis, first: Int, last: Int) -> Region {
+  require @low.along(axis) <= first <= last <= @high.along(axis)
+
+  Region { low: @low.moved_to(axis, first), high: @high.moved_to(axis, last) }
+}
+
 // The cells of this region that share a face with `cell`.
 pub fn Region.neighbors(self, cell: Cell) -> List<Cell> {
   var neighbors = List<Cell>()
