@@ -1,5 +1,6 @@
 // What players do. Each action edits a draft of the State, which is discarded if the action is
 // refused, so none has to undo its earlier edits.
+import ./ballots { Vote }
 import ./drawing
 import ./market { Fill, Order, Side }
 import ./pieces { PieceId }
@@ -18,6 +19,7 @@ pub fn perform(edit state: State, name: Name, action: Action) -> Text {
     :order(id, side, count, limit) =>
       place_order(edit state, id, Order { owner: name, side, count, limit })
     :cancel(id) => cancel_order(edit state, name, id)
+    :vote(id, choice) => cast_vote(edit state, id, Vote { voter: name, choice })
   }
 
   lines.join("\n")
@@ -39,6 +41,17 @@ fn shine_lamp(edit state: State, name: Name, id: PieceId, spot: Cell) -> List<Te
   lines
 }
 
+fn cast_vote(edit state: State, id: PieceId, vote: Vote) -> List<Text> {
+  edit piece = state.piece_to_edit(id)
+  match edit piece.stage {
+    :voting(ballot) => ballot.cast(vote, piece.region, piece.market.register)
+    :sawing(_, _) => fail Refusal.voting_closed
+  }
+
+  state.news.tell(:all_but(vote.voter), "#{id} {vote.voter} votes to {vote.choice.label()}.")
+  ["You vote to {vote.choice.label()}."]
+}
+
 // ## Trading
 
 fn place_order(edit state: State, id: PieceId, order: Order) -> List<Text> {
@@ -51,7 +64,7 @@ fn place_order(edit state: State, id: PieceId, order: Order) -> List<Text> {
     state.check_can_spend(order.owner, order.count * order.limit)
   }
 
-  fills = state.piece_to_edit(id).market.place(order)
+  fills = state.piece_to_edit(id).place(order)
   for party, theirs in fills.group_by(fill => fill.other_party) {
     lines.push(settle(edit state, id, order, party, theirs))
   }

@@ -47,3 +47,8 @@ pub fn tally(grains: [Grain]) -> Text {
   kinds = Grain.all.filter(kind => grains.has(kind))
   kinds.map(kind => "{grains.count(grain => grain == kind)} {kind.name}").join(", ")
 }
+
+// Draws a line of cells.
+pub fn strip(chart: Chart, line: Region) -> Text {
+  line.cells().map(cell => symbol(chart, cell)).join("")
+}

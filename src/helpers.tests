@@ -59,7 +59,7 @@ pub fn pass_beats(edit state: State, count: Int) {
 // Runs a player's command as the server would, and returns the reply.
 pub fn play(edit state: State, name: Name, line: Str) -> Text {
   match protocol.parse(line) {
-    some(:query(query)) => views.answer(state, name, query)
+    some(:query(query)) => views.answer(state, name, query, 10s)
     some(:act(action)) => {
       var draft = copy state
       reply = actions.perform(edit draft, name, action)

@@ -35,7 +35,7 @@ fn serve(options: Options) {
     options.listen.port,
     talk.options,
     port => Console.line("listening on {options.listen.line_with_port(port)}"),
-    connection => talk.handle_connection(edit connection),
+    connection => talk.handle_connection(edit connection, options.beat),
     talk.send_goodbye,
     background: () => keep_time(options.beat),
   )

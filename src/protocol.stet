@@ -1,9 +1,11 @@
 // Turns a line from a client into a request.
+import ./ballots { Choice }
+import ./cuts { Cut }
 import ./market { Count, Price, Side }
 import ./pieces { PieceId }
 import ./players { Name }
 import ./refusal { Refusal }
-import ./space { Cell }
+import ./space { Axis, Cell }
 
 pub type Request =
   | join(Name)
@@ -17,21 +19,26 @@ pub type Request =
 pub type Query = help | me | yard | look(PieceId)
 
 // A request that changes the game, which only a player can make.
-pub type Action = lamp(PieceId, Cell) | order(PieceId, Side, Count, limit: Price) | cancel(PieceId)
+pub type Action =
+  | lamp(PieceId, Cell)
+  | order(PieceId, Side, Count, limit: Price)
+  | cancel(PieceId)
+  | vote(PieceId, Choice)
 
-pub table Verb | form: Str                   | summary: Str {
-  join         | "join NAME"                 | "become a player, and get your key"
-  login        | "login NAME KEY"            | "come back as that player"
-  yard         | "yard"                      | "list the pieces in the yard"
-  look         | "look PIECE"                | "draw a piece, with its holders, orders and votes"
-  lamp         | "lamp PIECE CELL"           | "shine a lamp in at a surface cell, as in: lamp 1 c4/1"
-  buy          | "buy PIECE COUNT at PRICE"  | "buy shares for at most that each, as in: buy 1 10 at 300"
-  sell         | "sell PIECE COUNT at PRICE" | "sell shares for at least that each"
-  cancel       | "cancel PIECE"              | "withdraw your waiting order"
-  me           | "me"                        | "your coins, shares, orders and receipts"
-  news         | "news on|off"               | "start or stop the news, whose lines begin with *"
-  help         | "help"                      | "this list"
-  quit         | "quit"                      | "leave"
+pub table Verb | form: Str                    | summary: Str {
+  join         | "join NAME"                  | "become a player, and get your key"
+  login        | "login NAME KEY"             | "come back as that player"
+  yard         | "yard"                       | "list the pieces in the yard"
+  look         | "look PIECE"                 | "draw a piece, with its holders, orders and votes"
+  lamp         | "lamp PIECE CELL"            | "shine a lamp in at a surface cell, as in: lamp 1 c4/1"
+  buy          | "buy PIECE COUNT at PRICE"   | "buy shares for at most that each, as in: buy 1 10 at 300"
+  sell         | "sell PIECE COUNT at PRICE"  | "sell shares for at least that each"
+  cancel       | "cancel PIECE"               | "withdraw your waiting order"
+  saw          | "saw PIECE after AXIS PLACE" | "vote for a cut after a column, row or layer: saw 1 after row 3"
+  me           | "me"                         | "your coins, shares, orders and receipts"
+  news         | "news on|off"                | "start or stop the news, whose lines begin with *"
+  help         | "help"                       | "this list"
+  quit         | "quit"                       | "leave"
 }
 
 // Returns none for a blank line.
@@ -52,6 +59,8 @@ fn parse_arguments(verb: Verb, arguments: [Str]) -> Request? {
     (:buy, [piece, count, "at", price]) => :act(try parse_order(:buy, piece, count, price))
     (:sell, [piece, count, "at", price]) => :act(try parse_order(:sell, piece, count, price))
     (:cancel, [piece]) => :act(:cancel(try parse_piece(piece)))
+    (:saw, [piece, "after", axis, place]) =>
+      :act(:vote(try parse_piece(piece), :saw(try parse_cut(axis, place))))
     (:me, []) => :query(:me)
     (:news, ["on"]) => :follow_news(true)
     (:news, ["off"]) => :follow_news(false)
@@ -69,4 +78,9 @@ fn parse_order(side: Side, piece: Str, count_word: Str, price_word: Str) -> Acti
   count = Count.of(try count_word.to_int()) else fail Refusal.bad_count
   limit = Price.of(try price_word.to_int()) else fail Refusal.bad_price
   :order(try parse_piece(piece), side, count, limit)
+}
+
+fn parse_cut(axis_word: Str, place: Str) -> Cut? {
+  axis = try Axis.from_name(axis_word)
+  Cut { axis, after: try axis.parse_label(place) }
 }

@@ -16,6 +16,7 @@ pub type Refusal =
   | no_order
   | bad_count
   | bad_price
+  | voting_closed
   | bad_cut
   | too_large_to_carve(max_cells: Int)
 
@@ -37,6 +38,7 @@ pub fn Refusal.message(self) -> Text {
     :no_order => "You have no order waiting on that piece."
     :bad_count => "An order is for 1 to 100 shares."
     :bad_price => "A price is 1 to 1000000 coins for each share."
+    :voting_closed => "That piece is on the saw already."
     :bad_cut => "A cut has to leave both halves at least 2 cells thick."
     :too_large_to_carve(max_cells) => "The carvers only take a piece of up to {max_cells} cells."
   }

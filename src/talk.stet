@@ -30,10 +30,15 @@ pub const options: listener.Options = listener.Options {
 }
 
 // `player` is none until the client signs in, and `news_seen` is none while the news is off.
-type Session { player: Name? = none, news_seen: Size? = none, is_over: Bool = false }
+type Session {
+  beat: Duration,
+  player: Name? = none,
+  news_seen: Size? = none,
+  is_over: Bool = false,
+}
 
-pub fn handle_connection(edit connection: listener.Connection) {
-  var session = Session {}
+pub fn handle_connection(edit connection: listener.Connection, beat: Duration) {
+  var session = Session { beat }
   connection.send("{greeting}\n")
   while not session.is_over {
     // A player may only be watching. TCP keepalive drops one who has gone.
@@ -113,7 +118,7 @@ fn Session.carry_out(
   match request {
     :join(name) => @join(name, connection)
     :login(name, key) => @login(name, key, connection)
-    :query(query) => views.answer(database.state(), @player, query)
+    :query(query) => views.answer(database.state(), @player, query, @beat)
     :act(action) => act(@player else fail Refusal.not_signed_in, action)
     :follow_news(is_on) => {
       if is_on { @follow_news() } else { @news_seen = none }

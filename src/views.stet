@@ -2,7 +2,7 @@
 import unicode
 import ./drawing
 import ./market { Market, Side }
-import ./pieces { PieceId }
+import ./pieces { Piece, PieceId }
 import ./players { Name }
 import ./protocol { Query, Verb }
 import ./refusal { Refusal }
@@ -11,13 +11,13 @@ import ./state { State }
 
 const max_orders_shown = 5
 
-// `viewer` is none for a guest.
-pub fn answer(state: State, viewer: Name?, query: Query) -> Text {
+// `viewer` is none for a guest. `beat` is how long a beat lasts.
+pub fn answer(state: State, viewer: Name?, query: Query, beat: Duration) -> Text {
   lines = match query {
-    :help => Verb.all.map(verb => "{verb.form.pad_end(26)}{verb.summary}")
+    :help => in_columns(Verb.all.map(verb => ["{verb.form}", "{verb.summary}"]))
     :me => account(state, viewer else fail Refusal.not_signed_in)
-    :yard => yard(state, viewer)
-    :look(id) => look(state, viewer, id)
+    :yard => yard(state, viewer, beat)
+    :look(id) => look(state, viewer, id, beat)
   }
 
   lines.join("\n")
@@ -41,10 +41,10 @@ fn account(state: State, name: Name) -> List<Text> {
   lines + player.receipts.map(receipt => "  {receipt}")
 }
 
-fn yard(state: State, viewer: Name?) -> List<Text> {
+fn yard(state: State, viewer: Name?, beat: Duration) -> List<Text> {
   if state.pieces.size() == 0 { return ["The yard is empty. A boulder is on its way."] }
 
-  var rows: List<List<Text>> = [["piece", "skin", "size", "bid", "ask", "yours"]]
+  var rows: List<List<Text>> = [["piece", "skin", "size", "bid", "ask", "yours", "now"]]
   for (id, piece) in state.pieces.all().to_list() {
     held = if viewer is some(name) { piece.market.register.held_by(:player(name)) } else { 0 }
     rows.push([
@@ -54,20 +54,37 @@ fn yard(state: State, viewer: Name?) -> List<Text> {
       best_price(piece.market, :sell),
       best_price(piece.market, :buy),
       "{held}",
+      status(piece, beat),
     ])
   }
 
   in_columns(rows)
 }
 
-fn look(state: State, viewer: Name?, id: PieceId) -> List<Text> {
+fn look(state: State, viewer: Name?, id: PieceId, beat: Duration) -> List<Text> {
   piece = state.piece(id)
   var lines: List<Text> = [
     "#{id} is {dimensions(piece.region)}, with {piece.origin.name} skin: {piece.origin.reputation()}.",
   ]
   lines.append(drawing.layers(state.chart_for(viewer, piece.boulder), piece.region))
   lines.push(drawing.legend())
-  lines + market_report(piece.market)
+  lines.append(market_report(piece.market))
+  lines.push("Now: {status(piece, beat)}")
+  if piece.stage is :voting(ballot) {
+    tally =
+      ballot.tally(piece.market.register).map((choice, count) => "{count} to {choice.label()}")
+    lines.push("Votes: {if tally.is_empty() { "none" } else { tally.join(", ") }}")
+    lines.push("As it stands: {ballot.outcome(piece.region, piece.market.register).label()}")
+  }
+
+  lines
+}
+
+fn status(piece: Piece, beat: Duration) -> Text {
+  match piece.stage {
+    :voting(ballot) => "vote closes within {beat * ballot.beats_left}"
+    :sawing(cut, done) => "sawing {cut.label()}, {done}/{cut.stroke_count(piece.region)}"
+  }
 }
 
 fn market_report(market: Market) -> List<Text> {

@@ -3,7 +3,7 @@ import ./helpers { first, yard_with }
 test "a new boulder shows nothing, and then only what has been exposed" {
   var state = yard_with([("a1/1-b1/1", :green), ("h6/4", :crack)])
   state.boulder_to_edit(state.piece(first).boulder).expose(helpers.region("b1/1-c1/1"))
-  expect answer(state, none, :look(first)).contains("""
+  expect answer(state, none, :look(first), 10s).contains("""
       layer 1             layer 2             layer 3             layer 4
       a b c d e f g h     a b c d e f g h     a b c d e f g h     a b c d e f g h
     1 ? O . ? ? ? ? ?   1 ? ? ? ? ? ? ? ?   1 ? ? ? ? ? ? ? ?   1 ? ? ? ? ? ? ? ?
@@ -13,5 +13,5 @@ test "a new boulder shows nothing, and then only what has been exposed" {
     5 ? ? ? ? ? ? ? ?   5 ? ? ? ? ? ? ? ?   5 ? ? ? ? ? ? ? ?   5 ? ? ? ? ? ? ? ?
     6 ? ? ? ? ? ? ? ?   6 ? ? ? ? ? ? ? ?   6 ? ? ? ? ? ? ? ?   6 ? ? ? ? ? ? ? ?
     """)
-  expect answer(state, none, :look(PieceId(2))) fails :no_such_piece
+  expect answer(state, none, :look(PieceId(2)), 10s) fails :no_such_piece
 }

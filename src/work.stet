@@ -1,15 +1,27 @@
 // What the yard does by itself. Its time goes by in beats, which stop while the server is down.
 import random
-import ./pieces { Piece }
+import ./ballots { Ballot }
+import ./cuts { Cut }
+import ./drawing
+import ./pieces { Piece, PieceId }
 import ./quarry { Origin }
 import ./state { State }
-import ./stone { Boulder }
+import ./stone { Boulder, Grain }
 
 const max_boulders = 3
 const beats_between_arrivals = 15
 
 // `seed` decides what's inside a boulder that arrives, so players mustn't be able to guess it.
 pub fn beat(edit state: State, seed: u64) {
+  for (id, piece) in state.pieces.all().to_list() {
+    match piece.stage {
+      :voting(ballot) => count_down(edit state, id, piece, ballot)
+      :sawing(cut, strokes_done) if strokes_done < cut.stroke_count(piece.region) =>
+        make_stroke(edit state, id, piece, cut, strokes_done)
+      :sawing(cut, _) => split(edit state, id, piece, cut)
+    }
+  }
+
   if state.beats_to_arrival > 0 { state.beats_to_arrival -= 1 }
   if state.beats_to_arrival == 0 and state.boulders.size() < max_boulders {
     receive_boulder(edit state, seed)
@@ -23,4 +35,55 @@ fn receive_boulder(edit state: State, seed: u64) {
   boulder = state.add_boulder(Boulder(quarry.dig(origin, edit rng)))
   id = state.add_piece(Piece.uncut(boulder, origin))
   state.news.tell(:everyone, "#{id} arrives, a {origin.name} boulder: {origin.reputation()}.")
+}
+
+fn count_down(edit state: State, id: PieceId, piece: Piece, ballot: Ballot) {
+  if ballot.beats_left > 1 {
+    later = Ballot { ..ballot, beats_left: ballot.beats_left - 1 }
+    return state.pieces.put(id, Piece { ..piece, stage: :voting(later) })
+  }
+
+  match ballot.outcome(piece.region, piece.market.register) {
+    :saw(cut) => {
+      state.pieces.put(id, Piece { ..piece, stage: :sawing(cut, 0) })
+      state.news.tell(:everyone, "#{id} goes to the saw, for a cut {cut.label()}.")
+    }
+    :carve => {}  // It waits for the carvers.
+  }
+}
+
+fn make_stroke(edit state: State, id: PieceId, piece: Piece, cut: Cut, number: Size) {
+  (near, far) = cut.stroke(piece.region, number)
+  for side in [near, far] { state.boulder_to_edit(piece.boulder).expose(side) }
+  state.pieces.put(id, Piece { ..piece, stage: :sawing(cut, number + 1) })
+
+  chart = state.boulder(piece.boulder).exposed
+  progress = "{number + 1}/{cut.stroke_count(piece.region)}"
+  faces = "{drawing.strip(chart, near)} | {drawing.strip(chart, far)}"
+  cry = sawyers_cry((near.cells() + far.cells()).map(cell => chart[cell]))
+  state.news.tell(:everyone, "#{id} stroke {progress}   {faces}{cry}")
+}
+
+fn sawyers_cry(grains: [Grain]) -> Str {
+  if grains.has(:imperial) { return "   IMPERIAL GREEN!" }
+  if grains.count(grain => grain is :green) >= 3 { return "   A streak of green!" }
+  if grains.count(grain => grain is :crack) >= 3 { return "   The blade grates on a crack." }
+  ""
+}
+
+// This comes a beat after the last stroke, so that there's time to trade on that one too.
+fn split(edit state: State, id: PieceId, piece: Piece, cut: Cut) {
+  (near, far) = piece.split(cut, state.boulder(piece.boulder).exposed)
+  (near_id, far_id) = (state.add_piece(near), state.add_piece(far))
+  halves = "#{near_id} ({near.region.label()}) and #{far_id} ({far.region.label()})"
+  state.news.tell(:everyone, "#{id} falls open into {halves}.")
+  retire(edit state, id, piece)
+}
+
+fn retire(edit state: State, id: PieceId, piece: Piece) {
+  for order in piece.market.orders {
+    state.notify(order.owner, "#{id} is gone, so your order to {order.terms()} has lapsed.")
+  }
+
+  state.pieces.remove(id)
 }
