@@ -3,7 +3,7 @@
 import server/store
 import ./players { Name }
 
-const max_items = 1_000
+const max_items = 5_000
 
 pub type Audience = everyone | only(Name) | all_but(Name)
 
@@ -33,7 +33,8 @@ pub fn News.since(self, seen: Size, reader: Name?) -> Text {
       :all_but(name) => reader != name
     }
 
-    if is_for_reader { lines.add("* {item.text}\n") }
+    if not is_for_reader { continue }
+    for line in item.text.lines() { lines.add("* {line}\n") }
   }
 
   lines

@@ -16,7 +16,7 @@ pub type Request =
   | quit
 
 // A request that only reads.
-pub type Query = help | me | yard | look(PieceId)
+pub type Query = help | me | carvers | yard | look(PieceId)
 
 // A request that changes the game, which only a player can make.
 pub type Action =
@@ -35,6 +35,8 @@ pub table Verb | form: Str                    | summary: Str {
   sell         | "sell PIECE COUNT at PRICE"  | "sell shares for at least that each"
   cancel       | "cancel PIECE"               | "withdraw your waiting order"
   saw          | "saw PIECE after AXIS PLACE" | "vote for a cut after a column, row or layer: saw 1 after row 3"
+  carve        | "carve PIECE"                | "vote to send a piece to the carvers"
+  carvers      | "carvers"                    | "what the carvers want, and what they pay"
   me           | "me"                         | "your coins, shares, orders and receipts"
   news         | "news on|off"                | "start or stop the news, whose lines begin with *"
   help         | "help"                       | "this list"
@@ -61,6 +63,8 @@ fn parse_arguments(verb: Verb, arguments: [Str]) -> Request? {
     (:cancel, [piece]) => :act(:cancel(try parse_piece(piece)))
     (:saw, [piece, "after", axis, place]) =>
       :act(:vote(try parse_piece(piece), :saw(try parse_cut(axis, place))))
+    (:carve, [piece]) => :act(:vote(try parse_piece(piece), :carve))
+    (:carvers, []) => :query(:carvers)
     (:me, []) => :query(:me)
     (:news, ["on"]) => :follow_news(true)
     (:news, ["off"]) => :follow_news(false)

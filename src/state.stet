@@ -5,15 +5,16 @@ import ./news { News }
 import ./pieces { BoulderId, Piece, PieceId }
 import ./players { Coins, KeyHash, Name, Player, Trader }
 import ./refusal { Refusal }
+import ./shares { Payout }
 import ./stone { Boulder, Chart }
 
 const max_players = 100_000
 const max_receipts = 10
 
 // Where the coins in the players' purses came from. The dealer's credit has no limit.
-pub data Books { granted: Coins = 0, dealer_profit: Int = 0 }
+pub data Books { granted: Coins = 0, paid_by_carvers: Coins = 0, dealer_profit: Int = 0 }
 
-fn Books.owed_to_players(self) -> i128 { i128(@granted) - @dealer_profit }
+fn Books.owed_to_players(self) -> i128 { i128(@granted) + @paid_by_carvers - @dealer_profit }
 
 // What one player's lamp has shown of one boulder.
 data Notebook { chart: Chart }
@@ -84,6 +85,9 @@ pub fn State.pay(edit self, from: Trader, to: Trader, coins: Coins) {
   @adjust_purse(to, coins)
 }
 
+// A change's payouts have to add up to what it adds to `books.paid_by_carvers`.
+pub fn State.pay_out(edit self, payout: Payout) { @adjust_purse(payout.holder, payout.coins) }
+
 fn State.adjust_purse(edit self, trader: Trader, change: Int) {
   match trader {
     :dealer => @books.dealer_profit += change
@@ -140,6 +144,17 @@ pub fn State.piece(self, id: PieceId) -> Piece { @pieces.get(id) else fail Refus
 pub fn State.piece_to_edit(edit self, id: PieceId) -> edit Piece fails Refusal {
   edit piece = @pieces.get_to_edit(id) else fail Refusal.no_such_piece
   piece
+}
+
+// A boulder is forgotten along with its last piece.
+pub fn State.remove_piece(edit self, id: PieceId, boulder: BoulderId) {
+  @pieces.remove(id)
+  for row in @pieces.all() {
+    if row.value().boulder == boulder { return }
+  }
+
+  @boulders.remove(boulder)
+  for key in @notebooks.all().under(boulder).keys() { @notebooks.remove(key) }
 }
 
 // ## What each player has seen

@@ -21,3 +21,10 @@ test "a boulder can't be swapped for another" {
     state.boulders.put(BoulderId(1), helpers.boulder_with([("a1/1", :pale)]))
   })
 }
+
+test "what lamps showed of a boulder is dropped with it" {
+  var state = yard_with([])
+  _ = helpers.play(edit state, "ann", "lamp 1 a1/1")
+  state.remove_piece(helpers.first, BoulderId(1))
+  expect state.notebooks.size() == 0
+}

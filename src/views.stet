@@ -1,13 +1,17 @@
 // The replies to requests that only read.
 import unicode
+import ./ballots
+import ./carvers { Carver }
 import ./drawing
 import ./market { Market, Side }
 import ./pieces { Piece, PieceId }
 import ./players { Name }
 import ./protocol { Query, Verb }
 import ./refusal { Refusal }
+import ./shares
 import ./space { Axis, Region }
 import ./state { State }
+import ./stone { Grain }
 
 const max_orders_shown = 5
 
@@ -16,6 +20,7 @@ pub fn answer(state: State, viewer: Name?, query: Query, beat: Duration) -> Text
   lines = match query {
     :help => in_columns(Verb.all.map(verb => ["{verb.form}", "{verb.summary}"]))
     :me => account(state, viewer else fail Refusal.not_signed_in)
+    :carvers => price_list()
     :yard => yard(state, viewer, beat)
     :look(id) => look(state, viewer, id, beat)
   }
@@ -39,6 +44,21 @@ fn account(state: State, name: Name) -> List<Text> {
 
   if not player.receipts.is_empty() { lines.push("Lately:") }
   lines + player.receipts.map(receipt => "  {receipt}")
+}
+
+fn price_list() -> List<Text> {
+  jades = Grain.all.filter(grain => grain.is_jade())
+  heading: List<Text> = ["carver", "makes", "block"]
+  var rows: List<List<Text>> = [heading + jades.map(grain => "{grain.symbol} {grain.name}")]
+  for carver in Carver.all {
+    about: List<Text> = [carver.title, carver.ware, "{carver.long}x{carver.wide}x{carver.thick}"]
+    rows.push(about + jades.map(grain => "{carver.rate * grain.grade * shares.coins_per_string}"))
+  }
+
+  in_columns(rows) + [
+    "Prices are for each cell. A block has to be all jade, and may lie any way up.",
+    "They take pieces of up to {ballots.bench_size} cells, and each buys at most one block from a piece.",
+  ]
 }
 
 fn yard(state: State, viewer: Name?, beat: Duration) -> List<Text> {

@@ -1,10 +1,12 @@
 // What the yard does by itself. Its time goes by in beats, which stop while the server is down.
 import random
 import ./ballots { Ballot }
+import ./carvers { Sale }
 import ./cuts { Cut }
 import ./drawing
 import ./pieces { Piece, PieceId }
 import ./quarry { Origin }
+import ./shares
 import ./state { State }
 import ./stone { Boulder, Grain }
 
@@ -48,9 +50,19 @@ fn count_down(edit state: State, id: PieceId, piece: Piece, ballot: Ballot) {
       state.pieces.put(id, Piece { ..piece, stage: :sawing(cut, 0) })
       state.news.tell(:everyone, "#{id} goes to the saw, for a cut {cut.label()}.")
     }
-    :carve => {}  // It waits for the carvers.
+    :carve => carve(edit state, id, piece)
   }
 }
+
+fn retire(edit state: State, id: PieceId, piece: Piece) {
+  for order in piece.market.orders {
+    state.notify(order.owner, "#{id} is gone, so your order to {order.terms()} has lapsed.")
+  }
+
+  state.remove_piece(id, piece.boulder)
+}
+
+// ## The saw
 
 fn make_stroke(edit state: State, id: PieceId, piece: Piece, cut: Cut, number: Size) {
   (near, far) = cut.stroke(piece.region, number)
@@ -80,10 +92,34 @@ fn split(edit state: State, id: PieceId, piece: Piece, cut: Cut) {
   retire(edit state, id, piece)
 }
 
-fn retire(edit state: State, id: PieceId, piece: Piece) {
-  for order in piece.market.orders {
-    state.notify(order.owner, "#{id} is gone, so your order to {order.terms()} has lapsed.")
+// ## The carvers
+
+fn carve(edit state: State, id: PieceId, piece: Piece) {
+  edit boulder = state.boulder_to_edit(piece.boulder)
+  sales = carvers.auction(edit boulder, piece.region)
+  details = drawing.layers(boulder.exposed, piece.region) + sales.map(sale => describe(sale))
+  strings = sales.sum(sale => sale.winner.strings)
+  proceeds = strings * shares.coins_per_string
+  state.books.paid_by_carvers += proceeds
+
+  wares = sales.map(sale => sale.winner.carver.ware).join(", ")
+  outcome = if sales.is_empty() { "find nothing to bid for" } else { "pay {proceeds} ({wares})" }
+  state.news.tell(:everyone, "#{id} goes to the carvers, who {outcome}.")
+
+  for payout in piece.market.register.divide(strings) {
+    state.pay_out(payout)
+    :player(name) = payout.holder else continue
+    held = piece.market.register.held_by(payout.holder).with_noun("share", "shares")
+    state.news.tell(:only(name), details.map(line => "  {line}").join("\n"))
+    state.notify(name, "#{id} pays you {payout.coins} for {held}.")
   }
 
-  state.pieces.remove(id)
+  retire(edit state, id, piece)
+}
+
+fn describe(sale: Sale) -> Text {
+  carvers.Bid { carver, block, strings } = sale.winner
+  price = strings * shares.coins_per_string
+  rivals = if sale.bid_count > 1 { "the best of {sale.bid_count} bids" } else { "the only bid" }
+  "{carver.title} takes {block.label()} for a {carver.ware} at {price}, {rivals}."
 }

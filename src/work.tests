@@ -56,3 +56,41 @@ test "a player who sells out loses their vote" {
   _ = play(edit state, "ann", "sell 1 1 at 1")
   expect play(edit state, "bo", "look 1").ends_with("Votes: none\nAs it stands: saw after column d")
 }
+
+test "left to the foreman, a boulder is quartered and carved, and its holders are paid" {
+  var state = yard_with([("a1/1-c2/2", :green), ("d3/4", :pale)])
+  for line in ["buy 1 7 at 300", "lamp 1 a1/1"] { _ = play(edit state, "ann", line) }
+  before = copy state
+
+  pass_beats(edit state, 33)
+  expect state.books.paid_by_carvers == 10_900
+  expect state.player("ann").coins - before.player("ann").coins == 763
+  expect state.books.dealer_profit - before.books.dealer_profit == 10_900 - 763
+  expect state.pieces.size() == 0 and state.boulders.size() == 0
+  expect state.news.since(0, "ann").contains("""
+    * #4 goes to the carvers, who pay 10900 (statue, bead).
+    *     layer 1     layer 2     layer 3     layer 4
+    *     a b c d     a b c d     a b c d     a b c d
+    *   1 O O O .   1 O O O .   1 . . . .   1 . . . .
+    *   2 O O O .   2 O O O .   2 . . . .   2 . . . .
+    *   3 . . . .   3 . . . .   3 . . . .   3 . . . o
+    *   Master Lu takes a1/1-c2/2 for a statue at 10800, the best of 5 bids.
+    *   Little Bao takes d3/4 for a bead at 100, the only bid.
+    * #4 pays you 763 for 7 shares.
+    * #5 goes to the carvers, who find nothing to bid for.
+    """)
+}
+
+test "votes can save a block that the foreman would saw through" {
+  var unattended = yard_with([("a3/1-c4/2", :green)])
+  var attended = copy unattended
+  pass_beats(edit unattended, 33)
+  expect unattended.books.paid_by_carvers == 2 * (2_400 + 300)
+
+  for line in ["buy 1 1 at 300", "saw 1 after column c"] { _ = play(edit attended, "ann", line) }
+  pass_beats(edit attended, 16)
+  expect play(edit attended, "ann", "carve 2") == "You vote to carve."
+  expect play(edit attended, "ann", "carve 3") fails :too_large_to_carve(72)
+  pass_beats(edit attended, 6)
+  expect attended.books.paid_by_carvers == 10_800
+}
