@@ -16,7 +16,7 @@ pub type Request =
   | quit
 
 // A request that only reads.
-pub type Query = help | me | carvers | yard | look(PieceId)
+pub type Query = help | rules | me | top | carvers | yard | look(PieceId)
 
 // A request that changes the game, which only a player can make.
 pub type Action =
@@ -38,7 +38,9 @@ pub table Verb | form: Str                    | summary: Str {
   carve        | "carve PIECE"                | "vote to send a piece to the carvers"
   carvers      | "carvers"                    | "what the carvers want, and what they pay"
   me           | "me"                         | "your coins, shares, orders and receipts"
+  top          | "top"                        | "the ten fullest purses"
   news         | "news on|off"                | "start or stop the news, whose lines begin with *"
+  rules        | "rules"                      | "how the game works"
   help         | "help"                       | "this list"
   quit         | "quit"                       | "leave"
 }
@@ -66,8 +68,10 @@ fn parse_arguments(verb: Verb, arguments: [Str]) -> Request? {
     (:carve, [piece]) => :act(:vote(try parse_piece(piece), :carve))
     (:carvers, []) => :query(:carvers)
     (:me, []) => :query(:me)
+    (:top, []) => :query(:top)
     (:news, ["on"]) => :follow_news(true)
     (:news, ["off"]) => :follow_news(false)
+    (:rules, []) => :query(:rules)
     (:help, []) => :query(:help)
     (:quit, []) => :quit
     else => none

@@ -19,8 +19,15 @@ fn Books.owed_to_players(self) -> i128 { i128(@granted) + @paid_by_carvers - @de
 // What one player's lamp has shown of one boulder.
 data Notebook { chart: Chart }
 
+pub data PlayerIndexes { coins: store.Index<Int> }
+
+pub PlayerIndexes is store.Indexes<Name, Player> {
+  fn add_keys(edit self, _name: Name, player: Player) { @coins.add(player.coins) }
+}
+
 pub type State {
-  pub players: store.Table<Name, Player> = store.Table(max_rows: max_players),
+  pub players: store.Table<Name, Player, store.InMemory, PlayerIndexes> =
+    store.Table(max_rows: max_players),
   pub boulders: store.Table<BoulderId, Boulder> = store.Table(),
   pub pieces: store.Table<PieceId, Piece> = store.Table(),
   notebooks: store.Table<(BoulderId, Name), Notebook> = store.Table(),
@@ -91,14 +98,15 @@ pub fn State.pay_out(edit self, payout: Payout) { @adjust_purse(payout.holder, p
 fn State.adjust_purse(edit self, trader: Trader, change: Int) {
   match trader {
     :dealer => @books.dealer_profit += change
-    :player(name) => @player_to_edit(name).coins += change
+    :player(name) => @update_player(name, player => { player.coins += change })
   }
 }
 
 pub fn State.give_receipt(edit self, name: Name, text: Str) {
-  edit player = @player_to_edit(name)
-  player.receipts.push(text)
-  if player.receipts.size > max_receipts { _ = player.receipts.remove(0) }
+  @update_player(name, player => {
+    player.receipts.push(text)
+    if player.receipts.size > max_receipts { _ = player.receipts.remove(0) }
+  })
 }
 
 // Tells one player now, and keeps a receipt in case they're away.
@@ -107,9 +115,8 @@ pub fn State.notify(edit self, name: Name, text: Str) {
   @give_receipt(name, text)
 }
 
-fn State.player_to_edit(edit self, name: Name) -> edit Player {
-  edit player = @players.get_to_edit(name) else panic("a player is never removed")
-  player
+fn State.update_player(edit self, name: Name, make_edit: fn(edit Player)) {
+  if not @players.update(name, make_edit) { panic("a player is never removed") }
 }
 
 // ## Boulders and pieces

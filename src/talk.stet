@@ -147,6 +147,7 @@ fn Session.join(edit self, name: Name, connection: listener.Connection) -> Text 
   """
     Welcome, {name}. You have {players.starting_coins} coins.
     Keep this line, to come back with: login {name} {key}
+    To begin, try: rules, and then: yard
     """
 }
 

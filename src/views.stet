@@ -1,5 +1,6 @@
 // The replies to requests that only read.
 import unicode
+import ./actions
 import ./ballots
 import ./carvers { Carver }
 import ./drawing
@@ -20,12 +21,41 @@ pub fn answer(state: State, viewer: Name?, query: Query, beat: Duration) -> Text
   lines = match query {
     :help => in_columns(Verb.all.map(verb => ["{verb.form}", "{verb.summary}"]))
     :me => account(state, viewer else fail Refusal.not_signed_in)
+    :rules => [how_to_play()]
+    :top => richest(state)
     :carvers => price_list()
     :yard => yard(state, viewer, beat)
     :look(id) => look(state, viewer, id, beat)
   }
 
   lines.join("\n")
+}
+
+fn how_to_play() -> Text {
+  """
+    Boulders arrive sealed, with straight veins of jade and flat cracks inside.
+    Each has {shares.per_piece} shares, and the dealer starts with them all.
+    1. Look. A lamp costs {actions.lamp_fee}, and only you see what it shows. Light goes further
+       in jade than in rock, and stops at a crack.
+    2. Trade. An order takes the best prices within your limit, and the rest of it
+       waits. You have one order on a piece, so a new one replaces the old.
+    3. Vote. The most shares decide where to saw, or when to carve. If nobody
+       votes, the foreman halves a piece until it fits the carvers' bench.
+    4. Watch the blade. Each stroke shows a line of both faces, and the dealer
+       doesn't think again until the cut is done. Be quicker than he is.
+    5. Collect. Your shares carry over to both halves of a cut, and each pays a
+       hundredth of what the carvers bid for the flawless blocks in its piece.
+    More pieces mean more sales, but a cut through a large block ruins it.
+    """
+}
+
+fn richest(state: State) -> List<Text> {
+  var rows: List<List<Text>> = [["player", "coins"]]
+  for (name, player) in state.players.all_by(it => it.coins).reversed().limit(10).to_list() {
+    rows.push([name, "{player.coins}"])
+  }
+
+  in_columns(rows)
 }
 
 fn account(state: State, name: Name) -> List<Text> {

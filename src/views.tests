@@ -15,3 +15,10 @@ test "a new boulder shows nothing, and then only what has been exposed" {
     """)
   expect answer(state, none, :look(PieceId(2)), 10s) fails :no_such_piece
 }
+
+test "the fullest purse is listed first" {
+  var state = yard_with([])
+  state.pay(:player("ann"), :player("bo"), 5)
+  expect answer(state, none, :top, 10s)
+    == "player  coins\nbo      10005\ncy      10000\nann     9995"
+}
