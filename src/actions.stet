@@ -38,6 +38,7 @@ fn shine_lamp(edit state: State, name: Name, id: PieceId, spot: Cell) -> List<Te
     "You pay {lamp_fee} for oil. The lamp shows {drawing.tally(lit.values())}.",
   ]
   lines.append(drawing.layers(state.chart_for(name, piece.boulder), piece.region))
+  lines.push(drawing.legend())
   lines
 }
 

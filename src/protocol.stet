@@ -30,11 +30,11 @@ pub table Verb | form: Str                    | summary: Str {
   login        | "login NAME KEY"             | "come back as that player"
   yard         | "yard"                       | "list the pieces in the yard"
   look         | "look PIECE"                 | "draw a piece, with its holders, orders and votes"
-  lamp         | "lamp PIECE CELL"            | "shine a lamp in at a surface cell, as in: lamp 1 c4/1"
-  buy          | "buy PIECE COUNT at PRICE"   | "buy shares for at most that each, as in: buy 1 10 at 300"
+  lamp         | "lamp PIECE CELL"            | "shine a lamp in at a surface cell"
+  buy          | "buy PIECE COUNT at PRICE"   | "buy shares for at most that each"
   sell         | "sell PIECE COUNT at PRICE"  | "sell shares for at least that each"
   cancel       | "cancel PIECE"               | "withdraw your waiting order"
-  saw          | "saw PIECE after AXIS PLACE" | "vote for a cut after a column, row or layer: saw 1 after row 3"
+  saw          | "saw PIECE after AXIS PLACE" | "vote for a cut after a column, row or layer"
   carve        | "carve PIECE"                | "vote to send a piece to the carvers"
   carvers      | "carvers"                    | "what the carvers want, and what they pay"
   me           | "me"                         | "your coins, shares, orders and receipts"
@@ -45,12 +45,24 @@ pub table Verb | form: Str                    | summary: Str {
   quit         | "quit"                       | "leave"
 }
 
+fn Verb.usage(self) -> Text {
+  example = match self {
+    :lamp => "lamp 1 c4/1 (column c, row 4, layer 1)"
+    :buy => "buy 1 10 at 300"
+    :sell => "sell 1 10 at 300"
+    :saw => "saw 1 after column d (or: row 3, or: layer 2)"
+    else => return @form
+  }
+
+  "{@form}, as in: {example}"
+}
+
 // Returns none for a blank line.
 pub fn parse(line: [u8]) -> Request? {
   text = line.utf8_lossy().lower_ascii()
   words = text.words().list()
   verb = Verb.from_name(try words.first()) else fail Refusal.unknown_command
-  parse_arguments(verb, words[1..]) else fail Refusal.usage(verb.form)
+  parse_arguments(verb, words[1..]) else fail Refusal.usage(verb.usage())
 }
 
 fn parse_arguments(verb: Verb, arguments: [Str]) -> Request? {

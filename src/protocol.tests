@@ -5,6 +5,7 @@ test "case and spacing don't matter" {
 
 test "a command with the wrong arguments is answered with its form" {
   expect parse("login ann") fails :usage("login NAME KEY")
+  expect parse("buy") fails :usage("buy PIECE COUNT at PRICE, as in: buy 1 10 at 300")
   expect parse("dance") fails :unknown_command
 }
 

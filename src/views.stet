@@ -19,7 +19,7 @@ const max_orders_shown = 5
 // `viewer` is none for a guest. `beat` is how long a beat lasts.
 pub fn answer(state: State, viewer: Name?, query: Query, beat: Duration) -> Text {
   lines = match query {
-    :help => in_columns(Verb.all.map(verb => ["{verb.form}", "{verb.summary}"]))
+    :help => commands()
     :me => account(state, viewer else fail Refusal.not_signed_in)
     :rules => [how_to_play()]
     :top => richest(state)
@@ -29,6 +29,11 @@ pub fn answer(state: State, viewer: Name?, query: Query, beat: Duration) -> Text
   }
 
   lines.join("\n")
+}
+
+fn commands() -> List<Text> {
+  in_columns(Verb.all.map(verb => ["{verb.form}", "{verb.summary}"]))
+    + ["For example:  lamp 1 c4/1    buy 1 10 at 300    saw 1 after column d"]
 }
 
 fn how_to_play() -> Text {

@@ -73,7 +73,7 @@ fn make_stroke(edit state: State, id: PieceId, piece: Piece, cut: Cut, number: S
   progress = "{number + 1}/{cut.stroke_count(piece.region)}"
   faces = "{drawing.strip(chart, near)} | {drawing.strip(chart, far)}"
   cry = sawyers_cry((near.cells() + far.cells()).map(cell => chart[cell]))
-  state.news.tell(:everyone, "#{id} stroke {progress}   {faces}{cry}")
+  state.news.tell(:everyone, "#{id} stroke {progress}   {near.label()} {faces} {far.label()}{cry}")
 }
 
 fn sawyers_cry(grains: [Grain]) -> Str {

@@ -20,12 +20,12 @@ test "the saw follows the vote, and exposes its cut a stroke at a time" {
   pass_beats(edit state, 5)
   expect state.news.since(0, "ann").trim_end() == """
     * #1 goes to the saw, for a cut after column b.
-    * #1 stroke 1/6   .... | ....
-    * #1 stroke 2/6   OO.. | OO..   A streak of green!
-    * #1 stroke 3/6   .... | ...@   IMPERIAL GREEN!
-    * #1 stroke 4/6   //// | ////   The blade grates on a crack.
-    * #1 stroke 5/6   .... | ....
-    * #1 stroke 6/6   .... | ....
+    * #1 stroke 1/6   b1/1-b1/4 .... | .... c1/1-c1/4
+    * #1 stroke 2/6   b2/1-b2/4 OO.. | OO.. c2/1-c2/4   A streak of green!
+    * #1 stroke 3/6   b3/1-b3/4 .... | ...@ c3/1-c3/4   IMPERIAL GREEN!
+    * #1 stroke 4/6   b4/1-b4/4 //// | //// c4/1-c4/4   The blade grates on a crack.
+    * #1 stroke 5/6   b5/1-b5/4 .... | .... c5/1-c5/4
+    * #1 stroke 6/6   b6/1-b6/4 .... | .... c6/1-c6/4
     * #1 falls open into #2 (a1/1-b6/4) and #3 (c1/1-h6/4).
     """
 }
