@@ -85,3 +85,69 @@ test "a guest can't act" {
     expect send("guest", "lamp 1 a1/1").contains("! Sign in first")
   })
 }
+
+// The number that comes just before these words.
+fn number_before(text: Str, words: Str) -> Int {
+  (head, _) = text.cut_text(words)
+  head.words().last()?.to_int() else panic("no number comes before those words")
+}
+
+test "in a rush for one offer, only one buyer gets the shares" {
+  with_server(() => {
+    for name in ["ann", "bo", "cy"] { _ = join(name) }
+    _ = send("ann", "buy 1 5 at 400")
+
+    // This is between the dealer's prices.
+    price = number_before(send("ann", "look 1"), "\nNow:") + 1
+    _ = send("ann", "sell 1 5 at {price}")
+
+    replies =
+      simulate(only: [], () => tasks.map(["bo", "cy"], name => send(name, "buy 1 5 at {price}")))
+    expect replies.count(reply => reply.contains("Your order to buy 5 at {price} waits")) == 1
+    expect send("ann", "").count("buys 5 shares from ann") == 1
+  })
+}
+
+test "a player on two connections can't promise the same coins twice" {
+  with_server(() => {
+    _ = send("again", join("ann"))
+    (bid, lamp) = simulate(
+      only: [],
+      () => tasks.all(() => send("ann", "buy 1 100 at 100"), () => send("again", "lamp 1 a1/1")),
+    )
+    expect bid.contains("! You have only") != lamp.contains("! You have only")
+  })
+}
+
+test "whatever fails, a purchase happens whole or not at all, and a confirmed one is kept" {
+  set_time_limit(120s)
+  with_server(() => {
+    login = join("ann")
+    price = number_before(send("ann", "look 1"), " up\n")
+    reply = simulate(() => send("ann", "buy 1 1 at 400"))
+
+    account = send("again", "{login}\nme")
+    was_saved = account.contains("ann has {10_000 - price} coins.\n#1: 1 share\n")
+    was_dropped = account.contains("ann has 10000 coins.\n") and not account.contains("#1:")
+    expect was_saved or (was_dropped and not reply.contains("ann buys"))
+  })
+}
+
+test "after a power failure in the middle of a cut, the stone is the same and the saw carries on" {
+  with_server(() => {
+    login = join("ann")
+    for line in ["buy 1 3 at 400", "lamp 1 a1/1"] { _ = send("ann", line) }
+    wait(110s)
+    expect send("ann", "").contains("#1 stroke 2/6")
+    before = send("ann", "look 1").lines()
+
+    power_loss()
+    start([])  // The yard begins with a beat, which exposes the third row.
+    _ = send("again", login)
+    after = send("again", "look 1").lines()
+    expect after[..5] == before[..5] and after.has("Now: sawing after column d, 3/6")
+
+    wait(5m)
+    expect send("again", "").count("for 3 shares.") == 4
+  })
+}

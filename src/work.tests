@@ -1,4 +1,6 @@
 import ./helpers { pass_beats, play, yard_with }
+import ./players { Name }
+import ./space { Axis }
 
 test "a boulder arrives at once, and another every 15 beats" {
   var state = State.new()
@@ -93,4 +95,88 @@ test "votes can save a block that the foreman would saw through" {
   expect play(edit attended, "ann", "carve 3") fails :too_large_to_carve(72)
   pass_beats(edit attended, 6)
   expect attended.books.paid_by_carvers == 10_800
+}
+
+// ## Long games
+
+const crowd: List<Name> = ["ann", "bo", "cy", "dee"]
+
+// Prices are near the market's, so that players often trade with each other.
+fn random_command(state: State, edit rng: random.Rng) -> Text {
+  (id, piece) = rng.choice(state.pieces.all().to_list()) else return "yard"
+  price = 1 + (piece.market.best_for(:buy)?.price else 100) * rng.between(80, 120) / 100
+  count = rng.between(1, if rng.chance(0.1) { 100 } else { 8 })
+  axis = Axis.all[rng.below(3)]
+  cells = piece.region.cells()
+  match rng.below(14) {
+    0..=3 => "buy {id} {count} at {price}"
+    4..=6 => "sell {id} {count} at {price}"
+    7..=9 => "saw {id} after {axis.name} {axis.label(rng.below(axis.size))}"
+    10 => "carve {id}"
+    11 => "cancel {id}"
+    12 => "lamp {id} {cells[rng.below(cells.size)].label()}"
+    else => "look {id}"
+  }
+}
+
+fn expect_orders_are_covered(state: State) {
+  var owed = Map<Name, Int>()
+  for piece in state.pieces.all().values() {
+    for order in piece.market.orders {
+      match order.side {
+        :buy => owed.get_or_insert(order.owner, 0) += order.count * order.limit
+        :sell => expect order.count <= piece.market.register.holdings[:player(order.owner)]
+      }
+    }
+  }
+
+  for name, coins in owed { expect coins <= state.player(name).coins }
+}
+
+// Each piece that a beat removes has left two halves with the same owners, or has been paid for.
+fn expect_nothing_is_lost(before: State, after: State) {
+  var due = Map<Name, Int>(), proceeds = 0
+  for (id, gone) in before.pieces.all().to_list() {
+    if after.pieces.has(id) { continue }
+    halves = after.pieces.all()
+      .values()
+      .filter(piece => piece.boulder == gone.boulder and piece.region.overlaps(gone.region))
+    if halves.is_empty() {
+      var boulder = before.boulder(gone.boulder)
+      coins = 100 * carvers.auction(edit boulder, gone.region).sum(sale => sale.winner.strings)
+      proceeds += coins
+      for name in crowd {
+        due.get_or_insert(name, 0) += coins * gone.market.register.held_by(:player(name)) / 100
+      }
+    } else {
+      expect halves.size == 2 and halves.sum(half => half.region.volume()) == gone.region.volume()
+      expect halves.all(half => half.market.register == gone.market.register)
+    }
+  }
+
+  expect after.books.paid_by_carvers - before.books.paid_by_carvers == proceeds
+  for name in crowd {
+    expect after.player(name).coins - before.player(name).coins == (due.get(name) else 0)
+  }
+}
+
+test "in a long game, every order is covered, and every share is carried over or paid" {
+  set_time_limit(120s)
+  var rng = random.new(each(0..8)), state = State.new()
+  for name in crowd { state.join(name, players.hash_key(name)) }
+
+  for _ in 0..150 {
+    before = copy state
+    beat(edit state, rng.next())
+    expect helpers.keeps_rules(before, state) and state.boulders.size() <= 3
+    expect_nothing_is_lost(before, state)
+
+    for name in crowd + crowd {
+      _ = play(edit state, name, random_command(state, edit rng)) catch _ { continue }
+      expect_orders_are_covered(state)
+    }
+  }
+
+  expect state.books.paid_by_carvers > 0
+  expect state.news.since(0, none).contains("shares from ann")
 }
