@@ -1,8 +1,7 @@
 // Makes up what's inside a new boulder.
-import arrays
 import math
 import random { Rng }
-import ./space { Axis, Cell }
+import ./space { Cell }
 import ./stone { Grain, Interior }
 
 // Where a boulder came from, which its skin shows. It has up to `veins` veins and `cracks` cracks.
@@ -66,7 +65,8 @@ fn add_crack(edit interior: Interior, edit rng: Rng) {
 }
 
 fn random_point(edit rng: Rng) -> Vector {
-  arrays.map([Axis.column, Axis.row, Axis.layer], axis => rng.float() * F64(axis.size - 1))
+  corner = space.whole.high
+  [rng.float() * F64(corner.column), rng.float() * F64(corner.row), rng.float() * F64(corner.layer)]
 }
 
 fn random_direction(edit rng: Rng) -> Vector {
