@@ -82,6 +82,15 @@ pub fn Market.place(edit self, order: Order) -> List<Fill> {
     }
   }
 
+  // They gain or give up one share for each fill, and are refused only if they oversell.
+  spec held_before = (old @register).held_by(:player(order.owner))
+
+  claim fails == (order.side is :sell and order.count > held_before)
+  claim if succeeds {
+    @register.held_by(:player(order.owner)) - held_before
+      == if order.side is :buy { result.size } else { -result.size }
+  }
+
   owner = Trader.player(order.owner)
   held = @register.held_by(owner)
   if order.side is :sell and order.count > held { fail Refusal.too_few_shares(held) }
