@@ -6,6 +6,9 @@
   all of them, which also gives a lone player someone to trade with.
 - **Is what a lamp shows private?** It's taken to be, since that gives players a reason to trade.
   What the saw shows is public.
+- **May one person have several players?** Nothing but a limit on joining stops it, so someone could
+  feed one purse from many by lopsided trades. It's also the only way back from a lost key or an
+  empty purse. A ranking that mattered would need invitations.
 
 ## Rules that must always hold
 1. What's inside a boulder never changes after it arrives.
@@ -17,3 +20,51 @@
 5. Payouts add up to exactly what the carvers paid, and every share gets the same.
 6. Trading never makes or loses a coin or a share, and I never trade at a worse price than I named.
 7. Nobody else can spend my coins, and what the yard has confirmed survives a crash.
+
+## Other rules
+The `rules` and `carvers` commands give the main ones. These are the details.
+
+### Stone
+- A boulder is 8 by 6 by 4 cells. One arrives every 15 beats, but waits while three are in the yard.
+- The yard runs whether or not anyone is connected. It pauses while the server is down, and takes a
+  beat as soon as it starts.
+- A lamp costs 100 coins, and works on any surface cell of a piece, even during a cut. Its light
+  reaches one cell past rock and up to three through jade, and never passes a crack or a finished cut.
+- A cut wastes no stone, and has to leave both halves at least 2 cells thick. The piece falls open
+  one beat after the last stroke. Its halves get new numbers, and keep the boulder's coordinates.
+
+### Votes
+- A vote lasts 9 beats on a new boulder, and 6 on a half. Only holders vote, and the dealer doesn't.
+- A vote weighs what its voter holds at the close, and is dropped if they sell out. A tie goes to the
+  choice with the oldest standing vote, and voting again makes yours the newest.
+- With no votes, the foreman carves a piece of up to 72 cells, which is the most that the carvers
+  take. He saws a larger one across the middle of its longest side.
+
+### Trading
+- A player starts with 10,000 coins. A price is 1 to 1,000,000 coins for a share.
+- A player has one order on a piece, and a new one replaces it. It lapses when the piece falls open
+  or is carved.
+- To bid, you need free coins for the whole order at its limit. Those behind a waiting bid can't be
+  spent on anything else. You can't sell shares that you don't hold.
+- A trade is at the waiting side's price. The best price goes first, then the oldest order, and then
+  the dealer. A piece keeps its 100 best bids, and whoever's is dropped is told.
+- The dealer appraises a piece once, from its skin and its exposed cells. He asks 90% to 120% of
+  that as his stock runs down, buys any number at 75%, and collects the payout on what he holds.
+
+### Carvers
+- They inspect the whole piece, and bid in rounds. The highest bid takes its block, and the others
+  bid again for what's left. Each buys at most one block from a piece. A tie goes to the one listed
+  first. Unsold stone is thrown away.
+- Their bids are whole hundreds, so a payout is never rounded.
+- Everyone hears the total. The piece's holders also see its interior and each winning bid.
+
+### Connections
+- Case doesn't matter. A name is 1 to 16 ASCII letters or digits, other than "dealer".
+- A guest can look but not act, and is disconnected after a wrong key, a word that isn't a command,
+  or 10 silent minutes. Anyone is disconnected after a line of over 1,024 bytes, or after stalling
+  for 2 minutes partway through sending one.
+- News starts when you sign in. A client that falls 5,000 items behind is told that it missed some.
+  `me` shows your last 10 receipts.
+- `top` counts coins, and not shares.
+- An address may try to join 200 times at once, and then once a minute. A player may act 100 times
+  at once, and then 5 times a second. The yard has room for 100,000 players.
