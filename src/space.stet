@@ -88,11 +88,7 @@ pub fn Region.cells(self) -> List<Cell> {
 
   var cells = List<Cell>()
   for layer in @low.layer..@high.layer + 1 {
-    invariant @is_listed_up_to(cells, layer, 0, 0)
-
     for row in @low.row..@high.row + 1 {
-      invariant @is_listed_up_to(cells, layer, row, 0)
-
       for column in @low.column..@high.column + 1 {
         invariant @is_listed_up_to(cells, layer, row, column)
 
