@@ -43,12 +43,7 @@ fn shine_lamp(edit state: State, name: Name, id: PieceId, spot: Cell) -> List<Te
 }
 
 fn cast_vote(edit state: State, id: PieceId, vote: Vote) -> List<Text> {
-  edit piece = state.piece_to_edit(id)
-  match edit piece.stage {
-    :voting(ballot) => ballot.cast(vote, piece.region, piece.market.register)
-    :sawing(_, _) => fail Refusal.voting_closed
-  }
-
+  state.piece_to_edit(id).cast(vote)
   state.news.tell(:all_but(vote.voter), "#{id} {vote.voter} votes to {vote.choice.label()}.")
   ["You vote to {vote.choice.label()}."]
 }
@@ -70,7 +65,7 @@ fn place_order(edit state: State, id: PieceId, order: Order) -> List<Text> {
     lines.push(settle(edit state, id, order, party, theirs))
   }
 
-  if state.piece_to_edit(id).market.drop_spare_bid() is some(spare) {
+  if state.piece_to_edit(id).drop_spare_bid() is some(spare) {
     notice = "#{id} has too many bids, so your order to {spare.terms()} is dropped."
     if spare.owner == order.owner { lines.push(notice) } else { state.notify(spare.owner, notice) }
   }
@@ -103,6 +98,6 @@ fn settle(edit state: State, id: PieceId, order: Order, party: Trader, fills: [F
 fn cancel_order(edit state: State, name: Name, id: PieceId) -> List<Text> {
   edit piece = state.piece_to_edit(id)
   order = piece.market.order_of(name) else fail Refusal.no_order
-  piece.market.cancel(name)
+  piece.cancel(name)
   ["Your order to {order.terms()} is withdrawn."]
 }

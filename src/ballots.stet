@@ -15,6 +15,11 @@ pub fn Choice.label(self) -> Text {
 }
 
 pub fn Choice.refusal(self, piece: Region) -> Refusal? {
+  claim (result is none) == match self {
+    :saw(cut) => piece.low.along(cut.axis) < cut.after < piece.high.along(cut.axis) - 1
+    :carve => piece.volume() <= 72
+  }
+
   match self {
     :saw(cut) => if cut.fits(piece) { none } else { :bad_cut }
     :carve => if piece.volume() <= bench_size { none } else { :too_large_to_carve(bench_size) }
@@ -36,8 +41,24 @@ pub data Vote { voter: Name, choice: Choice }
 // `votes` has the oldest first, and at most one for each player.
 pub data Ballot { beats_left: Size, votes: List<Vote> = [] }
 
+pub fn Ballot.is_legal_for(self, piece: Region) -> Bool {
+  @votes.all(vote => vote.choice.refusal(piece) is none)
+}
+
+// The shares that are behind a choice.
+spec fn support(votes: [Vote], choice: Choice, register: Register) -> Int {
+  votes.sum(vote => if vote.choice == choice { register.held_by(:player(vote.voter)) } else { 0 })
+}
+
 // Replaces the voter's earlier vote.
 pub fn Ballot.cast(edit self, vote: Vote, piece: Region, register: Register) {
+  // Any holder can vote for anything legal, and nobody else can.
+  claim succeeds
+    == (register.held_by(:player(vote.voter)) > 0 and vote.choice.refusal(piece) is none)
+  claim if succeeds {
+    @votes == (old @votes).filter(earlier => earlier.voter != vote.voter) + [vote]
+  }
+
   if register.held_by(:player(vote.voter)) == 0 { fail Refusal.too_few_shares(0) }
   if vote.choice.refusal(piece) is some(reason) { fail reason }
   @votes.retain(earlier => earlier.voter != vote.voter)
@@ -51,8 +72,22 @@ pub fn Ballot.drop_former_holders(edit self, register: Register) {
 // The shares behind each choice, in the order of their oldest votes. A vote weighs what its voter
 // holds now, so a share can't be voted, sold and voted again.
 pub fn Ballot.tally(self, register: Register) -> Map<Choice, Int> {
+  claim every choice: Choice {
+    result.has(choice) == @votes.any(vote => vote.choice == choice)
+  }
+
+  claim every choice, count in result { count == support(@votes, choice, register) }
+
   var tally = Map<Choice, Int>()
-  for vote in @votes {
+  for done, vote in @votes {
+    invariant every choice: Choice {
+      tally.has(choice) == @votes[..done].any(earlier => earlier.choice == choice)
+    }
+
+    invariant every choice: Choice {
+      (tally.get(choice) else 0) == support(@votes[..done], choice, register)
+    }
+
     tally.get_or_insert(vote.choice, 0) += register.held_by(:player(vote.voter))
   }
 
@@ -60,6 +95,14 @@ pub fn Ballot.tally(self, register: Register) -> Map<Choice, Int> {
 }
 
 pub fn Ballot.outcome(self, piece: Region, register: Register) -> Choice {
+  claim if @is_legal_for(piece) { result.refusal(piece) is none }
+
+  // The winner is something that was voted for, and nothing has more shares behind it.
+  claim @votes.is_empty() or @votes.any(vote => vote.choice == result)
+  claim every vote in @votes {
+    support(@votes, vote.choice, register) <= support(@votes, result, register)
+  }
+
   tally = @tally(register).entry_list()
   tally.max_by(entry => entry.value)?.key else foremans_choice(piece)
 }

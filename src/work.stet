@@ -1,6 +1,5 @@
 // What the yard does by itself. Its time goes by in beats, which stop while the server is down.
 import random
-import ./ballots { Ballot }
 import ./carvers { Sale }
 import ./cuts { Cut }
 import ./drawing
@@ -17,7 +16,7 @@ const beats_between_arrivals = 15
 pub fn beat(edit state: State, seed: u64) {
   for (id, piece) in state.pieces.all().to_list() {
     match piece.stage {
-      :voting(ballot) => count_down(edit state, id, piece, ballot)
+      :voting(_) => count_down(edit state, id, piece)
       :sawing(cut, strokes_done) if strokes_done < cut.stroke_count(piece.region) =>
         make_stroke(edit state, id, piece, cut, strokes_done)
       :sawing(cut, _) => split(edit state, id, piece, cut)
@@ -39,18 +38,13 @@ fn receive_boulder(edit state: State, seed: u64) {
   state.news.tell(:everyone, "#{id} arrives, a {origin.name} boulder: {origin.reputation()}.")
 }
 
-fn count_down(edit state: State, id: PieceId, piece: Piece, ballot: Ballot) {
-  if ballot.beats_left > 1 {
-    later = Ballot { ..ballot, beats_left: ballot.beats_left - 1 }
-    return state.pieces.put(id, Piece { ..piece, stage: :voting(later) })
-  }
+fn count_down(edit state: State, id: PieceId, take piece: Piece) {
+  winner = piece.count_down()
+  if winner is some(:carve) { return carve(edit state, id, piece) }
 
-  match ballot.outcome(piece.region, piece.market.register) {
-    :saw(cut) => {
-      state.pieces.put(id, Piece { ..piece, stage: :sawing(cut, 0) })
-      state.news.tell(:everyone, "#{id} goes to the saw, for a cut {cut.label()}.")
-    }
-    :carve => carve(edit state, id, piece)
+  state.pieces.put(id, piece)
+  if winner is some(:saw(cut)) {
+    state.news.tell(:everyone, "#{id} goes to the saw, for a cut {cut.label()}.")
   }
 }
 
@@ -64,10 +58,11 @@ fn retire(edit state: State, id: PieceId, piece: Piece) {
 
 // ## The saw
 
-fn make_stroke(edit state: State, id: PieceId, piece: Piece, cut: Cut, number: Size) {
+fn make_stroke(edit state: State, id: PieceId, take piece: Piece, cut: Cut, number: Size) {
   (near, far) = cut.stroke(piece.region, number)
   for side in [near, far] { state.boulder_to_edit(piece.boulder).expose(side) }
-  state.pieces.put(id, Piece { ..piece, stage: :sawing(cut, number + 1) })
+  piece.count_stroke()
+  state.pieces.put(id, piece)
 
   chart = state.boulder(piece.boulder).exposed
   progress = "{number + 1}/{cut.stroke_count(piece.region)}"

@@ -59,6 +59,15 @@ test "a player who sells out loses their vote" {
   expect play(edit state, "bo", "look 1").ends_with("Votes: none\nAs it stands: saw after column d")
 }
 
+test "a vote on the whole isn't carried over to a half that it wouldn't fit" {
+  var state = yard_with([])
+  for line in ["buy 1 1 at 300", "saw 1 after column b"] { _ = play(edit state, "ann", line) }
+
+  pass_beats(edit state, 16)
+  expect play(edit state, "ann", "look 2").ends_with("Votes: none\nAs it stands: carve")
+  expect play(edit state, "ann", "saw {each(2, 3)} after column b") fails :bad_cut
+}
+
 test "left to the foreman, a boulder is quartered and carved, and its holders are paid" {
   var state = yard_with([("a1/1-c2/2", :green), ("d3/4", :pale)])
   for line in ["buy 1 7 at 300", "lamp 1 a1/1"] { _ = play(edit state, "ann", line) }
