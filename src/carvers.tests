@@ -1,5 +1,5 @@
 import ./helpers { boulder_with, region }
-import ./stone { Grain }
+import ./stone { Chart, Grain }
 
 fn sold(piece: Str, patches: [(Str, Grain)]) -> Text {
   var boulder = boulder_with(patches)

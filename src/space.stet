@@ -85,6 +85,9 @@ pub fn Region.contains(self, cell: Cell) -> Bool {
 // In reading order, a layer at a time.
 pub fn Region.cells(self) -> List<Cell> {
   claim every cell: Cell { result.has(cell) == @contains(cell) }
+  claim every i in 0..result.size {
+    every j in 0..i { result[i] != result[j] }
+  }
 
   var cells = List<Cell>()
   for layer in @low.layer..@high.layer + 1 {
@@ -135,6 +138,18 @@ pub fn Region.has_on_surface(self, cell: Cell) -> Bool {
 
 pub fn Region.overlaps(self, other: Region) -> Bool {
   claim result or every cell: Cell { not (@contains(cell) and other.contains(cell)) }
+  claim if result {
+    any cell: Cell { @contains(cell) and other.contains(cell) }
+  }
+
+  spec corner = Cell {
+    column: max(@low.column, other.low.column),
+    row: max(@low.row, other.low.row),
+    layer: max(@low.layer, other.low.layer),
+  }
+
+  prove (@contains(corner) and other.contains(corner))
+    == any cell: Cell { @contains(cell) and other.contains(cell) }
 
   @low.column <= other.high.column
     and other.low.column <= @high.column
@@ -148,8 +163,17 @@ pub fn Region.overlaps(self, other: Region) -> Bool {
 pub data Extent { columns: Int, rows: Int, layers: Int }
   where @columns >= 1 and @rows >= 1 and @layers >= 1
 
+pub spec fn Region.extent(self) -> Extent {
+  Extent { columns: @length(:column), rows: @length(:row), layers: @length(:layer) }
+}
+
 // The box that starts at `low`, or none if it would stick out of this region.
 pub fn Region.box_at(self, low: Cell, extent: Extent) -> Region? {
+  claim every box: Region {
+    (result == box)
+      == (box.low == low and box.extent() == extent and @contains(low) and @contains(box.high))
+  }
+
   high = Cell {
     column: try Column.of(low.column + extent.columns - 1),
     row: try Row.of(low.row + extent.rows - 1),

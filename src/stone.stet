@@ -48,11 +48,19 @@ pub fn Boulder.new(interior: Interior) -> Boulder {
 // What's really there. Only claims can ask.
 pub spec fn Boulder.true_grain(self, cell: Cell) -> Grain { @interior.at(cell) }
 
+pub spec fn Boulder.shows(self, region: Region) -> Bool {
+  every cell: Cell {
+    if region.contains(cell) { @exposed.get(cell) == @true_grain(cell) }
+  }
+}
+
 pub fn Boulder.has_same_interior(self, other: Boulder) -> Bool { @interior == other.interior }
 
 // Shows a region to everyone.
 pub fn Boulder.expose(edit self, region: Region) {
-  claim every cell, _ in @exposed { region.contains(cell) or (old @exposed).has(cell) }
+  claim every cell: Cell {
+    @exposed.has(cell) == (region.contains(cell) or (old @exposed).has(cell))
+  }
 
   for cell in region.cells() { @exposed[cell] = @interior.at(cell) }
 }
