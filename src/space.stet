@@ -47,6 +47,11 @@ pub fn Cell.along(self, axis: Axis) -> Int {
   }
 }
 
+// How many faces lie between two cells, by the shortest way.
+pub spec fn Cell.steps_to(self, other: Cell) -> Int {
+  (@column - other.column).abs() + (@row - other.row).abs() + (@layer - other.layer).abs()
+}
+
 fn Cell.moved_to(self, axis: Axis, position: Int) -> Cell {
   require 0 <= position < axis.size
 
@@ -122,8 +127,23 @@ pub fn Region.slice(self, axis: Axis, first: Int, last: Int) -> Region {
 
 // The cells of this region that share a face with `cell`.
 pub fn Region.neighbors(self, cell: Cell) -> List<Cell> {
+  claim if @contains(cell) {
+    every other: Cell {
+      result.has(other) == (@contains(other) and cell.steps_to(other) == 1)
+    }
+  }
+
   var neighbors = List<Cell>()
-  for axis in Axis.all {
+  for done, axis in Axis.all {
+    invariant if @contains(cell) {
+      every other: Cell {
+        neighbors.has(other)
+          == (@contains(other)
+            and cell.steps_to(other) == 1
+            and Axis.all[..done].any(earlier => cell.along(earlier) != other.along(earlier)))
+      }
+    }
+
     position = cell.along(axis)
     if position > @low.along(axis) { neighbors.push(cell.moved_to(axis, position - 1)) }
     if position < @high.along(axis) { neighbors.push(cell.moved_to(axis, position + 1)) }

@@ -65,20 +65,142 @@ pub fn Boulder.expose(edit self, region: Region) {
   for cell in region.cells() { @exposed[cell] = @interior.at(cell) }
 }
 
-// What a lamp shows when it's held to `spot` on a piece. Its light stays inside that piece.
+// Whether light that enters the cell `from` with this strength gets as far as `to`.
+pub spec fn Boulder.carries_light(
+  self,
+  piece: Region,
+  from: Cell,
+  strength: Int,
+  to: Cell,
+) -> Bool {
+  decreases strength
+
+  left = strength - @true_grain(from).opacity
+  from == to
+    or (left > 0 and any next: Cell {
+      piece.contains(next) and from.steps_to(next) == 1 and @carries_light(piece, next, left, to)
+    })
+}
+
+// What a lamp shows when it's held to `spot` on a piece.
 pub fn Boulder.shine(self, piece: Region, spot: Cell) -> Chart {
   require piece.has_on_surface(spot)
 
+  // It shows what's really in the cells that its light gets to, and no others.
   claim every cell, grain in result { grain == @true_grain(cell) }
+  claim every cell: Cell {
+    result.has(cell) == @carries_light(piece, spot, lamp_strength, cell)
+  }
 
+  // It never shows another piece, or stone that's far away, or what lies only beyond a crack.
+  claim every cell, _ in result { piece.contains(cell) and spot.steps_to(cell) <= 3 }
+  claim every cell, _ in result {
+    cell == spot or any beside: Cell {
+      result.has(beside) and beside.steps_to(cell) == 1 and @true_grain(beside) is not :crack
+    }
+  }
+
+  proof light_stays_close(self, piece, spot, lamp_strength)
   var lit = Chart(), rays: List<(Cell, Int)> = [(spot, lamp_strength)]
   while rays.pop() is some((cell, strength)) {
+    invariant every (from, _) in rays { piece.contains(from) }
+    invariant every to: Cell {
+      @carries_light(piece, spot, lamp_strength, to)
+        == (lit.has(to) or any (from, left) in rays { @carries_light(piece, from, left, to) })
+    }
+
     grain = @interior.at(cell)
     lit[cell] = grain
     if strength > grain.opacity {
-      for neighbor in piece.neighbors(cell) { rays.push((neighbor, strength - grain.opacity)) }
+      rays.append(piece.neighbors(cell).map(neighbor => (neighbor, strength - grain.opacity)))
     }
   }
 
   lit
+}
+
+// Which cells a lamp reaches says nothing about those that it doesn't.
+pub proof fn lamp_tells_only_of_lit_cells(a: Boulder, b: Boulder, piece: Region, spot: Cell) {
+  require piece.has_on_surface(spot)
+  require every cell, grain in a.shine(piece, spot) { b.true_grain(cell) == grain }
+
+  claim a.shine(piece, spot) == b.shine(piece, spot)
+
+  light_goes_alike(a, b, piece, spot, lamp_strength)
+}
+
+proof fn light_goes_alike(a: Boulder, b: Boulder, piece: Region, from: Cell, strength: Int) {
+  require every cell: Cell {
+    if a.carries_light(piece, from, strength, cell) { a.true_grain(cell) == b.true_grain(cell) }
+  }
+
+  decreases strength
+
+  claim every to: Cell {
+    a.carries_light(piece, from, strength, to) == b.carries_light(piece, from, strength, to)
+  }
+
+  prove a.carries_light(piece, from, strength, from)
+
+  left = strength - a.true_grain(from).opacity
+  if left > 0 {
+    prove every next: Cell {
+      if piece.contains(next) and from.steps_to(next) == 1 {
+        every to: Cell {
+          a.carries_light(piece, next, left, to) == b.carries_light(piece, next, left, to)
+        }
+      }
+    } by {
+      light_goes_alike(a, b, piece, next, left)
+    }
+  }
+}
+
+proof fn light_stays_close(boulder: Boulder, piece: Region, from: Cell, strength: Int) {
+  require piece.contains(from), 1 <= strength <= lamp_strength
+  decreases strength
+
+  claim every to: Cell {
+    if boulder.carries_light(piece, from, strength, to) {
+      piece.contains(to) and from.steps_to(to) < strength
+    }
+  }
+
+  claim every to: Cell {
+    if to != from and boulder.carries_light(piece, from, strength, to) {
+      any beside: Cell {
+        boulder.carries_light(piece, from, strength, beside)
+          and beside.steps_to(to) == 1
+          and boulder.true_grain(beside) is not :crack
+      }
+    }
+  }
+
+  prove boulder.carries_light(piece, from, strength, from)
+
+  left = strength - boulder.true_grain(from).opacity
+  prove every to: Cell {
+    if to != from and boulder.carries_light(piece, from, strength, to) {
+      piece.contains(to) and from.steps_to(to) < strength and any beside: Cell {
+        boulder.carries_light(piece, from, strength, beside)
+          and beside.steps_to(to) == 1
+          and boulder.true_grain(beside) is not :crack
+      }
+    }
+  } by {
+    prove every next: Cell {
+      if left > 0
+          and piece.contains(next)
+          and from.steps_to(next) == 1
+          and boulder.carries_light(piece, next, left, to) {
+        piece.contains(to) and from.steps_to(to) < strength and any beside: Cell {
+          boulder.carries_light(piece, from, strength, beside)
+            and beside.steps_to(to) == 1
+            and boulder.true_grain(beside) is not :crack
+        }
+      }
+    } by {
+      light_stays_close(boulder, piece, next, left)
+    }
+  }
 }
