@@ -26,6 +26,8 @@ The `rules` and `carvers` commands give the main ones. These are the details.
 
 ### Stone
 - A boulder is 8 by 6 by 4 cells. One arrives every 15 beats, but waits while three are in the yard.
+- A crack is a flat disk, 2 to 4 cells in radius. It spoils the cells that lie in it, and the nearer
+  of any two neighbors that it passes between.
 - The yard runs whether or not anyone is connected. It pauses while the server is down, and takes a
   beat as soon as it starts.
 - A lamp costs 100 coins, and works on any surface cell of a piece, even during a cut. Its light

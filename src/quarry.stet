@@ -25,9 +25,12 @@ pub fn Origin.reputation(self) -> Str {
 type Vector = [F64; 3]
 
 pub fn dig(origin: Origin, edit rng: Rng) -> Interior {
+  // A vein would fill in a crack that was there before it.
+  claim before add_vein(_, _, _) { not add_crack called }
+
   var interior = Interior.of_rock()
   for _ in 0..rng.between(1, origin.veins) { add_vein(edit interior, origin, edit rng) }
-  for _ in 0..rng.between(1, origin.cracks) { add_crack(edit interior, edit rng) }
+  for _ in 0..rng.between(1, origin.cracks) { add_crack(edit interior, random_crack(edit rng)) }
 
   interior
 }
@@ -49,20 +52,70 @@ fn add_vein(edit interior: Interior, origin: Origin, edit rng: Rng) {
   }
 }
 
-// A crack is a flat disk. It's just thick enough that no two cells which share a face can lie on
-// opposite sides of it, so any block that crosses it holds one of its cells.
-fn add_crack(edit interior: Interior, edit rng: Rng) {
+// A flat disk. `normal` is the direction that it faces.
+data Crack { center: Vector, normal: Vector, radius: F64 }
+
+fn random_crack(edit rng: Rng) -> Crack {
   center = random_point(edit rng)
   normal = random_direction(edit rng)
-  radius = 2.0 + 2.0 * rng.float()
-  half_thickness = max(normal[0].abs(), max(normal[1].abs(), normal[2].abs())) / 2.0
-  for cell in space.whole.cells() {
-    offset = offset_from(center, cell)
-    if dot(offset, normal).abs() <= half_thickness and dot(offset, offset) <= radius.powi(2) {
-      interior.set(cell, :crack)
+  Crack { center, normal, radius: 2.0 + 2.0 * rng.float() }
+}
+
+fn add_crack(edit interior: Interior, crack: Crack) {
+  // No block can cross the crack without holding a cracked cell.
+  claim every below: Cell {
+    every above: Cell {
+      if below.steps_to(above) == 1 and crack.passes_between(below, above) {
+        interior.at(below) is :crack or interior.at(above) is :crack
+      }
     }
   }
+
+  // It mends no earlier crack.
+  claim every cell: Cell {
+    interior.at(cell) is :crack or interior.at(cell) == (old interior).at(cell)
+  }
+
+  cells = space.whole.cells()
+  for done, cell in cells {
+    invariant every earlier in cells[..done] {
+      not crack.spoils(earlier) or interior.at(earlier) is :crack
+    }
+
+    if crack.spoils(cell) { interior.set(cell, :crack) }
+  }
 }
+
+// A crack spoils the cells that lie in it, and the nearer of any two that it passes between. At its
+// rim, that one may lie just outside it.
+fn Crack.spoils(self, cell: Cell) -> Bool {
+  offset = offset_from(@center, cell)
+  half_thickness = max(@normal[0].abs(), max(@normal[1].abs(), @normal[2].abs())) / 2.0
+  distance = @height_of(cell).abs()
+  if distance <= half_thickness and dot(offset, offset) <= @radius.powi(2) { return true }
+
+  space.whole.neighbors(cell).any(other => {
+    distance <= @height_of(other).abs()
+      and (@passes_between(cell, other) or @passes_between(other, cell))
+  })
+}
+
+// Whether the line from the middle of one cell up to the middle of another goes through the disk.
+fn Crack.passes_between(self, below: Cell, above: Cell) -> Bool {
+  (low, high) = (@height_of(below), @height_of(above))
+  if not (low <= 0.0 and high > 0.0) { return false }
+
+  (from, to) = (offset_from(@center, below), offset_from(@center, above))
+  part = low / (low - high)
+  crossing = [
+    from[0] + part * (to[0] - from[0]),
+    from[1] + part * (to[1] - from[1]),
+    from[2] + part * (to[2] - from[2]),
+  ]
+  dot(crossing, crossing) <= @radius.powi(2)
+}
+
+fn Crack.height_of(self, cell: Cell) -> F64 { dot(offset_from(@center, cell), @normal) }
 
 fn random_point(edit rng: Rng) -> Vector {
   corner = space.whole.high
