@@ -8,5 +8,7 @@ limits src/main.stet
 
   // These are the only ways to see inside a boulder.
   only src/actions may use src/stone.Boulder.shine
-  only src/work, src/carvers may use src/stone.Boulder.expose
+  only src/work may use src/stone.Boulder.expose
+  only src/work, src/carvers may use src/stone.Boulder.inspect
   only src/work may use src/carvers.auction
+  only src/state may use src/stone.Boulder.has_same_interior

@@ -1,6 +1,6 @@
 // The carvers, and the auction in which they buy blocks out of a piece.
 import ./space { Cell, Extent, Region }
-import ./stone { Boulder }
+import ./stone { Boulder, Chart }
 
 // Each carver wants a block of one shape, turned any way. They bid `rate` strings of coins for each
 // point of grade in it.
@@ -29,31 +29,25 @@ spec fn are_apart(a: Region, b: Region) -> Bool {
   every cell: Cell { not (a.contains(cell) and b.contains(cell)) }
 }
 
-// A block of the carver's shape that's inside the piece, really is all jade, and hasn't been sold.
-spec fn can_buy(
-  carver: Carver,
-  block: Region,
-  boulder: Boulder,
-  piece: Region,
-  sold: [Sale],
-) -> Bool {
+// A block of the carver's shape that's inside the piece, is all jade, and hasn't been sold.
+spec fn can_buy(carver: Carver, block: Region, chart: Chart, piece: Region, sold: [Sale]) -> Bool {
   has_shape(block, carver)
     and (every cell: Cell {
       if block.contains(cell) {
-        piece.contains(cell) and boulder.true_grain(cell) is :pale | :green | :imperial
+        piece.contains(cell) and chart.get(cell) is some(:pale | :green | :imperial)
       }
     })
     and every sale in sold { are_apart(block, sale.winner.block) }
 }
 
-spec fn true_grade(block: Region, boulder: Boulder) -> Int {
-  block.cells().sum(cell => boulder.true_grain(cell).grade)
+spec fn grade_of(block: Region, chart: Chart) -> Int {
+  block.cells().sum(cell => chart.get(cell)?.grade else 0)
 }
 
-// The bid is for a block that its carver can buy, at their rate for what's really in it.
-spec fn is_sound(bid: Bid, boulder: Boulder, piece: Region, sold: [Sale]) -> Bool {
-  can_buy(bid.carver, bid.block, boulder, piece, sold)
-    and bid.strings == bid.carver.rate * true_grade(bid.block, boulder)
+// The bid is for a block that its carver can buy, at their rate for what's in it.
+spec fn is_sound(bid: Bid, chart: Chart, piece: Region, sold: [Sale]) -> Bool {
+  can_buy(bid.carver, bid.block, chart, piece, sold)
+    and bid.strings == bid.carver.rate * grade_of(bid.block, chart)
 }
 
 spec fn has_bought(carver: Carver, sold: [Sale]) -> Bool {
@@ -61,35 +55,41 @@ spec fn has_bought(carver: Carver, sold: [Sale]) -> Bool {
 }
 
 // The bid is sound, and nobody who has yet to buy would pay more for any block that's left.
-spec fn wins_round(bid: Bid, boulder: Boulder, piece: Region, sold: [Sale]) -> Bool {
-  is_sound(bid, boulder, piece, sold)
-    and not has_bought(bid.carver, sold)
-    and every carver: Carver {
-      every block: Region {
-        if not has_bought(carver, sold) and can_buy(carver, block, boulder, piece, sold) {
-          carver.rate * true_grade(block, boulder) <= bid.strings
-        }
-      }
-    }
-}
-
-spec fn is_sold_out(boulder: Boulder, piece: Region, sold: [Sale]) -> Bool {
-  every carver: Carver {
+spec fn wins_round(bid: Bid, chart: Chart, piece: Region, sold: [Sale]) -> Bool {
+  is_sound(bid, chart, piece, sold) and not has_bought(bid.carver, sold) and every carver: Carver {
     every block: Region {
-      has_bought(carver, sold) or not can_buy(carver, block, boulder, piece, sold)
+      if not has_bought(carver, sold) and can_buy(carver, block, chart, piece, sold) {
+        carver.rate * grade_of(block, chart) <= bid.strings
+      }
     }
   }
 }
 
+spec fn is_sold_out(chart: Chart, piece: Region, sold: [Sale]) -> Bool {
+  every carver: Carver {
+    every block: Region {
+      has_bought(carver, sold) or not can_buy(carver, block, chart, piece, sold)
+    }
+  }
+}
+
+spec fn is_fair(sales: [Sale], chart: Chart, piece: Region) -> Bool {
+  is_sold_out(chart, piece, sales)
+    and every i in 0..sales.size { wins_round(sales[i].winner, chart, piece, sales[..i]) }
+}
+
+// What the carvers pay for a piece, in strings.
+pub fn proceeds(sales: [Sale]) -> Size { sales.sum(sale => sale.winner.strings) }
+
 // The carvers inspect the whole piece, and then bid in rounds. In each round, everyone who has yet
 // to buy bids for their best block in the stone that's left, and the highest bid wins.
-pub fn auction(edit boulder: Boulder, piece: Region) -> List<Sale> {
+pub fn auction(boulder: Boulder, piece: Region) -> List<Sale> {
   // A carver pays only for a block of their shape that's inside the piece, and really is all jade.
   claim every sale in result { has_shape(sale.winner.block, sale.winner.carver) }
   claim every sale in result {
     every cell: Cell {
       if sale.winner.block.contains(cell) {
-        piece.contains(cell) and (old boulder).true_grain(cell) is :pale | :green | :imperial
+        piece.contains(cell) and boulder.true_grain(cell) is :pale | :green | :imperial
       }
     }
   }
@@ -100,9 +100,7 @@ pub fn auction(edit boulder: Boulder, piece: Region) -> List<Sale> {
   }
 
   // Each round fetches the best price that there is, and they go on while anyone can buy.
-  claim boulder.has_same_interior(old boulder)
-  claim every i in 0..result.size { wins_round(result[i].winner, boulder, piece, result[..i]) }
-  claim is_sold_out(boulder, piece, result)
+  claim is_fair(result, boulder.inspect(piece), piece)
 
   // So the shareholders get nothing only if there's no jade at all.
   claim if result.is_empty() {
@@ -111,71 +109,74 @@ pub fn auction(edit boulder: Boulder, piece: Region) -> List<Sale> {
     }
   }
 
-  boulder.expose(piece)
-  var sales = List<Sale>()
-  while next_sale(boulder, piece, sales) is some(sale) {
-    invariant every i in 0..sales.size { wins_round(sales[i].winner, boulder, piece, sales[..i]) }
-
-    sales.push(sale)
-  }
-
+  chart = boulder.inspect(piece)
+  sales = hold_rounds(chart, piece)
   prove every cell: Cell {
     has_bought(:bao, sales)
-      or not can_buy(:bao, Region { low: cell, high: cell }, boulder, piece, sales)
+      or not can_buy(:bao, Region { low: cell, high: cell }, chart, piece, sales)
   }
 
   sales
 }
 
-fn next_sale(boulder: Boulder, piece: Region, sold: [Sale]) -> Sale? {
-  proved require boulder.shows(piece)
+fn hold_rounds(chart: Chart, piece: Region) -> List<Sale> {
+  claim is_fair(result, chart, piece)
 
-  claim if result is some(sale) { wins_round(sale.winner, boulder, piece, sold) }
-  claim if result is none { is_sold_out(boulder, piece, sold) }
+  var sales = List<Sale>()
+  while next_sale(chart, piece, sales) is some(sale) {
+    invariant every i in 0..sales.size { wins_round(sales[i].winner, chart, piece, sales[..i]) }
+
+    sales.push(sale)
+  }
+
+  sales
+}
+
+fn next_sale(chart: Chart, piece: Region, sold: [Sale]) -> Sale? {
+  claim if result is some(sale) { wins_round(sale.winner, chart, piece, sold) }
+  claim if result is none { is_sold_out(chart, piece, sold) }
 
   var bids = List<Bid>()
   for done, carver in Carver.all {
     invariant every bid in bids {
-      is_sound(bid, boulder, piece, sold) and not has_bought(bid.carver, sold)
+      is_sound(bid, chart, piece, sold) and not has_bought(bid.carver, sold)
     }
 
     invariant every earlier in Carver.all[..done] {
       every block: Region {
-        if not has_bought(earlier, sold) and can_buy(earlier, block, boulder, piece, sold) {
-          any bid in bids { earlier.rate * true_grade(block, boulder) <= bid.strings }
+        if not has_bought(earlier, sold) and can_buy(earlier, block, chart, piece, sold) {
+          any bid in bids { earlier.rate * grade_of(block, chart) <= bid.strings }
         }
       }
     }
 
     if sold.any(sale => sale.winner.carver == carver) { continue }
-    if best_bid(carver, boulder, piece, sold) is some(bid) { bids.push(bid) }
+    if best_bid(carver, chart, piece, sold) is some(bid) { bids.push(bid) }
   }
 
   Sale { winner: try bids.max_by(bid => bid.strings), bid_count: bids.size }
 }
 
-fn best_bid(carver: Carver, boulder: Boulder, piece: Region, sold: [Sale]) -> Bid? {
-  proved require boulder.shows(piece)
-
-  claim if result is some(bid) { bid.carver == carver and is_sound(bid, boulder, piece, sold) }
+fn best_bid(carver: Carver, chart: Chart, piece: Region, sold: [Sale]) -> Bid? {
+  claim if result is some(bid) { bid.carver == carver and is_sound(bid, chart, piece, sold) }
   claim every block: Region {
-    if can_buy(carver, block, boulder, piece, sold) {
-      result is some(bid) and carver.rate * true_grade(block, boulder) <= bid.strings
+    if can_buy(carver, block, chart, piece, sold) {
+      result is some(bid) and carver.rate * grade_of(block, chart) <= bid.strings
     }
   }
 
   var bids = List<Bid>()
   blocks = carver.blocks_in(piece)
   for done, block in blocks {
-    invariant every bid in bids { bid.carver == carver and is_sound(bid, boulder, piece, sold) }
+    invariant every bid in bids { bid.carver == carver and is_sound(bid, chart, piece, sold) }
     invariant every earlier in blocks[..done] {
-      if can_buy(carver, earlier, boulder, piece, sold) {
+      if can_buy(carver, earlier, chart, piece, sold) {
         any bid in bids { bid.block == earlier }
       }
     }
 
     if sold.any(sale => block.overlaps(sale.winner.block)) { continue }
-    grade = flawless_grade(boulder, block) else continue
+    grade = flawless_grade(chart, block) else continue
     bids.push(Bid { carver, block, strings: carver.rate * grade })
   }
 
@@ -229,19 +230,17 @@ fn Carver.turnings(self) -> List<Extent> {
   ]
 }
 
-// The total grade of a block, or none unless all of it is jade.
-fn flawless_grade(boulder: Boulder, block: Region) -> Size? {
-  proved require boulder.shows(block)
-
+// The total grade of a block, or none unless all of it is known to be jade.
+fn flawless_grade(chart: Chart, block: Region) -> Size? {
   claim (result is not none)
-    == every cell in block.cells() { boulder.true_grain(cell) is :pale | :green | :imperial }
-  claim if result is some(grade) { grade == true_grade(block, boulder) }
+    == every cell in block.cells() { chart.get(cell) is some(:pale | :green | :imperial) }
+  claim if result is some(grade) { grade == grade_of(block, chart) }
 
   var total = 0
   for done, cell in block.cells() {
-    invariant total == block.cells()[..done].sum(earlier => boulder.true_grain(earlier).grade)
+    invariant total == block.cells()[..done].sum(earlier => chart.get(earlier)?.grade else 0)
 
-    grain = boulder.exposed[cell]
+    grain = try chart.get(cell)
     if not grain.is_jade() { return none }
     total += grain.grade
   }

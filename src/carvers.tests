@@ -2,8 +2,8 @@ import ./helpers { boulder_with, region }
 import ./stone { Chart, Grain }
 
 fn sold(piece: Str, patches: [(Str, Grain)]) -> Text {
-  var boulder = boulder_with(patches)
-  bids = auction(edit boulder, region(piece)).map(sale => sale.winner)
+  boulder = boulder_with(patches)
+  bids = auction(boulder, region(piece)).map(sale => sale.winner)
   bids.map(bid => "{bid.carver.ware} {bid.block.label()} {bid.strings}").join(", ")
 }
 
@@ -74,19 +74,19 @@ test "each round's price is the best that a plain search finds" (grains: [Grain;
     interior.set(cell, if grains[i] is :rock { :pale } else { grains[i] })
   }
 
-  var boulder = Boulder(interior), waiting = Set.of(Carver.all), gone = Set<Cell>()
-  sales = auction(edit boulder, piece)
+  boulder = Boulder(interior)
+  chart = Map.of(piece.cells(), cell => (cell, interior.at(cell)))
+  var waiting = Set.of(Carver.all), gone = Set<Cell>()
+  sales = auction(boulder, piece)
   for round in 0..=sales.size {
     var best = 0
-    for block in unsold_blocks(boulder.exposed, piece, gone) {
-      for carver in waiting {
-        best = max(best, plain_price(boulder.exposed, carver, block))
-      }
+    for block in unsold_blocks(chart, piece, gone) {
+      for carver in waiting { best = max(best, plain_price(chart, carver, block)) }
     }
 
     expect (sales.get(round)?.winner.strings else 0) == best
     if sales.get(round) is some(sale) {
-      expect plain_price(boulder.exposed, sale.winner.carver, sale.winner.block) == best
+      expect plain_price(chart, sale.winner.carver, sale.winner.block) == best
       expect waiting.swap_remove(sale.winner.carver)
       gone.extend(sale.winner.block.cells())
     }

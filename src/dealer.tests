@@ -20,9 +20,9 @@ test "on average, a sealed boulder is appraised within 15% of what its quarters 
   origin = each(Origin.all)
   var rng = random.new(1), fetched = 0
   for _ in 0..100 {
-    var boulder = Boulder(quarry.dig(origin, edit rng))
+    boulder = Boulder(quarry.dig(origin, edit rng))
     for quarter in ["a1/1-d3/4", "a4/1-d6/4", "e1/1-h3/4", "e4/1-h6/4"] {
-      fetched += carvers.auction(edit boulder, region(quarter)).sum(sale => sale.winner.strings)
+      fetched += carvers.auction(boulder, region(quarter)).sum(sale => sale.winner.strings)
     }
   }
 

@@ -4,8 +4,8 @@ test "boulders from every origin range from duds to prizes" {
   origin = each(Origin.all)
   var rng = random.new(1), worths = List<Int>()
   for _ in 0..40 {
-    var boulder = stone.Boulder(dig(origin, edit rng))
-    worths.push(carvers.auction(edit boulder, space.whole).sum(sale => sale.winner.strings))
+    boulder = stone.Boulder(dig(origin, edit rng))
+    worths.push(carvers.auction(boulder, space.whole).sum(sale => sale.winner.strings))
   }
 
   worths.sort()

@@ -1,5 +1,5 @@
 // A boulder, and what has been seen of it. Its interior is private to this module, and gets out
-// only through `expose` and `shine`.
+// only through `expose`, `inspect` and `shine`.
 import server/store
 import ./space { Cell, Region }
 
@@ -48,12 +48,6 @@ pub fn Boulder.new(interior: Interior) -> Boulder {
 // What's really there. Only claims can ask.
 pub spec fn Boulder.true_grain(self, cell: Cell) -> Grain { @interior.at(cell) }
 
-pub spec fn Boulder.shows(self, region: Region) -> Bool {
-  every cell: Cell {
-    if region.contains(cell) { @exposed.get(cell) == @true_grain(cell) }
-  }
-}
-
 pub fn Boulder.has_same_interior(self, other: Boulder) -> Bool { @interior == other.interior }
 
 // Shows a region to everyone.
@@ -63,6 +57,15 @@ pub fn Boulder.expose(edit self, region: Region) {
   }
 
   for cell in region.cells() { @exposed[cell] = @interior.at(cell) }
+}
+
+// What the carvers find in a piece. It isn't shown to everyone.
+pub fn Boulder.inspect(self, piece: Region) -> Chart {
+  claim every cell: Cell {
+    result.get(cell) == if piece.contains(cell) { some(@true_grain(cell)) } else { none }
+  }
+
+  Map.of_pairs(piece.cells().map(cell => (cell, @interior.at(cell))))
 }
 
 // Whether light that enters the cell `from` with this strength gets as far as `to`.

@@ -90,10 +90,11 @@ fn split(edit state: State, id: PieceId, piece: Piece, cut: Cut) {
 // ## The carvers
 
 fn carve(edit state: State, id: PieceId, piece: Piece) {
-  edit boulder = state.boulder_to_edit(piece.boulder)
-  sales = carvers.auction(edit boulder, piece.region)
-  details = drawing.layers(boulder.exposed, piece.region) + sales.map(sale => describe(sale))
-  strings = sales.sum(sale => sale.winner.strings)
+  boulder = state.boulder(piece.boulder)
+  sales = carvers.auction(boulder, piece.region)
+  details =
+    drawing.layers(boulder.inspect(piece.region), piece.region) + sales.map(sale => describe(sale))
+  strings = carvers.proceeds(sales)
   proceeds = strings * shares.coins_per_string
   state.books.paid_by_carvers += proceeds
 

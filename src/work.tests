@@ -151,8 +151,8 @@ fn expect_nothing_is_lost(before: State, after: State) {
       .values()
       .filter(piece => piece.boulder == gone.boulder and piece.region.overlaps(gone.region))
     if halves.is_empty() {
-      var boulder = before.boulder(gone.boulder)
-      coins = 100 * carvers.auction(edit boulder, gone.region).sum(sale => sale.winner.strings)
+      boulder = before.boulder(gone.boulder)
+      coins = 100 * carvers.auction(boulder, gone.region).sum(sale => sale.winner.strings)
       proceeds += coins
       for name in crowd {
         due.get_or_insert(name, 0) += coins * gone.market.register.held_by(:player(name)) / 100
