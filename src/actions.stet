@@ -6,6 +6,7 @@ import ./market { Fill, Order, Side }
 import ./pieces { PieceId }
 import ./players { Name, Trader }
 import ./protocol { Action }
+import ./purses { Entry, Message }
 import ./refusal { Refusal }
 import ./space { Cell }
 import ./state { State }
@@ -43,12 +44,17 @@ fn shine_lamp(edit state: State, name: Name, id: PieceId, spot: Cell) -> List<Te
 }
 
 fn cast_vote(edit state: State, id: PieceId, vote: Vote) -> List<Text> {
-  state.piece_to_edit(id).cast(vote)
+  var piece = state.piece(id)
+  piece.cast(vote)
+  state.pieces.put(id, piece)
   state.news.tell(:all_but(vote.voter), "#{id} {vote.voter} votes to {vote.choice.label()}.")
   ["You vote to {vote.choice.label()}."]
 }
 
 // ## Trading
+
+// What an order did. `spare` is a bid that was dropped to make room for it.
+data Trading { fills: List<Fill>, spare: Order?, rest: Order? }
 
 fn place_order(edit state: State, id: PieceId, order: Order) -> List<Text> {
   var lines = List<Text>()
@@ -60,44 +66,63 @@ fn place_order(edit state: State, id: PieceId, order: Order) -> List<Text> {
     state.check_can_spend(order.owner, order.count * order.limit)
   }
 
-  fills = state.piece_to_edit(id).place(order)
-  for party, theirs in fills.group_by(fill => fill.other_party) {
-    lines.push(settle(edit state, id, order, party, theirs))
-  }
+  var piece = state.piece(id)
+  fills = piece.place(order)
+  spare = piece.drop_spare_bid()
+  trading = Trading { fills, spare, rest: piece.market.order_of(order.owner) }
+  state.pieces.put(id, piece)
+  state.post(payments(order, trading.fills))
 
-  if state.piece_to_edit(id).drop_spare_bid() is some(spare) {
-    notice = "#{id} has too many bids, so your order to {spare.terms()} is dropped."
-    if spare.owner == order.owner { lines.push(notice) } else { state.notify(spare.owner, notice) }
-  }
-
-  if state.piece(id).market.order_of(order.owner) is some(rest) {
-    lines.push("Your order to {rest.terms()} waits on #{id}.")
-    state.news.tell(:all_but(order.owner), "#{id} {order.owner} offers to {rest.terms()}.")
-  }
-
-  lines
+  (replies, messages) = report(id, order, trading)
+  state.send(messages)
+  lines + replies
 }
 
-// Pays for the shares that an order traded with one party. Returns a line for the order's owner.
-fn settle(edit state: State, id: PieceId, order: Order, party: Trader, fills: [Fill]) -> Text {
-  owner = Trader.player(order.owner)
-  (buyer, seller) = if order.side is :buy { (owner, party) } else { (party, owner) }
-  total = fills.sum(fill => fill.price)
-  state.pay(buyer, seller, total)
+fn payments(order: Order, fills: [Fill]) -> List<Entry> {
+  sign = if order.side is :buy { 1 } else { -1 }
+  var entries = fills.map(fill => Entry { trader: fill.other_party, coins: sign * fill.price })
+  entries.push(Entry { trader: :player(order.owner), coins: -sign * fills.sum(fill => fill.price) })
+  entries
+}
 
-  count = fills.size.with_noun("share", "shares")
-  report = "#{id} {buyer.label()} buys {count} from {seller.label()} for {total}."
-  state.news.tell(:all_but(order.owner), report)
-  for trader in [buyer, seller] {
-    if trader is :player(name) { state.give_receipt(name, report) }
+// Returns the lines for the order's owner, and what everyone else is told.
+fn report(id: PieceId, order: Order, trading: Trading) -> (List<Text>, List<Message>) {
+  var lines = List<Text>(), messages = List<Message>()
+  owner = Trader.player(order.owner)
+  for party, fills in trading.fills.group_by(fill => fill.other_party) {
+    (buyer, seller) = if order.side is :buy { (owner, party) } else { (party, owner) }
+    count = fills.size.with_noun("share", "shares")
+    total = fills.sum(fill => fill.price)
+    line = "#{id} {buyer.label()} buys {count} from {seller.label()} for {total}."
+    messages.push(:news(:all_but(order.owner), line))
+    for trader in [buyer, seller] {
+      if trader is :player(name) { messages.push(:receipt(name, line)) }
+    }
+
+    lines.push(line)
   }
 
-  report
+  if trading.spare is some(spare) {
+    line = "#{id} has too many bids, so your order to {spare.terms()} is dropped."
+    if spare.owner == order.owner {
+      lines.push(line)
+    } else {
+      messages += purses.notice(spare.owner, line)
+    }
+  }
+
+  if trading.rest is some(rest) {
+    lines.push("Your order to {rest.terms()} waits on #{id}.")
+    messages.push(:news(:all_but(order.owner), "#{id} {order.owner} offers to {rest.terms()}."))
+  }
+
+  (lines, messages)
 }
 
 fn cancel_order(edit state: State, name: Name, id: PieceId) -> List<Text> {
-  edit piece = state.piece_to_edit(id)
+  var piece = state.piece(id)
   order = piece.market.order_of(name) else fail Refusal.no_order
   piece.cancel(name)
+  state.pieces.put(id, piece)
   ["Your order to {order.terms()} is withdrawn."]
 }

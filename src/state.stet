@@ -4,12 +4,11 @@ import server/store
 import ./news { News }
 import ./pieces { BoulderId, Piece, PieceId }
 import ./players { Coins, KeyHash, Name, Player, Trader }
+import ./purses { Entry, Message }
 import ./refusal { Refusal }
-import ./shares { Payout }
 import ./stone { Boulder, Chart }
 
 const max_players = 100_000
-const max_receipts = 10
 
 // Where the coins in the players' purses came from. The dealer's credit has no limit.
 pub data Books { granted: Coins = 0, paid_by_carvers: Coins = 0, dealer_profit: Int = 0 }
@@ -25,9 +24,10 @@ pub PlayerIndexes is store.Indexes<Name, Player> {
   fn add_keys(edit self, _name: Name, player: Player) { @coins.add(player.coins) }
 }
 
+pub type Players = store.Table<Name, Player, store.InMemory, PlayerIndexes>
+
 pub type State {
-  pub players: store.Table<Name, Player, store.InMemory, PlayerIndexes> =
-    store.Table(max_rows: max_players),
+  pub players: Players = store.Table(max_rows: max_players),
   pub boulders: store.Table<BoulderId, Boulder> = store.Table(),
   pub pieces: store.Table<PieceId, Piece> = store.Table(),
   notebooks: store.Table<(BoulderId, Name), Notebook> = store.Table(),
@@ -86,37 +86,17 @@ pub fn State.check_can_spend(self, name: Name, coins: Coins) {
   if coins > free { fail Refusal.too_few_coins(free) }
 }
 
-// The payer has to have the coins.
+pub spec fn State.purse(self, trader: Trader) -> Int { purses.purse(@players, @books, trader) }
+
+// A change's entries have to add up to what it adds to `books.paid_by_carvers`.
+pub fn State.post(edit self, entries: [Entry]) { purses.post(edit @players, edit @books, entries) }
+
 pub fn State.pay(edit self, from: Trader, to: Trader, coins: Coins) {
-  @adjust_purse(from, -coins)
-  @adjust_purse(to, coins)
+  @post([Entry { trader: from, coins: -coins }, Entry { trader: to, coins }])
 }
 
-// A change's payouts have to add up to what it adds to `books.paid_by_carvers`.
-pub fn State.pay_out(edit self, payout: Payout) { @adjust_purse(payout.holder, payout.coins) }
-
-fn State.adjust_purse(edit self, trader: Trader, change: Int) {
-  match trader {
-    :dealer => @books.dealer_profit += change
-    :player(name) => @update_player(name, player => { player.coins += change })
-  }
-}
-
-pub fn State.give_receipt(edit self, name: Name, text: Str) {
-  @update_player(name, player => {
-    player.receipts.push(text)
-    if player.receipts.size > max_receipts { _ = player.receipts.remove(0) }
-  })
-}
-
-// Tells one player now, and keeps a receipt in case they're away.
-pub fn State.notify(edit self, name: Name, text: Str) {
-  @news.tell(:only(name), text)
-  @give_receipt(name, text)
-}
-
-fn State.update_player(edit self, name: Name, make_edit: fn(edit Player)) {
-  if not @players.update(name, make_edit) { panic("a player is never removed") }
+pub fn State.send(edit self, messages: [Message]) {
+  purses.deliver(edit @players, edit @news, messages)
 }
 
 // ## Boulders and pieces
@@ -147,11 +127,6 @@ pub fn State.add_piece(edit self, take piece: Piece) -> PieceId {
 }
 
 pub fn State.piece(self, id: PieceId) -> Piece { @pieces.get(id) else fail Refusal.no_such_piece }
-
-pub fn State.piece_to_edit(edit self, id: PieceId) -> edit Piece fails Refusal {
-  edit piece = @pieces.get_to_edit(id) else fail Refusal.no_such_piece
-  piece
-}
 
 // A boulder is forgotten along with its last piece.
 pub fn State.remove_piece(edit self, id: PieceId, boulder: BoulderId) {

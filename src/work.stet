@@ -4,10 +4,11 @@ import ./carvers { Sale }
 import ./cuts { Cut }
 import ./drawing
 import ./pieces { Piece, PieceId }
+import ./purses { Entry, Message }
 import ./quarry { Origin }
-import ./shares
+import ./shares { Payout }
 import ./state { State }
-import ./stone { Boulder, Grain }
+import ./stone { Boulder, Chart, Grain }
 
 const max_boulders = 3
 const beats_between_arrivals = 15
@@ -49,11 +50,14 @@ fn count_down(edit state: State, id: PieceId, take piece: Piece) {
 }
 
 fn retire(edit state: State, id: PieceId, piece: Piece) {
-  for order in piece.market.orders {
-    state.notify(order.owner, "#{id} is gone, so your order to {order.terms()} has lapsed.")
-  }
-
+  state.send(lapse_notices(id, piece))
   state.remove_piece(id, piece.boulder)
+}
+
+fn lapse_notices(id: PieceId, piece: Piece) -> List<Message> {
+  piece.market.orders.flat_map(order => {
+    purses.notice(order.owner, "#{id} is gone, so your order to {order.terms()} has lapsed.")
+  })
 }
 
 // ## The saw
@@ -92,25 +96,38 @@ fn split(edit state: State, id: PieceId, piece: Piece, cut: Cut) {
 fn carve(edit state: State, id: PieceId, piece: Piece) {
   boulder = state.boulder(piece.boulder)
   sales = carvers.auction(boulder, piece.region)
-  details =
-    drawing.layers(boulder.inspect(piece.region), piece.region) + sales.map(sale => describe(sale))
   strings = carvers.proceeds(sales)
-  proceeds = strings * shares.coins_per_string
-  state.books.paid_by_carvers += proceeds
+  payouts = piece.market.register.divide(strings)
+  messages = report_auction(id, piece, boulder.inspect(piece.region), sales, payouts)
 
+  state.books.paid_by_carvers += strings * shares.coins_per_string
+  state.post(payouts.map(payout => Entry { trader: payout.holder, coins: payout.coins }))
+  state.send(messages)
+  retire(edit state, id, piece)
+}
+
+// Everyone hears the total, but only the holders see the stone.
+fn report_auction(
+  id: PieceId,
+  piece: Piece,
+  inspected: Chart,
+  sales: [Sale],
+  payouts: [Payout],
+) -> List<Message> {
+  proceeds = carvers.proceeds(sales) * shares.coins_per_string
   wares = sales.map(sale => sale.winner.carver.ware).join(", ")
   outcome = if sales.is_empty() { "find nothing to bid for" } else { "pay {proceeds} ({wares})" }
-  state.news.tell(:everyone, "#{id} goes to the carvers, who {outcome}.")
+  var messages: List<Message> = [:news(:everyone, "#{id} goes to the carvers, who {outcome}.")]
 
-  for payout in piece.market.register.divide(strings) {
-    state.pay_out(payout)
+  details = drawing.layers(inspected, piece.region) + sales.map(sale => describe(sale))
+  for payout in payouts {
     :player(name) = payout.holder else continue
     held = piece.market.register.held_by(payout.holder).with_noun("share", "shares")
-    state.news.tell(:only(name), details.map(line => "  {line}").join("\n"))
-    state.notify(name, "#{id} pays you {payout.coins} for {held}.")
+    messages.push(:news(:only(name), details.map(line => "  {line}").join("\n")))
+    messages += purses.notice(name, "#{id} pays you {payout.coins} for {held}.")
   }
 
-  retire(edit state, id, piece)
+  messages
 }
 
 fn describe(sale: Sale) -> Text {

@@ -1,0 +1,67 @@
+// The players' purses and the yard's books, and the only two ways that a player's row is edited.
+// These are handed just the tables that they change, so they can't see into a boulder.
+import ./news { Audience, News }
+import ./players { Name, Player, Trader }
+import ./state { Books, Players }
+
+const max_receipts = 10
+
+// Coins that go into a purse, or out of it if they're negative.
+pub data Entry { trader: Trader, coins: Int }
+
+// A player keeps a receipt, in case they're away when the news is told.
+pub type Message = news(Audience, Text) | receipt(Name, Text)
+
+// Tells one player now, and leaves them a receipt.
+pub fn notice(name: Name, text: Str) -> List<Message> {
+  [:news(:only(name), text), :receipt(name, text)]
+}
+
+// The dealer's purse is his profit, which may be negative.
+pub spec fn purse(players: Players, books: Books, trader: Trader) -> Int {
+  match trader {
+    :dealer => books.dealer_profit
+    :player(name) => players.row(name)?.coins else 0
+  }
+}
+
+pub spec fn net(entries: [Entry], trader: Trader) -> Int {
+  entries.sum(entry => if entry.trader == trader { entry.coins } else { 0 })
+}
+
+// Whoever pays has to have the coins.
+pub fn post(edit players: Players, edit books: Books, entries: [Entry]) {
+  claim every trader: Trader {
+    purse(players, books, trader) == purse(old players, old books, trader) + net(entries, trader)
+  }
+
+  for done, entry in entries {
+    invariant every trader: Trader {
+      purse(players, books, trader)
+        == purse(old players, old books, trader) + net(entries[..done], trader)
+    }
+
+    match entry.trader {
+      :dealer => books.dealer_profit += entry.coins
+      :player(name) => update(edit players, name, player => { player.coins += entry.coins })
+    }
+  }
+}
+
+pub fn deliver(edit players: Players, edit news: News, messages: [Message]) {
+  claim every name: Name { players.row(name)?.coins == (old players).row(name)?.coins }
+
+  for message in messages {
+    match message {
+      :news(audience, text) => news.tell(audience, text)
+      :receipt(name, text) => update(edit players, name, player => {
+        player.receipts.push(text)
+        if player.receipts.size > max_receipts { _ = player.receipts.remove(0) }
+      })
+    }
+  }
+}
+
+fn update(edit players: Players, name: Name, make_edit: fn(edit Player)) {
+  if not players.update(name, make_edit) { panic("a player is never removed") }
+}
