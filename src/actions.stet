@@ -1,9 +1,11 @@
 // What players do. Each action edits a draft of the State, which is discarded if the action is
 // refused, so none has to undo its earlier edits.
+part terms
+
 import ./ballots { Vote }
 import ./drawing
-import ./market { Fill, Order, Side }
-import ./pieces { PieceId }
+import ./market { Fill, Market, Order }
+import ./pieces { Piece, PieceId }
 import ./players { Name, Trader }
 import ./protocol { Action }
 import ./purses { Entry, Message }
@@ -15,6 +17,8 @@ pub const lamp_fee = 100
 
 // Returns the reply.
 pub fn perform(edit state: State, name: Name, action: Action) -> Text {
+  claim if succeeds { keeps_to_terms(old state, state, name, action) }
+
   lines = match action {
     :lamp(id, spot) => shine_lamp(edit state, name, id, spot)
     :order(id, side, count, limit) =>
@@ -57,6 +61,10 @@ fn cast_vote(edit state: State, id: PieceId, vote: Vote) -> List<Text> {
 data Trading { fills: List<Fill>, spare: Order?, rest: Order? }
 
 fn place_order(edit state: State, id: PieceId, order: Order) -> List<Text> {
+  claim if succeeds {
+    keeps_to_terms(old state, state, order.owner, :order(id, order.side, order.count, order.limit))
+  }
+
   var lines = List<Text>()
   if state.piece(id).market.order_of(order.owner) is not none {
     lines = cancel_order(edit state, order.owner, id)  // This frees its coins for the new one.
@@ -66,19 +74,62 @@ fn place_order(edit state: State, id: PieceId, order: Order) -> List<Text> {
     state.check_can_spend(order.owner, order.count * order.limit)
   }
 
-  var piece = state.piece(id)
-  fills = piece.place(order)
-  spare = piece.drop_spare_bid()
-  trading = Trading { fills, spare, rest: piece.market.order_of(order.owner) }
-  state.pieces.put(id, piece)
-  state.post(payments(order, trading.fills))
-
-  (replies, messages) = report(id, order, trading)
+  (replies, messages) = report(id, order, trade(edit state, id, order))
   state.send(messages)
   lines + replies
 }
 
+fn trade(edit state: State, id: PieceId, order: Order) -> Trading {
+  // Each purse moves by just the prices of the shares that it bought or sold.
+  claim if succeeds {
+    every trader: Trader {
+      state.purse(trader) - (old state).purse(trader) == due(order, result.fills, trader)
+    }
+  }
+
+  claim if succeeds {
+    keeps_to_terms(old state, state, order.owner, :order(id, order.side, order.count, order.limit))
+  }
+
+  var piece = state.piece(id)
+  trading = match_order(edit piece, order)
+  state.pieces.put(id, piece)
+  state.post(payments(order, trading.fills))
+  trading
+}
+
+fn match_order(edit piece: Piece, order: Order) -> Trading {
+  claim piece.boulder == old piece.boulder and piece.region == old piece.region
+  claim if succeeds {
+    every other: Name {
+      other == order.owner
+        or is_as_ordered(
+          old piece.market,
+          piece.market,
+          other,
+          due(order, result.fills, :player(other)),
+        )
+    }
+  }
+
+  claim if succeeds {
+    is_within_order(
+      old piece.market,
+      piece.market,
+      order,
+      due(order, result.fills, :player(order.owner)),
+    )
+  }
+
+  fills = piece.place(order)
+  proof fills_cost_what_was_agreed(old piece.market, piece.market, order, fills)
+  spare = piece.drop_spare_bid()
+  Trading { fills, spare, rest: piece.market.order_of(order.owner) }
+}
+
 fn payments(order: Order, fills: [Fill]) -> List<Entry> {
+  claim every trader: Trader { purses.net(result, trader) == due(order, fills, trader) }
+
   sign = if order.side is :buy { 1 } else { -1 }
   var entries = fills.map(fill => Entry { trader: fill.other_party, coins: sign * fill.price })
   entries.push(Entry { trader: :player(order.owner), coins: -sign * fills.sum(fill => fill.price) })

@@ -25,6 +25,12 @@ pub type Action =
   | cancel(PieceId)
   | vote(PieceId, Choice)
 
+pub spec fn Action.piece(self) -> PieceId {
+  match self {
+    :lamp(id, _) | :order(id, _, _, _) | :cancel(id) | :vote(id, _) => id
+  }
+}
+
 pub table Verb | form: Str                    | summary: Str {
   join         | "join NAME"                  | "become a player, and get your key"
   login        | "login NAME KEY"             | "come back as that player"

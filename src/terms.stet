@@ -1,0 +1,83 @@
+// What the claims on players' actions mean: who may gain or lose what, when someone acts.
+part of actions
+
+// An action touches only the piece that it names, and costs nobody more than they agreed to.
+spec fn keeps_to_terms(before: State, after: State, name: Name, action: Action) -> Bool {
+  was = before.pieces.row(action.piece()) else return false
+  now = after.pieces.row(action.piece()) else return false
+  after.pieces.differs_only_at(before.pieces, action.piece())
+    and now.boulder == was.boulder
+    and now.region == was.region
+    and is_as_asked(was.market, now.market, name, action, earnings(before, after, name))
+    and every other: Name {
+      other == name or is_as_ordered(was.market, now.market, other, earnings(before, after, other))
+    }
+}
+
+spec fn earnings(before: State, after: State, name: Name) -> Int {
+  after.purse(:player(name)) - before.purse(:player(name))
+}
+
+spec fn gained(was: Market, now: Market, name: Name) -> Int {
+  now.register.held_by(:player(name)) - was.register.held_by(:player(name))
+}
+
+// What an action does to the player who takes it.
+spec fn is_as_asked(was: Market, now: Market, name: Name, action: Action, earned: Int) -> Bool {
+  match action {
+    :order(_, side, count, limit) =>
+      is_within_order(was, now, Order { owner: name, side, count, limit }, earned)
+    :lamp(_, _) => identical(now, was) and earned == -lamp_fee
+    :vote(_, _) => identical(now, was) and earned == 0
+    :cancel(_) => now.register == was.register and now.order_of(name) is none and earned == 0
+  }
+}
+
+// The owner of an order has traded no more than it said, at its price or better.
+spec fn is_within_order(was: Market, now: Market, order: Order, earned: Int) -> Bool {
+  traded = market.gain(order.side, gained(was, now, order.owner))
+  rest = now.order_of(order.owner)
+  0 <= traded <= order.count
+    and earned >= -gained(was, now, order.owner) * order.limit
+    and (rest is none or market.is_left_of(rest, order, traded))
+}
+
+// A player has traded no more than their waiting order said, and at just its price.
+spec fn is_as_ordered(was: Market, now: Market, name: Name, earned: Int) -> Bool {
+  match was.order_of(name) {
+    none => gained(was, now, name) == 0 and earned == 0 and now.order_of(name) is none
+    some(order) =>
+      is_within_order(was, now, order, earned) and earned == -gained(was, now, name) * order.limit
+  }
+}
+
+// What comes to a trader from the fills of an order, which is negative if they're the buyer.
+spec fn due(order: Order, fills: [Fill], trader: Trader) -> Int {
+  as_owner = if trader == :player(order.owner) { fills.sum(fill => fill.price) } else { 0 }
+  as_other_party = fills.sum(fill => if fill.other_party == trader { fill.price } else { 0 })
+  market.gain(order.side, as_other_party - as_owner)
+}
+
+proof fn fills_cost_what_was_agreed(before: Market, after: Market, order: Order, fills: [Fill]) {
+  require after.has_traded(before, order, fills)
+  require every fill in fills { market.is_within(fill.price, order.side, order.limit) }
+
+  claim due(order, fills, :player(order.owner))
+    >= -market.gain(order.side, fills.size) * order.limit
+  claim every name: Name {
+    if name != order.owner {
+      due(order, fills, :player(name))
+        == market.gain(order.side, market.count_with(fills, :player(name)))
+          * (before.order_of(name)?.limit else 0)
+    }
+  } by {
+    total_at_one_price(fills, :player(name), before.order_of(name)?.limit else 0)
+  }
+}
+
+proof fn total_at_one_price(fills: [Fill], party: Trader, price: Int) {
+  require every fill in fills { fill.other_party != party or fill.price == price }
+
+  claim fills.sum(fill => if fill.other_party == party { fill.price } else { 0 })
+    == market.count_with(fills, party) * price
+}
