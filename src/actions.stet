@@ -17,7 +17,9 @@ pub const lamp_fee = 100
 
 // Returns the reply.
 pub fn perform(edit state: State, name: Name, action: Action) -> Text {
+  claim succeeds == is_allowed(old state, name, action)
   claim if succeeds { keeps_to_terms(old state, state, name, action) }
+  claim if succeeds and (old state).covers_bids() { state.covers_bids() }
 
   lines = match action {
     :lamp(id, spot) => shine_lamp(edit state, name, id, spot)
@@ -27,6 +29,7 @@ pub fn perform(edit state: State, name: Name, action: Action) -> Text {
     :vote(id, choice) => cast_vote(edit state, id, Vote { voter: name, choice })
   }
 
+  proof bids_stay_covered(old state, state, name, action)
   lines.join("\n")
 }
 
@@ -61,6 +64,8 @@ fn cast_vote(edit state: State, id: PieceId, vote: Vote) -> List<Text> {
 data Trading { fills: List<Fill>, spare: Order?, rest: Order? }
 
 fn place_order(edit state: State, id: PieceId, order: Order) -> List<Text> {
+  claim succeeds
+    == is_allowed(old state, order.owner, :order(id, order.side, order.count, order.limit))
   claim if succeeds {
     keeps_to_terms(old state, state, order.owner, :order(id, order.side, order.count, order.limit))
   }

@@ -47,7 +47,16 @@ pub fn Market.order_of(self, name: Name) -> Order? {
 }
 
 // The coins that a player's waiting bid could cost them.
+pub spec fn Market.promise(self, name: Name) -> Int {
+  match @order_of(name) {
+    some(Order { side: :buy, count, limit, .. }) => count * limit
+    else => 0
+  }
+}
+
 pub fn Market.promised_by(self, name: Name) -> Coins {
+  claim result == @promise(name)
+
   if @order_of(name) is some(order) and order.side is :buy { order.count * order.limit } else { 0 }
 }
 

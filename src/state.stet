@@ -78,10 +78,25 @@ pub fn State.player(self, name: Name) -> Player {
 
 // These coins stay in the purse, but can't be spent on anything else, so every bid is good.
 pub fn State.promised_by(self, name: Name) -> Coins {
+  claim result == @promises(name)
+
   @pieces.all().values().sum(piece => piece.market.promised_by(name))
 }
 
+pub spec fn State.promises(self, name: Name) -> Int {
+  @pieces.entries().sum(entry => entry.1.market.promise(name))
+}
+
+pub spec fn State.free_coins(self, name: Name) -> Int { @purse(:player(name)) - @promises(name) }
+
+// Every player could pay for all of their waiting bids at once.
+pub spec fn State.covers_bids(self) -> Bool {
+  every name: Name { @free_coins(name) >= 0 }
+}
+
 pub fn State.check_can_spend(self, name: Name, coins: Coins) {
+  claim succeeds == (coins <= @free_coins(name))
+
   free = @player(name).coins - @promised_by(name)
   if coins > free { fail Refusal.too_few_coins(free) }
 }

@@ -1,6 +1,21 @@
 // What the claims on players' actions mean: who may gain or lose what, when someone acts.
 part of actions
 
+// The actions that the yard carries out. It refuses the rest.
+spec fn is_allowed(state: State, name: Name, action: Action) -> Bool {
+  piece = state.pieces.row(action.piece()) else return false
+  held = piece.market.register.held_by(:player(name))
+  match action {
+    :lamp(_, spot) => piece.region.has_on_surface(spot) and lamp_fee <= state.free_coins(name)
+    :order(_, :buy, count, limit) =>
+      count * limit <= state.free_coins(name) + piece.market.promise(name)
+    :order(_, :sell, count, _) => count <= held
+    :cancel(_) => piece.market.order_of(name) is not none
+    :vote(_, choice) =>
+      piece.stage is :voting(_) and held > 0 and choice.refusal(piece.region) is none
+  }
+}
+
 // An action touches only the piece that it names, and costs nobody more than they agreed to.
 spec fn keeps_to_terms(before: State, after: State, name: Name, action: Action) -> Bool {
   was = before.pieces.row(action.piece()) else return false
@@ -80,4 +95,29 @@ proof fn total_at_one_price(fills: [Fill], party: Trader, price: Int) {
 
   claim fills.sum(fill => if fill.other_party == party { fill.price } else { 0 })
     == market.count_with(fills, party) * price
+}
+
+proof fn bids_stay_covered(before: State, after: State, name: Name, action: Action) {
+  require is_allowed(before, name, action), keeps_to_terms(before, after, name, action)
+
+  claim if before.covers_bids() { after.covers_bids() }
+
+  was = before.pieces.row(action.piece()) else return
+  now = after.pieces.row(action.piece()) else return
+  prove every player: Name {
+    after.promises(player) - before.promises(player)
+      == now.market.promise(player) - was.market.promise(player)
+  }
+
+  prove every other: Name {
+    other == name
+      or earnings(before, after, other) >= now.market.promise(other) - was.market.promise(other)
+  }
+
+  if action is :order(_, side, count, limit) {
+    prove now.market.promise(name) - earnings(before, after, name)
+      <= if side is :buy { count * limit } else { 0 }
+  }
+
+  prove before.free_coins(name) < 0 or after.free_coins(name) >= 0 by { cases action }
 }
