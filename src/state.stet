@@ -34,8 +34,8 @@ pub type State {
   pub news: News = News(),
   pub books: Books = Books {},
   pub beats_to_arrival: Size = 0,
-  boulders_made: Size = 0,
-  pieces_made: Size = 0,
+  pub readonly boulders_made: Size = 0,
+  pub readonly pieces_made: Size = 0,
 }
 
 pub State is store.Tables
@@ -127,12 +127,6 @@ pub fn State.boulder(self, id: BoulderId) -> Boulder {
   @boulders.get(id) else panic("a boulder is kept as long as any piece of it")
 }
 
-pub fn State.boulder_to_edit(edit self, id: BoulderId) -> edit Boulder {
-  edit boulder =
-    @boulders.get_to_edit(id) else panic("a boulder is kept as long as any piece of it")
-  boulder
-}
-
 // A number is never used again, so a late command can't land on another piece.
 pub fn State.add_piece(edit self, take piece: Piece) -> PieceId {
   @pieces_made += 1
@@ -146,12 +140,14 @@ pub fn State.piece(self, id: PieceId) -> Piece { @pieces.get(id) else fail Refus
 // A boulder is forgotten along with its last piece.
 pub fn State.remove_piece(edit self, id: PieceId, boulder: BoulderId) {
   @pieces.remove(id)
-  for row in @pieces.all() {
-    if row.value().boulder == boulder { return }
-  }
+  if @pieces.all().values().any(piece => piece.boulder == boulder) { return }
 
   @boulders.remove(boulder)
-  for key in @notebooks.all().under(boulder).keys() { @notebooks.remove(key) }
+  forget(edit @notebooks, boulder)
+}
+
+fn forget(edit notebooks: store.Table<(BoulderId, Name), Notebook>, boulder: BoulderId) {
+  for key in notebooks.all().under(boulder).keys() { notebooks.remove(key) }
 }
 
 // ## What each player has seen

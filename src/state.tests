@@ -16,7 +16,10 @@ test "coins can't come from nowhere" {
 }
 
 test "a boulder can't be swapped for another" {
-  expect is_allowed(state => state.boulder_to_edit(BoulderId(1)).expose(helpers.region("a1/1")))
+  expect is_allowed(state => {
+    _ = state.boulders.update(BoulderId(1), boulder => boulder.expose(helpers.region("a1/1")))
+  })
+
   expect not is_allowed(state => {
     state.boulders.put(BoulderId(1), helpers.boulder_with([("a1/1", :pale)]))
   })

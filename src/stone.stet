@@ -32,6 +32,10 @@ pub fn Interior.set(edit self, cell: Cell, grain: Grain) {
 // The cells of a boulder that someone has seen.
 pub type Chart = Map<Cell, Grain>
 
+fn Interior.chart_of(self, region: Region) -> Chart {
+  Map.of_pairs(region.cells().map(cell => (cell, @at(cell))))
+}
+
 // Everyone can see what's `exposed`.
 pub type Boulder { interior: Interior, pub readonly exposed: Chart = Map() }
   claim every cell, grain in @exposed { grain == @interior.at(cell) }
@@ -47,6 +51,9 @@ pub fn Boulder.new(interior: Interior) -> Boulder {
 
 // What's really there. Only claims can ask.
 pub spec fn Boulder.true_grain(self, cell: Cell) -> Grain { @interior.at(cell) }
+
+// The same stone, with nothing exposed.
+pub spec fn Boulder.sealed(self) -> Boulder { Boulder { interior: @interior } }
 
 pub fn Boulder.has_same_interior(self, other: Boulder) -> Bool { @interior == other.interior }
 
@@ -65,7 +72,7 @@ pub fn Boulder.inspect(self, piece: Region) -> Chart {
     result.get(cell) == if piece.contains(cell) { some(@true_grain(cell)) } else { none }
   }
 
-  Map.of_pairs(piece.cells().map(cell => (cell, @interior.at(cell))))
+  @interior.chart_of(piece)
 }
 
 // Whether light that enters the cell `from` with this strength gets as far as `to`.

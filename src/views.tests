@@ -2,7 +2,10 @@ import ./helpers { first, yard_with }
 
 test "a new boulder shows nothing, and then only what has been exposed" {
   var state = yard_with([("a1/1-b1/1", :green), ("h6/4", :crack)])
-  state.boulder_to_edit(state.piece(first).boulder).expose(helpers.region("b1/1-c1/1"))
+  _ = state.boulders.update(
+    state.piece(first).boulder,
+    it => it.expose(helpers.region("b1/1-c1/1")),
+  )
   expect answer(state, none, :look(first), 10s).contains("""
       layer 1             layer 2             layer 3             layer 4
       a b c d e f g h     a b c d e f g h     a b c d e f g h     a b c d e f g h

@@ -1,12 +1,17 @@
 // What the yard does by itself. Its time goes by in beats, which stop while the server is down.
+part fates
+
 import random
+import ./ballots
 import ./carvers { Sale }
 import ./cuts { Cut }
 import ./drawing
-import ./pieces { Piece, PieceId }
+import ./pieces { BoulderId, Piece, PieceId }
+import ./players { Name, Trader }
 import ./purses { Entry, Message }
 import ./quarry { Origin }
-import ./shares { Payout }
+import ./shares { Payout, Register }
+import ./space { Cell, Region }
 import ./state { State }
 import ./stone { Boulder, Chart, Grain }
 
@@ -15,19 +20,25 @@ const beats_between_arrivals = 15
 
 // `seed` decides what's inside a boulder that arrives, so players mustn't be able to guess it.
 pub fn beat(edit state: State, seed: u64) {
-  for (id, piece) in state.pieces.all().to_list() {
-    match piece.stage {
-      :voting(_) => count_down(edit state, id, piece)
-      :sawing(cut, strokes_done) if strokes_done < cut.stroke_count(piece.region) =>
-        make_stroke(edit state, id, piece, cut, strokes_done)
-      :sawing(cut, _) => split(edit state, id, piece, cut)
-    }
-  }
+  for (id, piece) in state.pieces.all().to_list() { advance(edit state, id, piece) }
 
   if state.beats_to_arrival > 0 { state.beats_to_arrival -= 1 }
   if state.beats_to_arrival == 0 and state.boulders.size() < max_boulders {
     receive_boulder(edit state, seed)
     state.beats_to_arrival = beats_between_arrivals
+  }
+}
+
+fn advance(edit state: State, id: PieceId, piece: Piece) {
+  claim if identical((old state).pieces.row(id), some(piece)) {
+    is_step(old state, state, id, piece)
+  }
+
+  match piece.stage {
+    :voting(_) => count_down(edit state, id, piece)
+    :sawing(cut, strokes_done) if strokes_done < cut.stroke_count(piece.region) =>
+      make_stroke(edit state, id, piece, cut, strokes_done)
+    :sawing(cut, _) => split(edit state, id, piece, cut)
   }
 }
 
@@ -64,15 +75,21 @@ fn lapse_notices(id: PieceId, piece: Piece) -> List<Message> {
 
 fn make_stroke(edit state: State, id: PieceId, take piece: Piece, cut: Cut, number: Size) {
   (near, far) = cut.stroke(piece.region, number)
-  for side in [near, far] { state.boulder_to_edit(piece.boulder).expose(side) }
+  var boulder = state.boulder(piece.boulder)
+  boulder.expose(near)
+  boulder.expose(far)
+  state.news.tell(:everyone, report_stroke(id, piece.region, cut, number, boulder.exposed))
+  state.boulders.put(piece.boulder, boulder)
   piece.count_stroke()
   state.pieces.put(id, piece)
+}
 
-  chart = state.boulder(piece.boulder).exposed
-  progress = "{number + 1}/{cut.stroke_count(piece.region)}"
+fn report_stroke(id: PieceId, piece: Region, cut: Cut, number: Size, chart: Chart) -> Text {
+  (near, far) = cut.stroke(piece, number)
+  progress = "{number + 1}/{cut.stroke_count(piece)}"
   faces = "{drawing.strip(chart, near)} | {drawing.strip(chart, far)}"
   cry = sawyers_cry((near.cells() + far.cells()).map(cell => chart[cell]))
-  state.news.tell(:everyone, "#{id} stroke {progress}   {near.label()} {faces} {far.label()}{cry}")
+  "#{id} stroke {progress}   {near.label()} {faces} {far.label()}{cry}"
 }
 
 fn sawyers_cry(grains: [Grain]) -> Str {
@@ -101,9 +118,17 @@ fn carve(edit state: State, id: PieceId, piece: Piece) {
   messages = report_auction(id, piece, boulder.inspect(piece.region), sales, payouts)
 
   state.books.paid_by_carvers += strings * shares.coins_per_string
-  state.post(payouts.map(payout => Entry { trader: payout.holder, coins: payout.coins }))
+  state.post(entries_for(piece.market.register, strings))
   state.send(messages)
   retire(edit state, id, piece)
+}
+
+fn entries_for(register: Register, strings: Size) -> List<Entry> {
+  claim every trader: Trader {
+    purses.net(result, trader) == strings * register.held_by(trader)
+  }
+
+  register.divide(strings).map(payout => Entry { trader: payout.holder, coins: payout.coins })
 }
 
 // Everyone hears the total, but only the holders see the stone.
