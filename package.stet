@@ -6,6 +6,8 @@ limits src/main.stet
   may read $BACKUP_SENT
   may edit $--data, data
 
+  nobody may use saved_state.Tx.skip_proof
+
   // These are the only ways to see inside a boulder.
   only src/actions may use src/stone.Boulder.shine
   only src/work may use src/stone.Boulder.expose

@@ -66,10 +66,75 @@ spec fn is_half(half: Piece?, whole: Piece, is_near: Bool) -> Bool {
     }
 }
 
+// What a whole beat does. Each piece meets its fate, and no other stone appears but a new boulder.
+spec fn is_beat(before: State, after: State) -> Bool {
+  has_advanced(before, after, before.pieces.entries())
+}
+
+spec fn has_advanced(before: State, after: State, done: [(PieceId, Piece)]) -> Bool {
+  (every (id, piece) in done { has_met_fate(before, after, id, piece) })
+    and has_paid(before, after, done)
+    and has_exposed(before, after, done)
+    and has_no_strays(before, after, done)
+}
+
+spec fn has_met_fate(before: State, after: State, id: PieceId, piece: Piece) -> Bool {
+  match after.pieces.row(id) {
+    some(now) =>
+      has_moved_on(piece, now) and winner(piece) is not some(:carve) and finished_cut(piece) is none
+    none => winner(piece) is some(:carve)
+      or (has_new_half(before, after, piece, true) and has_new_half(before, after, piece, false))
+  }
+}
+
+spec fn has_new_half(before: State, after: State, whole: Piece, is_near: Bool) -> Bool {
+  any id: PieceId {
+    Int(id) > before.pieces_made and is_half(after.pieces.row(id), whole, is_near)
+  }
+}
+
+spec fn has_paid(before: State, after: State, done: [(PieceId, Piece)]) -> Bool {
+  every trader: Trader {
+    after.purse(trader) == before.purse(trader) + done.sum(entry => payout(before, entry.1, trader))
+  }
+}
+
+// A new boulder shows nothing, and an old one only what it did, and what the blades have reached.
+spec fn has_exposed(before: State, after: State, done: [(PieceId, Piece)]) -> Bool {
+  every id: BoulderId {
+    if after.boulders.row(id) is some(now) {
+      match before.boulders.row(id) {
+        none => Int(id) > before.boulders_made and now.exposed.is_empty()
+        some(was) => now.has_same_interior(was) and every cell: Cell {
+          now.exposed.has(cell)
+            == (was.exposed.has(cell)
+              or any (_, piece) in done { piece.boulder == id and is_at_blade(piece, cell) })
+        }
+      }
+    }
+  }
+}
+
+// Each new piece is a half of an old one, or is a whole new boulder that the dealer owns.
+spec fn has_no_strays(before: State, after: State, done: [(PieceId, Piece)]) -> Bool {
+  every id: PieceId {
+    if after.pieces.row(id) is some(piece) and before.pieces.row(id) is none {
+      (Int(piece.boulder) > before.boulders_made and piece.market.register.held_by(:dealer) == 100)
+        or any (_, whole) in done { is_half(piece, whole, true) or is_half(piece, whole, false) }
+    }
+  }
+}
+
 // What one piece's part of a beat does.
 spec fn is_step(before: State, after: State, id: PieceId, piece: Piece) -> Bool {
   moves_piece(before, after, id, piece)
     and exposes_stroke(before, after, piece)
+    and (every name: Name { after.promises(name) <= before.promises(name) })
+    and (every other: PieceId {
+      if after.pieces.row(other) is some(left) and before.boulders.row(left.boulder) is not none {
+        after.boulders.row(left.boulder) is not none
+      }
+    })
     and every trader: Trader {
       after.purse(trader) == before.purse(trader) + payout(before, piece, trader)
     }
@@ -77,16 +142,16 @@ spec fn is_step(before: State, after: State, id: PieceId, piece: Piece) -> Bool 
 
 spec fn moves_piece(before: State, after: State, id: PieceId, piece: Piece) -> Bool {
   if finished_cut(piece) is not none {
+    (near, far) = (PieceId(after.pieces_made - 1), PieceId(after.pieces_made))
     after.pieces_made == before.pieces_made + 2
       and after.pieces.row(id) is none
+      and is_half(after.pieces.row(near), piece, true)
+      and is_half(after.pieces.row(far), piece, false)
       and every other: PieceId {
-        if Int(other) == before.pieces_made + 1 {
-          is_half(after.pieces.row(other), piece, true)
-        } else if Int(other) == before.pieces_made + 2 {
-          is_half(after.pieces.row(other), piece, false)
-        } else {
-          other == id or identical(after.pieces.row(other), before.pieces.row(other))
-        }
+        other == id
+          or other == near
+          or other == far
+          or identical(after.pieces.row(other), before.pieces.row(other))
       }
   } else {
     after.pieces_made == before.pieces_made

@@ -6,6 +6,7 @@ import ./pieces { BoulderId, Piece, PieceId }
 import ./players { Coins, KeyHash, Name, Player, Trader }
 import ./purses { Entry, Message }
 import ./refusal { Refusal }
+import ./space { Cell }
 import ./stone { Boulder, Chart }
 
 const max_players = 100_000
@@ -60,6 +61,43 @@ pub State is saved_state.Stored {
     })
 
     tx.guard_rule("a boulder's interior never changes", interiors_are_fixed)
+
+    if not tx.skips_proof {
+      proved require if before.is_valid() { after.is_valid() }
+    }
+  }
+}
+
+// What every change keeps true. It's proved, and never checked as the server runs.
+pub spec fn State.is_valid(self) -> Bool {
+  @covers_bids() and @has_fresh_numbers() and @has_pieces_apart()
+}
+
+pub proof fn new_state_is_valid() { claim State {}.is_valid() }
+
+// A number is never ahead of its counter, and every piece has its boulder.
+pub spec fn State.has_fresh_numbers(self) -> Bool {
+  (every id: BoulderId { @boulders.row(id) is none or Int(id) <= @boulders_made })
+    and every id: PieceId {
+      if @pieces.row(id) is some(piece) {
+        Int(id) <= @pieces_made and @boulders.row(piece.boulder) is not none
+      }
+    }
+}
+
+// No stone is in two pieces.
+pub spec fn State.has_pieces_apart(self) -> Bool {
+  every a: PieceId {
+    every b: PieceId {
+      if a != b
+          and @pieces.row(a) is some(one)
+          and @pieces.row(b) is some(other)
+          and one.boulder == other.boulder {
+        every cell: Cell {
+          not (one.region.contains(cell) and other.region.contains(cell))
+        }
+      }
+    }
   }
 }
 
@@ -129,6 +167,10 @@ pub fn State.boulder(self, id: BoulderId) -> Boulder {
 
 // A number is never used again, so a late command can't land on another piece.
 pub fn State.add_piece(edit self, take piece: Piece) -> PieceId {
+  claim every name: Name {
+    @promises(name) == (old self).promises(name) + (old piece).market.promise(name)
+  }
+
   @pieces_made += 1
   id = PieceId(@pieces_made)
   @pieces.insert(id, piece)
@@ -137,8 +179,20 @@ pub fn State.add_piece(edit self, take piece: Piece) -> PieceId {
 
 pub fn State.piece(self, id: PieceId) -> Piece { @pieces.get(id) else fail Refusal.no_such_piece }
 
+pub spec fn State.has_piece(self, id: PieceId, piece: Piece) -> Bool {
+  identical(@pieces.row(id), some(piece))
+}
+
 // A boulder is forgotten along with its last piece.
 pub fn State.remove_piece(edit self, id: PieceId, boulder: BoulderId) {
+  claim @pieces.row(id) is none and @pieces.differs_only_at(old @pieces, id)
+  claim every name: Name { @promises(name) <= (old self).promises(name) }
+  claim every other: BoulderId {
+    identical(@boulders.row(other), (old @boulders).row(other))
+      or (@boulders.row(other) is none
+        and every left: PieceId { @pieces.row(left)?.boulder != other })
+  }
+
   @pieces.remove(id)
   if @pieces.all().values().any(piece => piece.boulder == boulder) { return }
 

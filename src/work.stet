@@ -1,5 +1,5 @@
 // What the yard does by itself. Its time goes by in beats, which stop while the server is down.
-part fates
+part fates, proofs/work
 
 import random
 import ./ballots
@@ -20,19 +20,38 @@ const beats_between_arrivals = 15
 
 // `seed` decides what's inside a boulder that arrives, so players mustn't be able to guess it.
 pub fn beat(edit state: State, seed: u64) {
-  for (id, piece) in state.pieces.all().to_list() { advance(edit state, id, piece) }
+  claim if (old state).is_valid() { state.is_valid() and is_beat(old state, state) }
 
+  advance_all(edit state)
   if state.beats_to_arrival > 0 { state.beats_to_arrival -= 1 }
   if state.beats_to_arrival == 0 and state.boulders.size() < max_boulders {
-    receive_boulder(edit state, seed)
     state.beats_to_arrival = beats_between_arrivals
+    spec before = state
+    receive_boulder(edit state, seed)
+    proof if (old state).is_valid() { arrival_ends_beat(old state, before, state) }
+  }
+}
+
+fn advance_all(edit state: State) {
+  claim if (old state).is_valid() {
+    state.is_valid()
+      and state.boulders_made == old state.boulders_made
+      and state.pieces_made >= old state.pieces_made
+      and is_beat(old state, state)
+  }
+
+  pieces = state.pieces.all().to_list()
+  for done, (id, piece) in pieces {
+    invariant if (old state).is_valid() { is_partway(old state, state, done) }
+
+    spec before = state
+    advance(edit state, id, piece)
+    proof if (old state).is_valid() { next_step(old state, before, state, done) }
   }
 }
 
 fn advance(edit state: State, id: PieceId, piece: Piece) {
-  claim if identical((old state).pieces.row(id), some(piece)) {
-    is_step(old state, state, id, piece)
-  }
+  claim if (old state).has_piece(id, piece) { is_step(old state, state, id, piece) }
 
   match piece.stage {
     :voting(_) => count_down(edit state, id, piece)
@@ -43,6 +62,8 @@ fn advance(edit state: State, id: PieceId, piece: Piece) {
 }
 
 fn receive_boulder(edit state: State, seed: u64) {
+  claim is_arrival(old state, state)
+
   var rng = random.new(seed)
   origin = Origin.all[rng.below(Origin.all.size)]
   boulder = state.add_boulder(Boulder(quarry.dig(origin, edit rng)))
@@ -50,12 +71,15 @@ fn receive_boulder(edit state: State, seed: u64) {
   state.news.tell(:everyone, "#{id} arrives, a {origin.name} boulder: {origin.reputation()}.")
 }
 
-fn count_down(edit state: State, id: PieceId, take piece: Piece) {
-  winner = piece.count_down()
-  if winner is some(:carve) { return carve(edit state, id, piece) }
+fn count_down(edit state: State, id: PieceId, piece: Piece) {
+  claim if (old state).has_piece(id, piece) { is_step(old state, state, id, piece) }
 
-  state.pieces.put(id, piece)
-  if winner is some(:saw(cut)) {
+  var later = piece
+  choice = later.count_down()
+  if choice is some(:carve) { return carve(edit state, id, piece) }
+
+  state.pieces.put(id, later)
+  if choice is some(:saw(cut)) {
     state.news.tell(:everyone, "#{id} goes to the saw, for a cut {cut.label()}.")
   }
 }
@@ -73,15 +97,21 @@ fn lapse_notices(id: PieceId, piece: Piece) -> List<Message> {
 
 // ## The saw
 
-fn make_stroke(edit state: State, id: PieceId, take piece: Piece, cut: Cut, number: Size) {
+fn make_stroke(edit state: State, id: PieceId, piece: Piece, cut: Cut, number: Size) {
+  claim if (old state).has_piece(id, piece) and piece.stage == :sawing(cut, number) {
+    is_step(old state, state, id, piece)
+  }
+
   (near, far) = cut.stroke(piece.region, number)
   var boulder = state.boulder(piece.boulder)
   boulder.expose(near)
   boulder.expose(far)
   state.news.tell(:everyone, report_stroke(id, piece.region, cut, number, boulder.exposed))
   state.boulders.put(piece.boulder, boulder)
-  piece.count_stroke()
-  state.pieces.put(id, piece)
+
+  var later = piece
+  later.count_stroke()
+  state.pieces.put(id, later)
 }
 
 fn report_stroke(id: PieceId, piece: Region, cut: Cut, number: Size, chart: Chart) -> Text {
@@ -101,16 +131,35 @@ fn sawyers_cry(grains: [Grain]) -> Str {
 
 // This comes a beat after the last stroke, so that there's time to trade on that one too.
 fn split(edit state: State, id: PieceId, piece: Piece, cut: Cut) {
+  claim if (old state).has_piece(id, piece) and finished_cut(piece) == cut {
+    is_step(old state, state, id, piece)
+  }
+
   (near, far) = piece.split(cut, state.boulder(piece.boulder).exposed)
+  prove if finished_cut(piece) == cut { is_half(near, piece, true) and is_half(far, piece, false) }
+  prove every name: Name {
+    near.market.promise(name) == 0 and far.market.promise(name) == 0
+  }
+
   (near_id, far_id) = (state.add_piece(near), state.add_piece(far))
   halves = "#{near_id} ({near.region.label()}) and #{far_id} ({far.region.label()})"
   state.news.tell(:everyone, "#{id} falls open into {halves}.")
   retire(edit state, id, piece)
+  prove every name: Name { state.promises(name) <= (old state).promises(name) }
+  prove every trader: Trader { state.purse(trader) == (old state).purse(trader) }
+  prove exposes_stroke(old state, state, piece) or finished_cut(piece) is none
+  prove if (old state).has_piece(id, piece) and finished_cut(piece) == cut {
+    moves_piece(old state, state, id, piece)
+  }
 }
 
 // ## The carvers
 
 fn carve(edit state: State, id: PieceId, piece: Piece) {
+  claim if (old state).has_piece(id, piece) and winner(piece) is some(:carve) {
+    is_step(old state, state, id, piece)
+  }
+
   boulder = state.boulder(piece.boulder)
   sales = carvers.auction(boulder, piece.region)
   strings = carvers.proceeds(sales)
