@@ -18,6 +18,8 @@ pub const lamp_fee = 100
 // Returns the reply.
 pub fn perform(edit state: State, name: Name, action: Action) -> Text {
   claim succeeds == is_allowed(old state, name, action)
+  claim identical(state.boulders, old state.boulders)
+  claim state.balances_with(old state)
   claim if succeeds { keeps_to_terms(old state, state, name, action) }
   claim if succeeds and (old state).covers_bids() { state.covers_bids() }
 
@@ -34,6 +36,8 @@ pub fn perform(edit state: State, name: Name, action: Action) -> Text {
 }
 
 fn shine_lamp(edit state: State, name: Name, id: PieceId, spot: Cell) -> List<Text> {
+  claim if succeeds { keeps_to_terms(old state, state, name, :lamp(id, spot)) }
+
   piece = state.piece(id)
   if not piece.region.has_on_surface(spot) { fail Refusal.not_on_surface }
   state.check_can_spend(name, lamp_fee)
@@ -64,6 +68,7 @@ fn cast_vote(edit state: State, id: PieceId, vote: Vote) -> List<Text> {
 data Trading { fills: List<Fill>, spare: Order?, rest: Order? }
 
 fn place_order(edit state: State, id: PieceId, order: Order) -> List<Text> {
+  claim state.balances_with(old state)
   claim succeeds
     == is_allowed(old state, order.owner, :order(id, order.side, order.count, order.limit))
   claim if succeeds {
@@ -74,6 +79,10 @@ fn place_order(edit state: State, id: PieceId, order: Order) -> List<Text> {
   if state.piece(id).market.order_of(order.owner) is not none {
     lines = cancel_order(edit state, order.owner, id)  // This frees its coins for the new one.
   }
+
+  prove (old state).pieces.row(id) is some(was)
+    and state.free_coins(order.owner)
+      == (old state).free_coins(order.owner) + was.market.promise(order.owner)
 
   if order.side is :buy {
     state.check_can_spend(order.owner, order.count * order.limit)
@@ -86,6 +95,7 @@ fn place_order(edit state: State, id: PieceId, order: Order) -> List<Text> {
 
 fn trade(edit state: State, id: PieceId, order: Order) -> Trading {
   // Each purse moves by just the prices of the shares that it bought or sold.
+  claim state.balances_with(old state)
   claim if succeeds {
     every trader: Trader {
       state.purse(trader) - (old state).purse(trader) == due(order, result.fills, trader)
@@ -134,6 +144,7 @@ fn match_order(edit piece: Piece, order: Order) -> Trading {
 
 fn payments(order: Order, fills: [Fill]) -> List<Entry> {
   claim every trader: Trader { purses.net(result, trader) == due(order, fills, trader) }
+  claim result.sum(entry => entry.coins) == 0
 
   sign = if order.side is :buy { 1 } else { -1 }
   var entries = fills.map(fill => Entry { trader: fill.other_party, coins: sign * fill.price })

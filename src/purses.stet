@@ -35,11 +35,17 @@ pub fn post(edit players: Players, edit books: Books, entries: [Entry]) {
     purse(players, books, trader) == purse(old players, old books, trader) + net(entries, trader)
   }
 
+  claim players.sum_change(old players, player => player.coins)
+    == entries.sum(entry => entry.coins) - (books.dealer_profit - old books.dealer_profit)
+
   for done, entry in entries {
     invariant every trader: Trader {
       purse(players, books, trader)
         == purse(old players, old books, trader) + net(entries[..done], trader)
     }
+
+    invariant players.sum_change(old players, player => player.coins)
+      == entries[..done].sum(entry => entry.coins) - (books.dealer_profit - old books.dealer_profit)
 
     match entry.trader {
       :dealer => books.dealer_profit += entry.coins
@@ -50,6 +56,7 @@ pub fn post(edit players: Players, edit books: Books, entries: [Entry]) {
 
 pub fn deliver(edit players: Players, edit news: News, messages: [Message]) {
   claim every name: Name { players.row(name)?.coins == (old players).row(name)?.coins }
+  claim players.sum_change(old players, player => player.coins) == 0
 
   for message in messages {
     match message {

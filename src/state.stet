@@ -14,6 +14,8 @@ const max_players = 100_000
 // Where the coins in the players' purses came from. The dealer's credit has no limit.
 pub data Books { granted: Coins = 0, paid_by_carvers: Coins = 0, dealer_profit: Int = 0 }
 
+spec fn Books.owed(self) -> Int { @granted + @paid_by_carvers - @dealer_profit }
+
 fn Books.owed_to_players(self) -> i128 { i128(@granted) + @paid_by_carvers - @dealer_profit }
 
 // What one player's lamp has shown of one boulder.
@@ -63,7 +65,8 @@ pub State is saved_state.Stored {
     tx.guard_rule("a boulder's interior never changes", interiors_are_fixed)
 
     if not tx.skips_proof {
-      proved require if before.is_valid() { after.is_valid() }
+      proved require after.balances_with(before)
+      proved require if before.is_valid() { after.is_valid() and after.keeps_interiors(before) }
     }
   }
 }
@@ -97,6 +100,20 @@ pub spec fn State.has_pieces_apart(self) -> Bool {
           not (one.region.contains(cell) and other.region.contains(cell))
         }
       }
+    }
+  }
+}
+
+// Since `before`, the purses have gained just what the books say was granted, paid or won.
+pub spec fn State.balances_with(self, before: State) -> Bool {
+  @players.sum_change(before.players, player => player.coins) == @books.owed() - before.books.owed()
+}
+
+// Each boulder that was there `before`, and still is, has the same stone inside.
+spec fn State.keeps_interiors(self, before: State) -> Bool {
+  every id: BoulderId {
+    if @boulders.row(id) is some(now) and before.boulders.row(id) is some(was) {
+      now.has_same_interior(was)
     }
   }
 }

@@ -20,6 +20,7 @@ const beats_between_arrivals = 15
 
 // `seed` decides what's inside a boulder that arrives, so players mustn't be able to guess it.
 pub fn beat(edit state: State, seed: u64) {
+  claim state.balances_with(old state)
   claim if (old state).is_valid() { state.is_valid() and is_beat(old state, state) }
 
   advance_all(edit state)
@@ -33,6 +34,7 @@ pub fn beat(edit state: State, seed: u64) {
 }
 
 fn advance_all(edit state: State) {
+  claim state.balances_with(old state)
   claim if (old state).is_valid() {
     state.is_valid()
       and state.boulders_made == old state.boulders_made
@@ -42,6 +44,7 @@ fn advance_all(edit state: State) {
 
   pieces = state.pieces.all().to_list()
   for done, (id, piece) in pieces {
+    invariant state.balances_with(old state)
     invariant if (old state).is_valid() { is_partway(old state, state, done) }
 
     spec before = state
@@ -51,6 +54,7 @@ fn advance_all(edit state: State) {
 }
 
 fn advance(edit state: State, id: PieceId, piece: Piece) {
+  claim state.balances_with(old state)
   claim if (old state).has_piece(id, piece) { is_step(old state, state, id, piece) }
 
   match piece.stage {
