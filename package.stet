@@ -12,5 +12,5 @@ limits src/main.stet
   only src/actions may use src/stone.Boulder.shine
   only src/work may use src/stone.Boulder.expose
   only src/work, src/carvers may use src/stone.Boulder.inspect
-  only src/work may use src/carvers.auction
+  only src/work, src/audit may use src/carvers.auction
   only src/state may use src/stone.Boulder.has_same_interior

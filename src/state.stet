@@ -1,6 +1,7 @@
 // All that the yard saves, and the rules that every change to it has to follow.
 import server/saved_state
 import server/store
+import ./audit
 import ./news { News }
 import ./pieces { BoulderId, Piece, PieceId }
 import ./players { Coins, KeyHash, Name, Player, Trader }
@@ -63,6 +64,9 @@ pub State is saved_state.Stored {
     })
 
     tx.guard_rule("a boulder's interior never changes", interiors_are_fixed)
+
+    tx.guard_rule("shares carry over to both halves", audit.carries_shares_over(before, after))
+    tx.guard_rule("a carved piece is paid to its holders", audit.pays_holders(before, after))
 
     if not tx.skips_proof {
       proved require after.balances_with(before)
