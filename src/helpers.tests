@@ -1,10 +1,11 @@
 // Shorthands that the tests share.
+import random
 import server/saved_state
 import ./actions
 import ./pieces { Piece, PieceId }
 import ./players { Name }
 import ./protocol
-import ./space { Cell, Region }
+import ./space { Axis, Cell, Region }
 import ./state { State }
 import ./stone { Boulder, Grain, Interior }
 import ./views
@@ -68,5 +69,27 @@ pub fn play(edit state: State, name: Name, line: Str) -> Text {
       reply
     }
     else => panic("that command needs a connection")
+  }
+}
+
+// ## Long games
+
+pub const crowd: List<Name> = ["ann", "bo", "cy", "dee"]
+
+// Prices are near the market's, so that players often trade with each other.
+pub fn random_command(state: State, edit rng: random.Rng) -> Text {
+  (id, piece) = rng.choice(state.pieces.all().to_list()) else return "yard"
+  price = 1 + (piece.market.best_for(:buy)?.price else 100) * rng.between(80, 120) / 100
+  count = rng.between(1, if rng.chance(0.1) { 100 } else { 8 })
+  axis = Axis.all[rng.below(3)]
+  cells = piece.region.cells()
+  match rng.below(14) {
+    0..=3 => "buy {id} {count} at {price}"
+    4..=6 => "sell {id} {count} at {price}"
+    7..=9 => "saw {id} after {axis.name} {axis.label(rng.below(axis.size))}"
+    10 => "carve {id}"
+    11 => "cancel {id}"
+    12 => "lamp {id} {cells[rng.below(cells.size)].label()}"
+    else => "look {id}"
   }
 }

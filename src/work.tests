@@ -1,6 +1,5 @@
-import ./helpers { pass_beats, play, yard_with }
+import ./helpers { crowd, pass_beats, play, random_command, yard_with }
 import ./players { Name }
-import ./space { Axis }
 
 test "a boulder arrives at once, and another every 15 beats" {
   var state = State.new()
@@ -107,26 +106,6 @@ test "votes can save a block that the foreman would saw through" {
 }
 
 // ## Long games
-
-const crowd: List<Name> = ["ann", "bo", "cy", "dee"]
-
-// Prices are near the market's, so that players often trade with each other.
-fn random_command(state: State, edit rng: random.Rng) -> Text {
-  (id, piece) = rng.choice(state.pieces.all().to_list()) else return "yard"
-  price = 1 + (piece.market.best_for(:buy)?.price else 100) * rng.between(80, 120) / 100
-  count = rng.between(1, if rng.chance(0.1) { 100 } else { 8 })
-  axis = Axis.all[rng.below(3)]
-  cells = piece.region.cells()
-  match rng.below(14) {
-    0..=3 => "buy {id} {count} at {price}"
-    4..=6 => "sell {id} {count} at {price}"
-    7..=9 => "saw {id} after {axis.name} {axis.label(rng.below(axis.size))}"
-    10 => "carve {id}"
-    11 => "cancel {id}"
-    12 => "lamp {id} {cells[rng.below(cells.size)].label()}"
-    else => "look {id}"
-  }
-}
 
 fn expect_orders_are_covered(state: State) {
   var owed = Map<Name, Int>()
