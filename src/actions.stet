@@ -64,53 +64,30 @@ fn cast_vote(edit state: State, id: PieceId, vote: Vote) -> List<Text> {
 
 // ## Trading
 
-// What an order did. `spare` is a bid that was dropped to make room for it.
-data Trading { fills: List<Fill>, spare: Order?, rest: Order? }
+// What an order did. It `replaced` its owner's last, and a `spare` bid was dropped to make room.
+data Trading { replaced: Order?, fills: List<Fill>, spare: Order?, rest: Order? }
 
 fn place_order(edit state: State, id: PieceId, order: Order) -> List<Text> {
-  claim state.balances_with(old state)
   claim succeeds
     == is_allowed(old state, order.owner, :order(id, order.side, order.count, order.limit))
-  claim if succeeds {
-    keeps_to_terms(old state, state, order.owner, :order(id, order.side, order.count, order.limit))
-  }
-
-  var lines = List<Text>()
-  if state.piece(id).market.order_of(order.owner) is not none {
-    lines = cancel_order(edit state, order.owner, id)  // This frees its coins for the new one.
-  }
-
-  prove (old state).pieces.row(id) is some(was)
-    and state.free_coins(order.owner)
-      == (old state).free_coins(order.owner) + was.market.promise(order.owner)
-
-  if order.side is :buy {
-    state.check_can_spend(order.owner, order.count * order.limit)
-  }
-
-  (replies, messages) = report(id, order, trade(edit state, id, order))
-  state.send(messages)
-  lines + replies
-}
-
-fn trade(edit state: State, id: PieceId, order: Order) -> Trading {
-  // Each purse moves by just the prices of the shares that it bought or sold.
   claim state.balances_with(old state)
-  claim if succeeds {
-    every trader: Trader {
-      state.purse(trader) - (old state).purse(trader) == due(order, result.fills, trader)
-    }
-  }
-
   claim if succeeds {
     keeps_to_terms(old state, state, order.owner, :order(id, order.side, order.count, order.limit))
   }
 
   var piece = state.piece(id)
+  if order.side is :buy {
+    released = piece.market.promised_by(order.owner)
+    state.check_can_spend(order.owner, order.count * order.limit, released)
+  }
+
   trading = match_order(edit piece, order)
   state.pieces.put(id, piece)
   state.post(payments(order, trading.fills))
-  trading
+
+  (lines, messages) = report(id, order, trading)
+  state.send(messages)
+  lines
 }
 
 fn match_order(edit piece: Piece, order: Order) -> Trading {
@@ -136,10 +113,11 @@ fn match_order(edit piece: Piece, order: Order) -> Trading {
     )
   }
 
+  replaced = piece.market.order_of(order.owner)
   fills = piece.place(order)
   proof fills_cost_what_was_agreed(old piece.market, piece.market, order, fills)
   spare = piece.drop_spare_bid()
-  Trading { fills, spare, rest: piece.market.order_of(order.owner) }
+  Trading { replaced, fills, spare, rest: piece.market.order_of(order.owner) }
 }
 
 fn payments(order: Order, fills: [Fill]) -> List<Entry> {
@@ -155,6 +133,8 @@ fn payments(order: Order, fills: [Fill]) -> List<Entry> {
 // Returns the lines for the order's owner, and what everyone else is told.
 fn report(id: PieceId, order: Order, trading: Trading) -> (List<Text>, List<Message>) {
   var lines = List<Text>(), messages = List<Message>()
+  if trading.replaced is some(replaced) { lines.push(withdrawal(replaced)) }
+
   owner = Trader.player(order.owner)
   for party, fills in trading.fills.group_by(fill => fill.other_party) {
     (buyer, seller) = if order.side is :buy { (owner, party) } else { (party, owner) }
@@ -191,5 +171,7 @@ fn cancel_order(edit state: State, name: Name, id: PieceId) -> List<Text> {
   order = piece.market.order_of(name) else fail Refusal.no_order
   piece.cancel(name)
   state.pieces.put(id, piece)
-  ["Your order to {order.terms()} is withdrawn."]
+  [withdrawal(order)]
 }
+
+fn withdrawal(order: Order) -> Text { "Your order to {order.terms()} is withdrawn." }

@@ -153,10 +153,11 @@ pub spec fn State.covers_bids(self) -> Bool {
   every name: Name { @free_coins(name) >= 0 }
 }
 
-pub fn State.check_can_spend(self, name: Name, coins: Coins) {
-  claim succeeds == (coins <= @free_coins(name))
+// The coins behind a bid that's being replaced are `released` for the new one.
+pub fn State.check_can_spend(self, name: Name, coins: Coins, released: Coins = 0) {
+  claim succeeds == (coins <= @free_coins(name) + released)
 
-  free = @player(name).coins - @promised_by(name)
+  free = @player(name).coins - @promised_by(name) + released
   if coins > free { fail Refusal.too_few_coins(free) }
 }
 
@@ -228,18 +229,33 @@ fn forget(edit notebooks: store.Table<(BoulderId, Name), Notebook>, boulder: Bou
 // ## What each player has seen
 
 pub fn State.remember(edit self, name: Name, boulder: BoulderId, lit: Chart) {
-  var notebook = @notebooks.get((boulder, name)) else Notebook { chart: Chart() }
-  for cell, grain in lit { notebook.chart[cell] = grain }
+  @notebooks.put((boulder, name), Notebook { chart: stone.overlay(@notes(name, boulder), lit) })
+}
 
-  @notebooks.put((boulder, name), notebook)
+fn State.notes(self, name: Name, boulder: BoulderId) -> Chart {
+  @notebooks.get((boulder, name))?.chart else Chart()
 }
 
 // All that a viewer may know of a boulder. `viewer` is none for a guest.
 pub fn State.chart_for(self, viewer: Name?, boulder: BoulderId) -> Chart {
-  var chart = @boulder(boulder).exposed
-  if viewer is some(name) and @notebooks.get((boulder, name)) is some(notebook) {
-    for cell, grain in notebook.chart { chart[cell] = grain }
-  }
+  exposed = @boulder(boulder).exposed
+  if viewer is some(name) { stone.overlay(exposed, @notes(name, boulder)) } else { exposed }
+}
 
-  chart
+// The two yards differ at most in what's inside their boulders, and in what the lamps of players
+// other than `viewer` have shown.
+pub spec fn State.looks_like(self, twin: State, viewer: Name?) -> Bool {
+  identical(@players, twin.players)
+    and identical(@pieces, twin.pieces)
+    and identical(@news, twin.news)
+    and @books == twin.books
+    and @beats_to_arrival == twin.beats_to_arrival
+    and @boulders_made == twin.boulders_made
+    and @pieces_made == twin.pieces_made
+    and every id: BoulderId {
+      identical(@boulders.row(id)?.exposed, twin.boulders.row(id)?.exposed)
+        and if viewer is some(name) {
+          identical(@notebooks.row((id, name)), twin.notebooks.row((id, name)))
+        }
+    }
 }

@@ -32,8 +32,24 @@ pub fn Interior.set(edit self, cell: Cell, grain: Grain) {
 // The cells of a boulder that someone has seen.
 pub type Chart = Map<Cell, Grain>
 
-fn Interior.chart_of(self, region: Region) -> Chart {
-  Map.of_pairs(region.cells().map(cell => (cell, @at(cell))))
+// All that's in either chart.
+pub fn overlay(take chart: Chart, more: Chart) -> Chart {
+  claim every cell: Cell {
+    result.get(cell) == (more.get(cell) else (old chart).get(cell))
+  }
+
+  var both = chart
+  for cell, grain in more { both[cell] = grain }
+
+  both
+}
+
+fn Interior.chart_of(self, cells: [Cell]) -> Chart {
+  claim every cell: Cell {
+    result.get(cell) == if cells.has(cell) { some(@at(cell)) } else { none }
+  }
+
+  Map.of_pairs(cells.map(cell => (cell, @at(cell))))
 }
 
 // Everyone can see what's `exposed`.
@@ -63,7 +79,7 @@ pub fn Boulder.expose(edit self, region: Region) {
     @exposed.has(cell) == (region.contains(cell) or (old @exposed).has(cell))
   }
 
-  for cell in region.cells() { @exposed[cell] = @interior.at(cell) }
+  @exposed = overlay(@exposed, @inspect(region))
 }
 
 // What the carvers find in a piece. It isn't shown to everyone.
@@ -72,7 +88,7 @@ pub fn Boulder.inspect(self, piece: Region) -> Chart {
     result.get(cell) == if piece.contains(cell) { some(@true_grain(cell)) } else { none }
   }
 
-  @interior.chart_of(piece)
+  @interior.chart_of(piece.cells())
 }
 
 // Whether light that enters the cell `from` with this strength gets as far as `to`.
@@ -111,7 +127,18 @@ pub fn Boulder.shine(self, piece: Region, spot: Cell) -> Chart {
   }
 
   proof light_stays_close(self, piece, spot, lamp_strength)
-  var lit = Chart(), rays: List<(Cell, Int)> = [(spot, lamp_strength)]
+  lit = @trace_light(piece, spot)
+  @interior.chart_of(piece.cells().filter(cell => lit.has(cell)))
+}
+
+fn Boulder.trace_light(self, piece: Region, spot: Cell) -> Set<Cell> {
+  require piece.contains(spot)
+
+  claim every cell: Cell {
+    result.has(cell) == @carries_light(piece, spot, lamp_strength, cell)
+  }
+
+  var lit = Set<Cell>(), rays: List<(Cell, Int)> = [(spot, lamp_strength)]
   while rays.pop() is some((cell, strength)) {
     invariant every (from, _) in rays { piece.contains(from) }
     invariant every to: Cell {
@@ -120,7 +147,7 @@ pub fn Boulder.shine(self, piece: Region, spot: Cell) -> Chart {
     }
 
     grain = @interior.at(cell)
-    lit[cell] = grain
+    lit.add(cell)
     if strength > grain.opacity {
       rays.append(piece.neighbors(cell).map(neighbor => (neighbor, strength - grain.opacity)))
     }
@@ -129,14 +156,45 @@ pub fn Boulder.shine(self, piece: Region, spot: Cell) -> Chart {
   lit
 }
 
+// The other boulder has the same stone in each cell that a lamp shows of this one.
+pub spec fn Boulder.agrees_in_light(self, other: Boulder, piece: Region, spot: Cell) -> Bool {
+  every cell: Cell {
+    if @carries_light(piece, spot, lamp_strength, cell) {
+      @true_grain(cell) == other.true_grain(cell)
+    }
+  }
+}
+
 // Which cells a lamp reaches says nothing about those that it doesn't.
 pub proof fn lamp_tells_only_of_lit_cells(a: Boulder, b: Boulder, piece: Region, spot: Cell) {
-  require piece.has_on_surface(spot)
-  require every cell, grain in a.shine(piece, spot) { b.true_grain(cell) == grain }
+  require piece.has_on_surface(spot), a.agrees_in_light(b, piece, spot)
 
-  claim a.shine(piece, spot) == b.shine(piece, spot)
+  claim identical(a.shine(piece, spot), b.shine(piece, spot))
 
   light_goes_alike(a, b, piece, spot, lamp_strength)
+  (lit, twins_lit) = (a.trace_light(piece, spot), b.trace_light(piece, spot))
+  cells = piece.cells().filter(cell => lit.has(cell))
+  prove cells == piece.cells().filter(cell => twins_lit.has(cell))
+  charts_agree(a.interior, b.interior, cells)
+}
+
+// An inspection says nothing about the rest of the boulder.
+pub proof fn inspection_tells_only_of_region(a: Boulder, b: Boulder, region: Region) {
+  require every cell: Cell {
+    not region.contains(cell) or a.true_grain(cell) == b.true_grain(cell)
+  }
+
+  claim identical(a.inspect(region), b.inspect(region))
+
+  charts_agree(a.interior, b.interior, region.cells())
+}
+
+proof fn charts_agree(a: Interior, b: Interior, cells: [Cell]) {
+  require every cell in cells { a.at(cell) == b.at(cell) }
+
+  claim identical(a.chart_of(cells), b.chart_of(cells))
+
+  prove cells.map(cell => (cell, a.at(cell))) == cells.map(cell => (cell, b.at(cell)))
 }
 
 proof fn light_goes_alike(a: Boulder, b: Boulder, piece: Region, from: Cell, strength: Int) {
