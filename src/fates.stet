@@ -2,7 +2,7 @@
 part of work
 
 // What wins a piece's vote, if that closes at the next beat.
-fn winner(piece: Piece) -> ballots.Choice? {
+pub fn winner(piece: Piece) -> ballots.Choice? {
   :voting(ballot) = piece.stage else return none
   if ballot.beats_left > 1 { return none }
   ballot.outcome(piece.region, piece.market.register)

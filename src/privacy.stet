@@ -1,7 +1,10 @@
 // Proofs that a viewer can't tell a yard from a twin that has other stone wherever they haven't
 // looked. Nothing calls these functions.
 import ./actions
-import ./stone
+import ./stone { Interior }
+import ./quarry { Origin }
+import ./work
+import ./carvers
 import ./pieces { PieceId }
 import ./space { Cell }
 import ./players { Name }
@@ -20,6 +23,7 @@ fn attempt(edit state: State, actor: Name, action: Action) -> Outcome {
   :replied(actions.perform(edit state, actor, action) catch reason { return :refused(reason) })
 }
 
+// `look`, `yard` and the rest give the same reply or refusal in both yards.
 pub fn queries_keep_secrets(
   state: State,
   twin: State,
@@ -34,14 +38,7 @@ pub fn queries_keep_secrets(
   ask(state, viewer, query, beat) == ask(twin, viewer, query, beat)
 }
 
-pub fn news_keeps_secrets(state: State, twin: State, viewer: Name?, seen: Size) -> Bool
-    fails nothing {
-  proved require state.looks_like(twin, viewer)
-
-  claim result
-
-  state.news.since(seen, viewer) == twin.news.since(seen, viewer)
-}
+// ## Actions
 
 // Whoever trades or votes is sent the same in both yards, which then still look alike.
 pub fn actions_keep_secrets(
@@ -107,4 +104,133 @@ pub fn own_lamps_keep_secrets(
       reply == twins_reply and state.looks_like(twin, viewer)
     }
   )
+}
+
+// ## Beats
+
+// Nothing tells a new boulder from another with the same skin, not even the dealer's price.
+pub fn arrivals_keep_secrets(
+  edit state: State,
+  edit twin: State,
+  viewer: Name?,
+  origin: Origin,
+  interior: Interior,
+  twins_interior: Interior,
+) -> ProofOnly<Bool> fails nothing {
+  proved require state.looks_like(twin, viewer)
+
+  claim result
+
+  work.receive_boulder(edit state, origin, interior)
+  work.receive_boulder(edit twin, origin, twins_interior)
+  proof_only(state.looks_like(twin, viewer))
+}
+
+// A vote that goes on, or that sends a piece to the saw, reveals nothing.
+pub fn votes_keep_secrets(
+  edit state: State,
+  edit twin: State,
+  viewer: Name?,
+  id: PieceId,
+) -> ProofOnly<Bool> fails nothing {
+  proved require state.looks_like(twin, viewer)
+
+  claim result
+
+  piece = state.pieces.get(id) else return proof_only(true)
+  if piece.stage is :sawing(_, _) or work.winner(piece) is some(:carve) { return proof_only(true) }
+  work.advance(edit state, id, piece)
+  work.advance(edit twin, id, piece)
+  proof_only(state.looks_like(twin, viewer))
+}
+
+// Nor does a piece that falls open, though the dealer appraises its halves.
+pub fn splits_keep_secrets(
+  edit state: State,
+  edit twin: State,
+  viewer: Name?,
+  id: PieceId,
+) -> ProofOnly<Bool> fails nothing {
+  proved require state.looks_like(twin, viewer)
+
+  claim result
+
+  piece = state.pieces.get(id) else return proof_only(true)
+  :sawing(cut, done) = piece.stage else return proof_only(true)
+  if done < cut.stroke_count(piece.region) { return proof_only(true) }
+  work.advance(edit state, id, piece)
+  work.advance(edit twin, id, piece)
+  proof_only(state.looks_like(twin, viewer))
+}
+
+// A stroke, and its news, tell only of the two lines of cells at the blade.
+pub fn strokes_keep_secrets(
+  edit state: State,
+  edit twin: State,
+  viewer: Name?,
+  id: PieceId,
+) -> ProofOnly<Bool> fails nothing {
+  proved require state.looks_like(twin, viewer)
+
+  claim result
+
+  piece = state.pieces.get(id) else return proof_only(true)
+  :sawing(cut, done) = piece.stage else return proof_only(true)
+  if done >= cut.stroke_count(piece.region) { return proof_only(true) }
+  (near, far) = cut.stroke(piece.region, done)
+  (real, other) = (state.boulder(piece.boulder), twin.boulder(piece.boulder))
+  work.advance(edit state, id, piece)
+  work.advance(edit twin, id, piece)
+  spec agree = real.agrees_in(other, near) and real.agrees_in(other, far)
+  proof if agree {
+    stone.inspection_tells_only_of_region(real, other, near)
+    stone.inspection_tells_only_of_region(real, other, far)
+    prove identical(real.exposed, other.exposed)
+    prove identical(real.inspect(near), other.inspect(near))
+    prove identical(real.inspect(far), other.inspect(far))
+    prove identical(state.pieces, twin.pieces)
+    prove identical(
+      state.boulders.row(piece.boulder)?.exposed,
+      twin.boulders.row(piece.boulder)?.exposed,
+    )
+    prove state.books == twin.books
+    prove identical(state.news, twin.news)
+    prove identical(state.players, twin.players)
+  }
+
+  proof_only(if agree { state.looks_like(twin, viewer) })
+}
+
+// An auction tells only of the piece that's sold, and not of the rest of its boulder.
+pub fn auctions_keep_secrets(
+  edit state: State,
+  edit twin: State,
+  viewer: Name?,
+  id: PieceId,
+) -> ProofOnly<Bool> fails nothing {
+  proved require state.looks_like(twin, viewer)
+
+  claim result
+
+  piece = state.pieces.get(id) else return proof_only(true)
+  if work.winner(piece) is not some(:carve) { return proof_only(true) }
+  (real, other) = (state.boulder(piece.boulder), twin.boulder(piece.boulder))
+  work.advance(edit state, id, piece)
+  work.advance(edit twin, id, piece)
+  spec agree = real.agrees_in(other, piece.region)
+  proof if agree {
+    stone.inspection_tells_only_of_region(real, other, piece.region)
+    prove identical(real.inspect(piece.region), other.inspect(piece.region))
+    prove carvers.auction(real, piece.region) == carvers.auction(other, piece.region)
+    prove identical(state.pieces, twin.pieces)
+    prove identical(
+      state.boulders.row(piece.boulder)?.exposed,
+      twin.boulders.row(piece.boulder)?.exposed,
+    )
+    prove state.books == twin.books
+    prove identical(state.news, twin.news)
+    prove identical(state.players, twin.players)
+  }
+
+  proof_only(if agree { state.looks_like(twin, viewer) })
 }

@@ -223,7 +223,21 @@ pub fn State.remove_piece(edit self, id: PieceId, boulder: BoulderId) {
 }
 
 fn forget(edit notebooks: store.Table<(BoulderId, Name), Notebook>, boulder: BoulderId) {
-  for key in notebooks.all().under(boulder).keys() { notebooks.remove(key) }
+  claim every key: (BoulderId, Name) {
+    identical(notebooks.row(key), if key.0 == boulder { none } else { (old notebooks).row(key) })
+  }
+
+  keys = notebooks.all().under(boulder).keys()
+  for done, key in keys {
+    invariant every other: (BoulderId, Name) {
+      identical(
+        notebooks.row(other),
+        if keys[..done].has(other) { none } else { (old notebooks).row(other) },
+      )
+    }
+
+    notebooks.remove(key)
+  }
 }
 
 // ## What each player has seen

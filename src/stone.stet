@@ -79,6 +79,8 @@ pub fn Boulder.expose(edit self, region: Region) {
     @exposed.has(cell) == (region.contains(cell) or (old @exposed).has(cell))
   }
 
+  claim identical(@exposed, overlay(old @exposed, (old self).inspect(region)))
+
   @exposed = overlay(@exposed, @inspect(region))
 }
 
@@ -178,11 +180,15 @@ pub proof fn lamp_tells_only_of_lit_cells(a: Boulder, b: Boulder, piece: Region,
   charts_agree(a.interior, b.interior, cells)
 }
 
+pub spec fn Boulder.agrees_in(self, other: Boulder, region: Region) -> Bool {
+  every cell: Cell {
+    if region.contains(cell) { @true_grain(cell) == other.true_grain(cell) }
+  }
+}
+
 // An inspection says nothing about the rest of the boulder.
 pub proof fn inspection_tells_only_of_region(a: Boulder, b: Boulder, region: Region) {
-  require every cell: Cell {
-    not region.contains(cell) or a.true_grain(cell) == b.true_grain(cell)
-  }
+  require a.agrees_in(b, region)
 
   claim identical(a.inspect(region), b.inspect(region))
 

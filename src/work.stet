@@ -13,7 +13,7 @@ import ./quarry { Origin }
 import ./shares { Payout, Register }
 import ./space { Cell, Region }
 import ./state { State }
-import ./stone { Boulder, Chart, Grain }
+import ./stone { Boulder, Chart, Grain, Interior }
 
 const max_boulders = 3
 const beats_between_arrivals = 15
@@ -28,7 +28,8 @@ pub fn beat(edit state: State, seed: u64) {
   if state.beats_to_arrival == 0 and state.boulders.size() < max_boulders {
     state.beats_to_arrival = beats_between_arrivals
     spec before = state
-    receive_boulder(edit state, seed)
+    (origin, interior) = dig(seed)
+    receive_boulder(edit state, origin, interior)
     proof if (old state).is_valid() { arrival_ends_beat(old state, before, state) }
   }
 }
@@ -53,7 +54,8 @@ fn advance_all(edit state: State) {
   }
 }
 
-fn advance(edit state: State, id: PieceId, piece: Piece) {
+// One piece's part of a beat.
+pub fn advance(edit state: State, id: PieceId, piece: Piece) {
   claim state.balances_with(old state)
   claim if (old state).has_piece(id, piece) { is_step(old state, state, id, piece) }
 
@@ -65,12 +67,16 @@ fn advance(edit state: State, id: PieceId, piece: Piece) {
   }
 }
 
-fn receive_boulder(edit state: State, seed: u64) {
-  claim is_arrival(old state, state)
-
+fn dig(seed: u64) -> (Origin, Interior) {
   var rng = random.new(seed)
   origin = Origin.all[rng.below(Origin.all.size)]
-  boulder = state.add_boulder(Boulder(quarry.dig(origin, edit rng)))
+  (origin, quarry.dig(origin, edit rng))
+}
+
+pub fn receive_boulder(edit state: State, origin: Origin, interior: Interior) {
+  claim is_arrival(old state, state)
+
+  boulder = state.add_boulder(Boulder(interior))
   id = state.add_piece(Piece.uncut(boulder, origin))
   state.news.tell(:everyone, "#{id} arrives, a {origin.name} boulder: {origin.reputation()}.")
 }
