@@ -22,6 +22,7 @@ pub fn perform(edit state: State, name: Name, action: Action) -> Text {
   claim state.balances_with(old state)
   claim if succeeds { keeps_to_terms(old state, state, name, action) }
   claim if succeeds and (old state).covers_bids() { state.covers_bids() }
+  claim if (old state).is_valid() and (old state).has_true_notes() { state.has_true_notes() }
 
   lines = match action {
     :lamp(id, spot) => shine_lamp(edit state, name, id, spot)
@@ -37,6 +38,7 @@ pub fn perform(edit state: State, name: Name, action: Action) -> Text {
 
 fn shine_lamp(edit state: State, name: Name, id: PieceId, spot: Cell) -> List<Text> {
   claim if succeeds { keeps_to_terms(old state, state, name, :lamp(id, spot)) }
+  claim if (old state).is_valid() and (old state).has_true_notes() { state.has_true_notes() }
 
   piece = state.piece(id)
   if not piece.region.has_on_surface(spot) { fail Refusal.not_on_surface }

@@ -71,6 +71,7 @@ pub State is saved_state.Stored {
     if not tx.skips_proof {
       proved require after.balances_with(before)
       proved require if before.is_valid() { after.is_valid() and after.keeps_interiors(before) }
+      proved require if before.is_valid() and before.has_true_notes() { after.has_true_notes() }
     }
   }
 }
@@ -80,7 +81,7 @@ pub spec fn State.is_valid(self) -> Bool {
   @covers_bids() and @has_fresh_numbers() and @has_pieces_apart()
 }
 
-pub proof fn new_state_is_valid() { claim State {}.is_valid() }
+pub proof fn new_state_is_valid() { claim State {}.is_valid() and State {}.has_true_notes() }
 
 // A number is never ahead of its counter, and every piece has its boulder.
 pub spec fn State.has_fresh_numbers(self) -> Bool {
@@ -242,6 +243,24 @@ fn forget(edit notebooks: store.Table<(BoulderId, Name), Notebook>, boulder: Bou
 
 // ## What each player has seen
 
+// Each notebook has only what's really in its boulder. Every change keeps this true as well.
+pub spec fn State.has_true_notes(self) -> Bool {
+  every key: (BoulderId, Name) {
+    if @notebooks.row(key) is some(notebook) {
+      Int(key.0) <= @boulders_made
+        and if @boulders.row(key.0) is some(boulder) {
+          every cell, grain in notebook.chart { grain == boulder.true_grain(cell) }
+        }
+    }
+  }
+}
+
+pub spec fn State.has_no_new_notes(self, before: State) -> Bool {
+  every key: (BoulderId, Name) {
+    @notebooks.row(key) is none or identical(@notebooks.row(key), before.notebooks.row(key))
+  }
+}
+
 pub fn State.remember(edit self, name: Name, boulder: BoulderId, lit: Chart) {
   @notebooks.put((boulder, name), Notebook { chart: stone.overlay(@notes(name, boulder), lit) })
 }
@@ -252,6 +271,10 @@ fn State.notes(self, name: Name, boulder: BoulderId) -> Chart {
 
 // All that a viewer may know of a boulder. `viewer` is none for a guest.
 pub fn State.chart_for(self, viewer: Name?, boulder: BoulderId) -> Chart {
+  claim if @has_true_notes() and @boulders.row(boulder) is some(real) {
+    every cell, grain in result { grain == real.true_grain(cell) }
+  }
+
   exposed = @boulder(boulder).exposed
   if viewer is some(name) { stone.overlay(exposed, @notes(name, boulder)) } else { exposed }
 }
