@@ -86,6 +86,24 @@ test "a guest can't act" {
   })
 }
 
+test "each connection is shown what its own player may see, and no more" {
+  with_server(() => {
+    for name in ["ann", "bo"] { _ = join(name) }
+    _ = send("guest", "news on")
+    sealed = send("bo", "look 1")
+    _ = send("ann", "lamp 1 a1/1")
+    expect send("bo", "look 1") == sealed and send("guest", "look 1") == sealed
+    expect send("ann", "look 1").count("?") < sealed.count("?")
+
+    _ = send("ann", "buy 1 1 at 400")
+    wait(6m)
+    for name in ["ann", "bo", "guest"] {
+      news = send(name, "")
+      expect news.contains("goes to the carvers") and news.contains("layer 4") == (name == "ann")
+    }
+  })
+}
+
 // The number that comes just before these words.
 fn number_before(text: Str, words: Str) -> Int {
   (head, _) = text.cut_text(words)
