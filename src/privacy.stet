@@ -95,8 +95,13 @@ pub fn own_lamps_keep_secrets(
   (real, other) = (state.boulder(piece.boulder), twin.boulder(piece.boulder))
   reply = attempt(edit state, viewer, :lamp(id, spot))
   twins_reply = attempt(edit twin, viewer, :lamp(id, spot))
+  prove (reply is :refused(_)) == (twins_reply is :refused(_))
+  prove if reply is :refused(_) { reply == twins_reply and state.looks_like(twin, viewer) }
   proof if reply is :replied(_) and real.agrees_in_light(other, piece.region, spot) {
     stone.lamp_tells_only_of_lit_cells(real, other, piece.region, spot)
+    prove identical(real.shine(piece.region, spot), other.shine(piece.region, spot))
+    prove state.looks_like(twin, viewer)
+    prove reply == twins_reply
   }
 
   proof_only(
