@@ -123,11 +123,7 @@ fn hold_rounds(chart: Chart, piece: Region) -> List<Sale> {
   claim is_fair(result, chart, piece)
 
   var sales = List<Sale>()
-  while next_sale(chart, piece, sales) is some(sale) {
-    invariant every i in 0..sales.size { wins_round(sales[i].winner, chart, piece, sales[..i]) }
-
-    sales.push(sale)
-  }
+  while next_sale(chart, piece, sales) is some(sale) { sales.push(sale) }
 
   sales
 }
@@ -237,9 +233,7 @@ fn flawless_grade(chart: Chart, block: Region) -> Size? {
   claim if result is some(grade) { grade == grade_of(block, chart) }
 
   var total = 0
-  for done, cell in block.cells() {
-    invariant total == block.cells()[..done].sum(earlier => chart.get(earlier)?.grade else 0)
-
+  for cell in block.cells() {
     grain = try chart.get(cell)
     if not grain.is_jade() { return none }
     total += grain.grade

@@ -170,7 +170,6 @@ pub fn Market.place(edit self, order: Order) -> List<Fill> {
   var fills = List<Fill>()
   while fills.size < order.count and @best_for(order.side) is some(fill) {
     invariant @has_traded(old self, order, fills)
-    invariant @order_of(order.owner) is none
     invariant @register.held_by(owner) - held == gain(order.side, fills.size)
 
     is_acceptable = if order.side is :buy {

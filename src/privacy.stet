@@ -188,6 +188,7 @@ pub fn strokes_keep_secrets(
   work.advance(edit twin, id, piece)
   spec agree = real.agrees_in(other, near) and real.agrees_in(other, far)
   proof if agree {
+    // The stroke finds the same in both yards, on each side of the blade.
     stone.inspection_tells_only_of_region(real, other, near)
     stone.inspection_tells_only_of_region(real, other, far)
     prove identical(real.exposed, other.exposed)

@@ -39,11 +39,6 @@ pub fn post(edit players: Players, edit books: Books, entries: [Entry]) {
     == entries.sum(entry => entry.coins) - (books.dealer_profit - old books.dealer_profit)
 
   for done, entry in entries {
-    invariant every trader: Trader {
-      purse(players, books, trader)
-        == purse(old players, old books, trader) + net(entries[..done], trader)
-    }
-
     invariant players.sum_change(old players, player => player.coins)
       == entries[..done].sum(entry => entry.coins) - (books.dealer_profit - old books.dealer_profit)
 

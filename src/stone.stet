@@ -199,8 +199,6 @@ proof fn charts_agree(a: Interior, b: Interior, cells: [Cell]) {
   require every cell in cells { a.at(cell) == b.at(cell) }
 
   claim identical(a.chart_of(cells), b.chart_of(cells))
-
-  prove cells.map(cell => (cell, a.at(cell))) == cells.map(cell => (cell, b.at(cell)))
 }
 
 proof fn light_goes_alike(a: Boulder, b: Boulder, piece: Region, from: Cell, strength: Int) {
@@ -213,8 +211,6 @@ proof fn light_goes_alike(a: Boulder, b: Boulder, piece: Region, from: Cell, str
   claim every to: Cell {
     a.carries_light(piece, from, strength, to) == b.carries_light(piece, from, strength, to)
   }
-
-  prove a.carries_light(piece, from, strength, from)
 
   left = strength - a.true_grain(from).opacity
   if left > 0 {
@@ -249,8 +245,6 @@ proof fn light_stays_close(boulder: Boulder, piece: Region, from: Cell, strength
       }
     }
   }
-
-  prove boulder.carries_light(piece, from, strength, from)
 
   left = strength - boulder.true_grain(from).opacity
   prove every to: Cell {

@@ -118,6 +118,4 @@ proof fn bids_stay_covered(before: State, after: State, name: Name, action: Acti
     prove now.market.promise(name) - earnings(before, after, name)
       <= if side is :buy { count * limit } else { 0 }
   }
-
-  prove before.free_coins(name) < 0 or after.free_coins(name) >= 0 by { cases action }
 }

@@ -48,8 +48,6 @@ fn advance_all(edit state: State) {
 
   pieces = state.pieces.all().to_list()
   for done, (id, piece) in pieces {
-    invariant state.balances_with(old state)
-    invariant state.has_no_new_notes(old state)
     invariant if (old state).is_valid() { is_partway(old state, state, done) }
 
     spec before = state
@@ -162,7 +160,6 @@ fn split(edit state: State, id: PieceId, piece: Piece, cut: Cut) {
   retire(edit state, id, piece)
   prove every name: Name { state.promises(name) <= (old state).promises(name) }
   prove every trader: Trader { state.purse(trader) == (old state).purse(trader) }
-  prove exposes_stroke(old state, state, piece) or finished_cut(piece) is none
   prove if (old state).has_piece(id, piece) and finished_cut(piece) == cut {
     moves_piece(old state, state, id, piece)
   }

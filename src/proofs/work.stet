@@ -66,7 +66,6 @@ proof fn arrival_ends_beat(start: State, before: State, after: State) {
   all = start.pieces.entries()
   prove after.has_fresh_numbers()
   prove after.has_pieces_apart()
-  prove every name: Name { after.promises(name) == before.promises(name) }
   prove after.covers_bids()
   prove every (id, piece) in all { has_met_fate(start, after, id, piece) } by {
     keeps_fate(start, before, after, id, piece)
