@@ -6,6 +6,8 @@
   all of them, which also gives a lone player someone to trade with.
 - **Is what a lamp shows private?** It's taken to be, since that gives players a reason to trade.
   What the saw shows is public.
+- **How much may an auction tell those who hold no share?** Everyone hears the total and the wares,
+  which hint at the jade in the rest of the boulder. That's taken to be part of the inspection.
 - **May one person have several players?** Nothing but a limit on joining stops it, so someone could
   feed one purse from many by lopsided trades. It's also the only way back from a lost key or an
   empty purse. A ranking that mattered would need invitations.
@@ -13,13 +15,16 @@
 ## Rules that must always hold
 1. What's inside a boulder never changes after it arrives.
 2. Nobody sees inside a boulder except by their own lamp, the saw or the carvers' inspection, and
-   what they see is true.
+   what they see is true. No reply, refusal, price or news tells me anything else about it.
 3. A carver pays only for a block that really fits in the piece without crossing a crack, and no
    stone is sold twice.
 4. When a piece is cut, I own as many shares of each half as I did of the whole.
-5. Payouts add up to exactly what the carvers paid, and every share gets the same.
+5. Payouts add up to exactly what the carvers paid, and every share gets the same. A piece leaves
+   the yard only as two halves, or paid for.
 6. Trading never makes or loses a coin or a share, and I never trade at a worse price than I named.
+   A waiting order can always be filled.
 7. Nobody else can spend my coins, and what the yard has confirmed survives a crash.
+8. Whatever wins a vote can be carried out.
 
 ## Other rules
 The `rules` and `carvers` commands give the main ones. These are the details.
@@ -58,7 +63,7 @@ The `rules` and `carvers` commands give the main ones. These are the details.
   bid again for what's left. Each buys at most one block from a piece. A tie goes to the one listed
   first. Unsold stone is thrown away.
 - Their bids are whole hundreds, so a payout is never rounded.
-- Everyone hears the total. The piece's holders also see its interior and each winning bid.
+- Everyone hears the total and the wares. The piece's holders also see its interior and each winning bid.
 
 ### Connections
 - Case doesn't matter. A name is 1 to 16 ASCII letters or digits, other than "dealer".

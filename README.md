@@ -37,39 +37,87 @@ appraise the stone again until the cut is done, so that's the time to buy.
 
 ## What's proved
 
-- Nothing that can be done to a boulder changes its interior. A new one shows nothing, and every
-  cell that's exposed or lit by a lamp is what's really there.
-- A block that the auction sells has its carver's shape, lies inside the piece, and really is all
-  jade, with no crack. No two blocks in an auction share a cell.
-- A cut puts each cell in exactly one half. Splitting a piece gives everyone as many shares of each
-  half as they had of the whole, and a piece always has exactly 100 shares.
-- Dividing a piece's proceeds gives each holder exactly their fraction, and the parts add up to the
-  whole.
-- As an order is placed, it trades no more shares, and at no worse a price, than it says, and its
-  owner's holding changes by just the shares that were traded.
-- The foreman always has a legal choice, so no piece gets stuck for want of votes.
+**Of every change that's saved**
+- No coin is made or lost: the purses gain just what the books say was granted, paid by carvers or
+  won from the dealer. No boulder's interior changes, and no stone is in two pieces.
+- Every player could pay for all of their waiting bids at once, and holds every share that they
+  offer. A piece always has exactly 100 shares.
+- Each cell that has been exposed, or that a player's lamp has shown, is what's really there.
+
+**Of an action**
+- It's accepted exactly when the rules allow it, and touches no piece but the one that it names.
+- An order trades no more shares than it says, at its price or better. Any other player gives or gets
+  shares only as their own waiting order said, and pays or is paid just its price for each.
+- The rest of an order waits only if nothing within its limit is on offer.
+- A lamp costs just its fee. It shows the cells that its light gets to, and no others. Those are in
+  the piece, at most three steps away, and never reached only through a crack.
+
+**Of a beat**
+- Each piece moves on with its owners and orders, or is halved, or is carved. Each cell of a halved
+  piece is in exactly one half, and everyone has as many shares of each as they had of the whole.
+  The only other new pieces are the dealer's sealed boulders.
+- Each purse gains exactly its shares' part of what the carvers pay in that beat, and nothing else.
+- The only cells that are newly exposed are those at a blade.
+- Whatever wins a vote is legal, and nothing has more shares behind it. With no votes, the foreman
+  always has a legal choice.
+
+**Of the stone**
+- A block that's sold has its carver's shape, lies inside the piece, and is all jade. No two blocks
+  in an auction share a cell.
+- Each round of an auction fetches the best price that a carver who has yet to buy would pay for any
+  block that's left, which is their rate times its grade. The rounds go on while anyone can buy.
+- Wherever a crack passes between two neighboring cells, one of them is cracked, so no block can
+  cross it. A boulder's veins are all laid before its cracks.
+
+**Of secrets.** Take two yards that differ only in stone that a reader hasn't seen, and in what other
+players' lamps have shown. These proofs are in src/privacy.stet.
+- Each reply or refusal that a reader gets to a query, an order, a cancellation or a vote is the
+  same in both. So is each refusal of a lamp.
+- After anyone's action, or an arrival, a vote's countdown or a split, the two have the same news,
+  prices, purses and receipts. That holds whatever another player's lamp showed.
+- The same goes for a reader's own lamp and its reply, if the cells that it lights are the same; for
+  a stroke, if the cells at the blade are; and for an auction, if the piece that's sold is.
+
+### Where the proofs stop
+- They cover calls that return. They don't rule out a panic or an endless loop, and they take the
+  store's tables on trust.
+- They start from a new yard. Nothing checks that bids are covered, that pieces are apart or that
+  lamps' notes are true in data that was saved before, and what's proved of a beat rests on the
+  first two. A boulder that arrived before the rule about cracks was proved may have a gap at a rim.
+- They begin once a line has been parsed and its player is known, and end before a reply is sent.
+- Whether a crack passes between two cells is worked out by code that the claim shares, so that
+  geometry is only tested.
+- The proofs of secrets take a beat one piece at a time, and say nothing of how long a reply takes.
 
 ## What's checked at run time
 
-Before any change is saved, the server checks that no boulder has been replaced by one with another
-interior, and that the coins in the purses have moved by exactly what the yard's books say was
-granted, paid by carvers or won from the dealer.
+Before any change is saved, the server checks these, so they also bind code that's added later:
+- The coins add up, and no boulder has been replaced by one with another interior.
+- A piece that has gone has left two halves with the same owners, or else has been paid for at its
+  auction's price. Then each holder has had just their part, and no other purse has moved.
 
 ## What's only tested
 
-- That the carvers find their best blocks and price them correctly, against a plain search.
-- Which cells a lamp or a stroke reaches, how they're drawn, and that only a lamp's owner sees them.
-- That waiting orders are covered, and are filled in turn and at their own prices, and that the right
-  coins change hands in a trade.
-- That halves are saved and payouts reach the right purses, through long random games.
-- Voting, the dealer's prices, signing in, players who act at once, and recovery from crashes.
+- That a whole beat keeps secrets, and that only a piece's holders are sent its interior when it's
+  carved. Each step of some long games is also played in a twin yard whose unseen stone is scrambled.
+- That each connection acts and looks as its own player, and gets only that player's news.
+- That an order takes the best price first, then the oldest order and then the dealer, and that a
+  waiting order is dropped only when it's the lowest of too many bids.
+- That a vote which is accepted is saved, that a lamp's cells are remembered, and how ties are broken
+  in votes and auctions.
+- The dealer's prices, the shapes of veins and cracks, when boulders arrive, and how things are
+  worded and drawn.
+- Parsing, signing in, players who act at once, and recovery from crashes.
 
 ## The code
 
 - **space**, **cuts**, **stone**, **quarry** and **carvers** are the stone, and what's done to it.
 - **shares**, **dealer**, **market**, **ballots** and **pieces** are who owns it, and who decides.
-- **state**, **players** and **news** are what's saved. **actions** changes it for a player, **work**
-  changes it at each beat, and **views** and **drawing** show it. None of them waits for anything.
+- **state**, **players**, **purses** and **news** are what's saved, and **audit** checks each change.
+  **actions** changes it for a player, **work** changes it at each beat, and **views** and **drawing**
+  show it. None of them waits for anything.
+- **terms** and **fates** say what the claims on an action and a beat mean. **privacy** and
+  **proofs/** have only proofs.
 - **main**, **talk**, **protocol** and **refusal** are the server.
 
 NOTES.md has the open questions and the finer rules.
