@@ -63,7 +63,8 @@ The `rules` and `carvers` commands give the main ones. These are the details.
   bid again for what's left. Each buys at most one block from a piece. A tie goes to the one listed
   first. Unsold stone is thrown away.
 - Their bids are whole hundreds, so a payout is never rounded.
-- Everyone hears the total and the wares. The piece's holders also see its interior and each winning bid.
+- Everyone hears the total and the wares. The piece's holders also see its interior and each
+  winning bid.
 
 ### Connections
 - Case doesn't matter. A name is 1 to 16 ASCII letters or digits, other than "dealer".
