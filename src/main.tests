@@ -1,6 +1,8 @@
 // These tests run the real main on a simulated network, disk and clock.
 import tasks
-import server/scenarios { checkpoint, power_loss, send_sigterm, start, wait, write_bytes }
+import server/scenarios {
+  checkpoint, power_loss, send_sigterm, set_disk_fault, start, wait, write_bytes, write_bytes_until,
+}
 
 with scenarios
 
@@ -13,10 +15,20 @@ fn send(connection: Str, line: Str) -> Text {
   write_bytes(connection, "{line}\n", 2s).bytes().utf8_lossy()
 }
 
+// The same, but it reads on through pauses until the time is up.
+fn send_and_listen(connection: Str, lines: Str, time: Duration) -> Text {
+  write_bytes_until(connection, "{lines}\n", time, _ => false).bytes().utf8_lossy()
+}
+
+// The line to log in with, if these replies give one.
+fn login_in(replies: Str) -> Text? {
+  (_, rest) = replies.cut_text("come back with: ")
+  (try rest).lines()[0]
+}
+
 // Joins on a connection that's named after the player. Returns the line to log in with.
 fn join(name: Str) -> Text {
-  (_, rest) = send(name, "join {name}").cut_text("come back with: ")
-  (rest else panic("{name} couldn't join")).lines()[0]
+  login_in(send(name, "join {name}")) else panic("{name} couldn't join")
 }
 
 test "a player's key still works after a power failure" {
@@ -167,5 +179,18 @@ test "after a power failure in the middle of a cut, the stone is the same and th
 
     wait(5m)
     expect send("again", "").count("for 3 shares.") == 4
+  })
+}
+
+test "a new player's key doesn't wait for the commands that were sent after it" {
+  with_server(() => {
+    set_disk_fault(:slow(1s))
+    replies = send_and_listen("ann", "join ann" + "\nlamp 1 a1/1".repeat(20), 8s)
+    power_loss()
+    set_disk_fault(:ok)
+    start([])
+
+    expect send("again", "top").contains("\nann ")
+    expect login_in(replies) is some(login) and send("again", login) == "Welcome back, ann.\n"
   })
 }
