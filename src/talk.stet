@@ -5,6 +5,7 @@ import server/auth_throttle
 import server/listener
 import server/rate
 import server/rules
+import server/saved_state
 import ./actions
 import ./players { Name }
 import ./protocol
@@ -38,6 +39,11 @@ type Session {
 }
 
 pub fn handle_connection(edit connection: listener.Connection, beat: Duration) {
+  // No reply or news is held back while the disk is written, where a crash would lose it.
+  claim before saved_state.Database.change {
+    after listener.Connection.send returned _ { listener.Connection.flush returned _ }
+  }
+
   var session = Session { beat }
   connection.send("{greeting}\n")
   while not session.is_over {
