@@ -51,6 +51,7 @@ pub fn handle_connection(edit connection: listener.Connection, beat: Duration) {
     if session.player is not none { connection.idle_timeout = forever }
 
     line = session.next_line(edit connection)
+    connection.flush()  // A read only does this if it has to wait for its line.
     if session.reply_to(line, connection) is some(reply) { connection.send("{reply}\n") }
   }
 }
