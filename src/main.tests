@@ -194,3 +194,17 @@ test "a new player's key doesn't wait for the commands that were sent after it" 
     expect login_in(replies) is some(login) and send("again", login) == "Welcome back, ann.\n"
   })
 }
+
+test "a player whose join is saved during a shutdown is given their key" {
+  with_server(() => {
+    set_disk_fault(:slow(5s))
+    _ = send_and_listen("ann", "join ann", 1s)
+    send_sigterm()
+    reply = send("ann", "")
+    set_disk_fault(:ok)
+    start([])
+
+    expect send("again", "top").contains("\nann ")
+    expect login_in(reply) is some(login) and send("again", login) == "Welcome back, ann.\n"
+  })
+}
