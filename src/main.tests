@@ -208,3 +208,23 @@ test "a player whose join is saved during a shutdown is given their key" {
     expect login_in(reply) is some(login) and send("again", login) == "Welcome back, ann.\n"
   })
 }
+
+test "whatever the disk does to a join, its reply is true, and the name isn't lost" {
+  set_time_limit(120s)
+  with_server(() => {
+    set_disk_fault(each(:slow(1s), :slow(5s), :slow(20s), :error, :full))
+    var reply = send_and_listen("ann", "join ann", each(500ms, 3s, 30s))
+    send_sigterm()
+    reply += send("ann", "")
+    set_disk_fault(:ok)
+    start([])
+
+    if send("again", "top").contains("\nann ") {
+      expect not reply.contains("nothing was done")
+      expect login_in(reply) is some(login) and send("again", login) == "Welcome back, ann.\n"
+    } else {
+      expect not reply.contains("Welcome, ann.")
+      expect send("again", "join ann").starts_with("Welcome, ann.")
+    }
+  })
+}
