@@ -108,13 +108,16 @@ fn Session.reply_to(edit self, line: [u8], connection: listener.Connection) -> T
         @is_over = @player is none and reason is :unknown_command | :wrong_key
         "! {reason.message()}"
       }
-      error.Error(failure) => {
-        Log.line("can't save a change: {failure}")
-        outcome = if failure.had_no_effect() { "nothing was done" } else { "check what was done" }
-        "! The yard can't write in its books, so {outcome}."
-      }
+      error.Error(failure) => report_failed_save(failure)
     }
   }
+}
+
+// Logs the cause, and returns the reply.
+fn report_failed_save(failure: error.Error) -> Text {
+  Log.line("can't save a change: {failure}")
+  outcome = if failure.had_no_effect() { "nothing was done" } else { "check what was done" }
+  "! The yard can't write in its books, so {outcome}."
 }
 
 fn Session.carry_out(
@@ -149,7 +152,19 @@ fn Session.join(edit self, name: Name, connection: listener.Connection) -> Text 
 
   key = players.new_key()
   key_hash = players.hash_key(key)
-  database.change(rules.no_caller(), (state, _) => state.join(name, key_hash))
+  database.change(
+    rules.no_caller(),
+    (state, _) => state.join(name, key_hash),
+  ) catch error.Error(failure) {
+    if failure.had_no_effect() { fail failure }
+
+    // The player may have been saved, and this is the only copy of their key.
+    return """
+      {report_failed_save(failure)}
+      ! If you did join, you can come back with: login {name} {key}
+      """
+  }
+
   @sign_in(name)
   """
     Welcome, {name}. You have {players.starting_coins} coins.
