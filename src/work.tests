@@ -105,6 +105,39 @@ test "votes can save a block that the foreman would saw through" {
   expect attended.books.paid_by_carvers == 10_800
 }
 
+// ## A crowded yard
+
+// There's a holder for each share, and as many bidders as a piece has room for.
+const holders: List<Name> = List.filled_by(100, i => "holder{i}")
+const bidders: List<Name> = List.filled_by(100, i => "bidder{i}")
+
+test "a holder hears of every payout when a crowd's boulder is carved in sixteenths" {
+  set_time_limit(120s)
+  var state = yard_with([])
+  for name in holders + bidders { state.join(name, players.hash_key(name)) }
+  for name in holders { _ = play(edit state, name, "buy 1 1 at 400") }
+
+  while state.pieces.size() < 16 {
+    for (id, piece) in state.pieces.all().to_list() {
+      if piece.stage is :voting(_) and cuts.through_middle(piece.region) is some(cut) {
+        _ = play(edit state, holders[0], "saw {id} {cut.label()}")
+      }
+    }
+
+    pass_beats(edit state, 1)
+  }
+
+  for id in state.pieces.all().keys() {
+    for name in holders { _ = play(edit state, name, "sell {id} 1 at 999") }
+    for name in bidders { _ = play(edit state, name, "buy {id} 1 at 1") }
+  }
+
+  pass_beats(edit state, 5)
+  seen = state.news.count
+  pass_beats(edit state, 1)
+  expect state.news.since(seen, holders[0]).count("pays you") == 16
+}
+
 // ## Long games
 
 fn expect_orders_are_covered(state: State) {
