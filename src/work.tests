@@ -1,4 +1,5 @@
 import ./helpers { crowd, pass_beats, play, random_command, yard_with }
+import ./market { Order }
 import ./players { Name }
 
 test "a boulder arrives at once, and another every 15 beats" {
@@ -136,6 +137,70 @@ test "a holder hears of every payout when a crowd's boulder is carved in sixteen
   seen = state.news.count
   pass_beats(edit state, 1)
   expect state.news.since(seen, holders[0]).count("pays you") == 16
+}
+
+// As many pieces as the saw can make of this one.
+fn smallest_parts(piece: Piece) -> List<Piece> {
+  for axis in space.Axis.all {
+    for after in 0..axis.size {
+      cut = Cut { axis, after }
+      if not cut.fits(piece.region) { continue }
+      (near, far) = piece.split(cut, Chart())
+      return smallest_parts(near) + smallest_parts(far)
+    }
+  }
+
+  [piece]
+}
+
+fn fill_market(edit piece: Piece) {
+  for owner in holders {
+    _ = piece.place(Order { owner, side: :buy, count: 1, limit: 400 })
+  }
+
+  for owner in holders {
+    _ = piece.place(Order { owner, side: :sell, count: 1, limit: 999 })
+  }
+
+  for owner in bidders + ["ann"] {
+    _ = piece.place(Order { owner, side: :buy, count: 1, limit: 1 })
+  }
+
+  expect piece.market.register.held_by(:dealer) == 0 and piece.drop_spare_bid()?.owner == "ann"
+}
+
+// It has as many boulders, pieces, holders and orders as the rules allow.
+fn fullest_yard() -> State {
+  var state = State.new()
+  for name in holders + bidders { state.join(name, players.hash_key(name)) }
+  for _ in 0..max_boulders {
+    boulder = state.add_boulder(helpers.boulder_with([("a1/1-h6/4", :green)]))
+    for part in smallest_parts(Piece.uncut(boulder, :river)) {
+      var piece = part
+      fill_market(edit piece)
+      _ = state.add_piece(piece)
+    }
+  }
+
+  state
+}
+
+test "every reader gets all of their news from the busiest beat that there can be" {
+  set_time_limit(120s)
+  var state = fullest_yard()
+  count = state.pieces.size()
+  pass_beats(edit state, 6)
+
+  readers: List<(Name?, Int, Int)> = [
+    (holders[0], count, count),
+    (bidders[0], 0, count),
+    (none, 0, 0),
+  ]
+  for (reader, payouts, lapses) in readers {
+    news = state.news.since(0, reader)
+    expect news.count("goes to the carvers") == count
+    expect (news.count("pays you"), news.count("has lapsed")) == (payouts, lapses)
+  }
 }
 
 // ## Long games
