@@ -71,7 +71,7 @@ The `rules` and `carvers` commands give the main ones. These are the details.
 - A guest can look but not act, and is disconnected after a wrong key, a word that isn't a command,
   or 10 silent minutes. Anyone is disconnected after a line of over 1,024 bytes, or after stalling
   for 2 minutes partway through sending one.
-- News starts when you sign in. A client that falls 5,000 items behind is told that it missed some.
+- News starts when you sign in. A client that falls 35,000 items behind is told that it missed some.
   `me` shows your last 10 receipts.
 - `top` counts coins, and not shares.
 - An address may try to join 200 times at once, and then once a minute. A player may act 100 times

@@ -1,4 +1,4 @@
-import ./helpers { play, yard_with }
+import ./helpers { heard, play, yard_with }
 
 test "a lamp costs its fee, and draws what it shows" {
   var state = yard_with([("a1/1-b1/1", :green), ("c1/1", :crack)])
@@ -15,7 +15,7 @@ test "what a lamp shows is remembered, and only for its owner" {
 
   expect play(edit state, "ann", "look 1").contains("1 @ . . ? ? ? . .")
   expect play(edit state, "bo", "look 1") == unlit
-  expect state.news.since(0, "bo") == ""
+  expect heard(state.news, 0, "bo") == ""
 }
 
 test "a lamp can't be held inside a piece, or lit without coins" {
@@ -33,7 +33,7 @@ test "a trade moves coins one way and shares the other, and both sides hear of i
   expect play(edit state, "ann", "sell 1 2 at 200") == "Your order to sell 2 at 200 waits on #1."
   expect play(edit state, "bo", "buy 1 1 at 250") == "#1 bo buys 1 share from ann for 200."
   expect state.player("bo").coins == 9_800
-  expect state.news.since(0, "ann") == "* #1 bo buys 1 share from ann for 200.\n"
+  expect heard(state.news, 0, "ann") == "* #1 bo buys 1 share from ann for 200.\n"
   expect play(edit state, "ann", "me") == """
     ann has 9773 coins.
     #1: 1 share

@@ -2,6 +2,7 @@
 import random
 import server/saved_state
 import ./actions
+import ./news { News }
 import ./pieces { Piece, PieceId }
 import ./players { Name }
 import ./protocol
@@ -70,6 +71,12 @@ pub fn play(edit state: State, name: Name, line: Str) -> Text {
     }
     else => panic("that command needs a connection")
   }
+}
+
+// All that a reader who has had the first `seen` items is sent, batch after batch.
+pub fn heard(news: News, seen: Size, reader: Name?) -> Text {
+  (lines, had) = news.next_batch(seen, reader)
+  if had == news.count { lines } else { lines + heard(news, had, reader) }
 }
 
 // ## Long games

@@ -228,3 +228,19 @@ test "whatever the disk does to a join, its reply is true, and the name isn't lo
     }
   })
 }
+
+test "a player who stops reading during a rush gets all of its news afterward" {
+  set_time_limit(120s)
+  with_server(() => {
+    _ = join("ann")
+    for i in 0..30 {
+      _ = send_and_listen(
+        "crowd-{i}",
+        "join {i.zero_pad(16)}\nnews off" + "\nbuy 1 1 at 5".repeat(100),
+        200ms,
+      )
+    }
+
+    expect send_and_listen("ann", "", 1s).count("offers to buy") == 3_000
+  })
+}

@@ -3,9 +3,22 @@
 import server/store
 import ./players { Name }
 
-const max_items = 5_000
+// Nobody can read a change's news until all of it is saved, and the busiest beat tells nearly
+// 29,000 items: an auction, 100 holders' two each and 200 lapsed orders, for each of 72 pieces.
+const max_items = 35_000
+
+// A connection holds one batch at a time, however far behind it is.
+const batch_bytes = 32 << 10
 
 pub type Audience = everyone | only(Name) | all_but(Name)
+
+fn Audience.includes(self, reader: Name?) -> Bool {
+  match self {
+    :everyone => true
+    :only(name) => reader == name
+    :all_but(name) => reader != name
+  }
+}
 
 data Item { audience: Audience, text: Text }
 
@@ -22,20 +35,19 @@ pub fn News.tell(edit self, audience: Audience, text: Str) {
   @count += 1
 }
 
-// The lines for a reader who has had the first `seen` items. `reader` is none for a guest.
-pub fn News.since(self, seen: Size, reader: Name?) -> Text {
-  var lines = ""
+// The next lines for a reader who has had the first `seen` items, and how many they've had after
+// those. `reader` is none for a guest.
+pub fn News.next_batch(self, seen: Size, reader: Name?) -> (Text, Size) {
+  var lines = "", had = seen
   if @count - seen > max_items { lines.add("* You fell behind, and missed some news.\n") }
-  for item in @items.all().from(seen).values() {
-    is_for_reader = match item.audience {
-      :everyone => true
-      :only(name) => reader == name
-      :all_but(name) => reader != name
+  @items.scan_from(seen, (number, item) => {
+    if item.audience.includes(reader) {
+      for line in item.text.lines() { lines.add("* {line}\n") }
     }
 
-    if not is_for_reader { continue }
-    for line in item.text.lines() { lines.add("* {line}\n") }
-  }
+    had = number + 1
+    lines.size < batch_bytes
+  })
 
-  lines
+  (lines, had)
 }

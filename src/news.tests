@@ -1,11 +1,13 @@
+import ./helpers { heard }
+
 test "an item reaches only its audience" {
   var news = News()
   news.tell(:everyone, "all")
   news.tell(:only("ann"), "private")
   news.tell(:all_but("ann"), "gossip")
-  expect news.since(0, "ann") == "* all\n* private\n"
-  expect news.since(0, none) == "* all\n* gossip\n"
-  expect news.since(1, "bo") == "* gossip\n"
+  expect heard(news, 0, "ann") == "* all\n* private\n"
+  expect heard(news, 0, none) == "* all\n* gossip\n"
+  expect heard(news, 1, "bo") == "* gossip\n"
 }
 
 test "a reader is told when news was dropped before they read it" {
@@ -13,6 +15,17 @@ test "a reader is told when news was dropped before they read it" {
   for i in 0..=max_items { news.tell(:everyone, "{i}") }
 
   expect news.items.size() == max_items
-  expect news.since(1, none).starts_with("* 1\n")
-  expect news.since(0, none).starts_with("* You fell behind, and missed some news.\n* 1\n")
+  expect heard(news, 1, none).starts_with("* 1\n")
+  expect heard(news, 0, none).starts_with("* You fell behind, and missed some news.\n* 1\n")
+}
+
+test "a backlog comes in small batches, with each item once and in order" {
+  var news = News(), expected = ""
+  for i in 0..max_items {
+    news.tell(if i % 3 == 0 { :only("bo") } else { :everyone }, "{i}")
+    if i % 3 != 0 { expected.add("* {i}\n") }
+  }
+
+  expect news.next_batch(0, "ann").0.size < batch_bytes + 10 < expected.size
+  expect heard(news, 0, "ann") == expected
 }

@@ -1,7 +1,7 @@
 // Each step of a long game is played twice: in the real yard, and in a twin that differs in all
 // that one reader shouldn't know. The reader must be sent just the same in both.
 import random
-import ./helpers { crowd, play, random_command }
+import ./helpers { crowd, heard, play, random_command }
 import ./pieces { BoulderId }
 import ./players { Name }
 import ./protocol { Query }
@@ -61,7 +61,7 @@ fn all_sent(state: State, reader: Name?, since: Size) -> List<Text> {
   var queries: List<Query> = [:help, :rules, :me, :top, :carvers, :yard, :look(pieces.PieceId(0))]
   queries += state.pieces.all().keys().map(id => Query.look(id))
   replies = queries.map(query => views.answer(state, reader, query, 10s) catch e { e.message() })
-  replies + [state.news.since(since, reader)]
+  replies + [heard(state.news, since, reader)]
 }
 
 fn expect_alike(state: State, twin: State, reader: Name?, since: Size) {

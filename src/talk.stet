@@ -71,7 +71,7 @@ pub fn send_goodbye(socket: net.Conn, reason: listener.EndReason) {
 // Waits for the client's next line, and meanwhile passes on the news.
 fn Session.next_line(edit self, edit connection: listener.Connection) -> List<u8> {
   while @news_seen is some(seen) {
-    (lines, count) = unread_news(seen, @player)
+    (lines, count) = database.state().news.next_batch(seen, @player)
     @news_seen = count
     connection.send(lines)
     more = database.watch(state => state.news.count > count) catch _ {
@@ -84,11 +84,6 @@ fn Session.next_line(edit self, edit connection: listener.Connection) -> List<u8
 
   connection.mark_idle()  // A shutdown doesn't wait for a connection that is between requests.
   connection.read_line(max_line_size)
-}
-
-fn unread_news(seen: Size, reader: Name?) -> (Text, Size) {
-  state = database.state()
-  (state.news.since(seen, reader), state.news.count)
 }
 
 fn Session.follow_news(edit self) {

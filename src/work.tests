@@ -1,4 +1,4 @@
-import ./helpers { crowd, pass_beats, play, random_command, yard_with }
+import ./helpers { crowd, heard, pass_beats, play, random_command, yard_with }
 import ./market { Order }
 import ./players { Name }
 
@@ -20,7 +20,7 @@ test "the saw follows the vote, and exposes its cut a stroke at a time" {
   expect play(edit state, "ann", "saw 1 after row 3") fails :voting_closed
 
   pass_beats(edit state, 5)
-  expect state.news.since(0, "ann").trim_end() == """
+  expect heard(state.news, 0, "ann").trim_end() == """
     * #1 goes to the saw, for a cut after column b.
     * #1 stroke 1/6   b1/1-b1/4 .... | .... c1/1-c1/4
     * #1 stroke 2/6   b2/1-b2/4 OO.. | OO.. c2/1-c2/4   A streak of green!
@@ -78,7 +78,7 @@ test "left to the foreman, a boulder is quartered and carved, and its holders ar
   expect state.player("ann").coins - before.player("ann").coins == 763
   expect state.books.dealer_profit - before.books.dealer_profit == 10_900 - 763
   expect state.pieces.size() == 0 and state.boulders.size() == 0
-  expect state.news.since(0, "ann").contains("""
+  expect heard(state.news, 0, "ann").contains("""
     * #4 goes to the carvers, who pay 10900 (statue, bead).
     *     layer 1     layer 2     layer 3     layer 4
     *     a b c d     a b c d     a b c d     a b c d
@@ -136,7 +136,7 @@ test "a holder hears of every payout when a crowd's boulder is carved in sixteen
   pass_beats(edit state, 5)
   seen = state.news.count
   pass_beats(edit state, 1)
-  expect state.news.since(seen, holders[0]).count("pays you") == 16
+  expect heard(state.news, seen, holders[0]).count("pays you") == 16
 }
 
 // As many pieces as the saw can make of this one.
@@ -197,7 +197,7 @@ test "every reader gets all of their news from the busiest beat that there can b
     (none, 0, 0),
   ]
   for (reader, payouts, lapses) in readers {
-    news = state.news.since(0, reader)
+    news = heard(state.news, 0, reader)
     expect news.count("goes to the carvers") == count
     expect (news.count("pays you"), news.count("has lapsed")) == (payouts, lapses)
   }
@@ -264,5 +264,5 @@ test "in a long game, every order is covered, and every share is carried over or
   }
 
   expect state.books.paid_by_carvers > 0
-  expect state.news.since(0, none).contains("shares from ann")
+  expect heard(state.news, 0, none).contains("shares from ann")
 }
