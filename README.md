@@ -49,6 +49,8 @@ appraise the stone again until the cut is done, so that's the time to buy.
 - An order trades no more shares than it says, at its price or better. Any other player gives or gets
   shares only as their own waiting order said, and pays or is paid just its price for each.
 - The rest of an order waits only if nothing within its limit is on offer.
+- It never moves the saw or a vote's deadline. A vote is saved as it was cast, and no action removes
+  it unless its voter votes again or sells out.
 - A lamp costs just its fee. It shows the cells that its light gets to, and no others. Those are in
   the piece, at most three steps away, and never reached only through a crack.
 
@@ -103,8 +105,7 @@ Before any change is saved, the server checks these, so they also bind code that
 - That each connection acts and looks as its own player, and gets only that player's news.
 - That an order takes the best price first, then the oldest order and then the dealer, and that a
   waiting order is dropped only when it's the lowest of too many bids.
-- That a vote which is accepted is saved, that a lamp's cells are remembered, and how ties are broken
-  in votes and auctions.
+- That a lamp's cells are remembered, and how ties are broken in votes and auctions.
 - The dealer's prices, the shapes of veins and cracks, when boulders arrive, and how things are
   worded and drawn.
 - Parsing, signing in, players who act at once, and recovery from crashes.

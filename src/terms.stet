@@ -23,10 +23,25 @@ spec fn keeps_to_terms(before: State, after: State, name: Name, action: Action) 
   after.pieces.differs_only_at(before.pieces, action.piece())
     and now.boulder == was.boulder
     and now.region == was.region
+    and keeps_stage(was, now, name, action)
     and is_as_asked(was.market, now.market, name, action, earnings(before, after, name))
     and every other: Name {
       other == name or is_as_ordered(was.market, now.market, other, earnings(before, after, other))
     }
+}
+
+// No action moves the saw or a vote's deadline. A vote stands until its voter casts another, or
+// sells out.
+spec fn keeps_stage(was: Piece, now: Piece, name: Name, action: Action) -> Bool {
+  :voting(earlier) = was.stage else return now.stage == was.stage
+  :voting(later) = now.stage else return false
+  later.beats_left == earlier.beats_left and match action {
+    :vote(_, choice) => later.votes
+      == earlier.votes.filter(vote => vote.voter != name) + [Vote { voter: name, choice }]
+    :order(_, _, _, _) => later.votes
+      == earlier.votes.filter(vote => now.market.register.held_by(:player(vote.voter)) > 0)
+    :lamp(_, _) | :cancel(_) => later.votes == earlier.votes
+  }
 }
 
 spec fn earnings(before: State, after: State, name: Name) -> Int {
