@@ -95,6 +95,7 @@ players' lamps have shown. These proofs are in src/privacy.stet.
 
 Before any change is saved, the server checks these, so they also bind code that's added later:
 - The coins add up, and no boulder has been replaced by one with another interior.
+- No player has been removed, or given another key.
 - A piece that has gone has left two halves with the same owners, or else has been paid for at its
   auction's price. Then each holder has had just their part, and no other purse has moved.
 

@@ -55,6 +55,12 @@ pub State is saved_state.Stored {
       == after.books.owed_to_players() - before.books.owed_to_players()
     tx.guard_rule("no coin is made or lost", coins_add_up)
 
+    keys_are_kept = after.players.all_changes(before.players, (_, was, now) => {
+      was is none or now?.key_hash == was?.key_hash
+    })
+
+    tx.guard_rule("a player keeps their key", keys_are_kept)
+
     interiors_are_fixed = after.boulders.all_changes(before.boulders, (_, was, now) => {
       if was is some(earlier) and now is some(later) {
         later.has_same_interior(earlier)

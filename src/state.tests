@@ -16,6 +16,17 @@ test "coins can't come from nowhere" {
   })
 }
 
+test "a player can't be given another key, or be removed" {
+  expect not is_allowed(state => {
+    _ = state.players.update("ann", ann => { ann.key_hash = players.hash_key("thief") })
+  })
+
+  expect not is_allowed(state => {
+    state.pay(:player("ann"), :dealer, players.starting_coins)
+    state.players.remove("ann")
+  })
+}
+
 test "a boulder can't be swapped for another" {
   expect is_allowed(state => {
     _ = state.boulders.update(BoulderId(1), boulder => boulder.expose(helpers.region("a1/1")))
