@@ -153,6 +153,11 @@ pub fn Region.neighbors(self, cell: Cell) -> List<Cell> {
 }
 
 pub fn Region.has_on_surface(self, cell: Cell) -> Bool {
+  claim result
+    == (@contains(cell) and any axis: Axis {
+      cell.along(axis) == @low.along(axis) or cell.along(axis) == @high.along(axis)
+    })
+
   @contains(cell) and @neighbors(cell).size < 6
 }
 
