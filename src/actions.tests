@@ -72,3 +72,11 @@ test "whoever has the lowest of too many bids is told that it's dropped" {
   _ = play(edit state, "ann", "buy 1 1 at 6")
   expect state.player("p99").receipts == [notice]
 }
+
+test "a player keeps their last 10 receipts" {
+  var state = yard_with([])
+  var replies = List<Text>()
+  for _ in 0..12 { replies.push(play(edit state, "ann", "buy 1 2 at 300")) }
+
+  expect state.player("ann").receipts == replies[2..]
+}

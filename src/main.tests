@@ -244,3 +244,53 @@ test "a player who stops reading during a rush gets all of its news afterward" {
     expect send_and_listen("ann", "", 1s).count("offers to buy") == 3_000
   })
 }
+
+test "one boulder is no guide to the next" {
+  with_server(() => {
+    _ = send("guest", "news on")
+    wait(9m)
+
+    // Left to the foreman, each boulder's first cut is in the same place, and takes six strokes.
+    strokes = send("guest", "").lines().filter(line => line.contains("/6 "))
+    faces = strokes.map(line => "{line.cut_text("/6 ").1 else ""}")
+    expect faces.size == 18 and Set.of(faces.chunks(6).map(cut => cut.join("\n"))).size == 3
+  })
+}
+
+// ## Limits
+
+test "a player's connections share one limit on actions, which doesn't slow anyone else" {
+  with_server(() => {
+    _ = send("again", join("ann"))
+    _ = join("bo")
+    expect send("ann", "cancel 1\n".repeat(100)).count("! You have no order") == 100
+    expect send("again", "cancel 1").starts_with("! That's too many")
+    expect send("bo", "cancel 1").starts_with("! You have no order")
+    wait(1s)
+    expect send("again", "cancel 1\n".repeat(5)).count("! You have no order") == 5
+  })
+}
+
+test "an address may try to join 200 times at once, and then once a minute" {
+  with_server(() => {
+    _ = join("ann")
+    expect send("guest", "join ann\n".repeat(199)).count("! That name is taken.") == 199
+    expect send("guest", "join bo").starts_with("! That's too many")
+    wait(1m)
+    expect send("guest", "join bo").starts_with("Welcome, bo.")
+  })
+}
+
+fn is_closed(connection: Str) -> Bool { write_bytes(connection, "", 1s).is_closed() }
+
+test "a stalled line or a silent guest is dropped, even with the news on, but not a silent player" {
+  with_server(() => {
+    for name in ["ann", "bo"] { _ = join(name) }
+    _ = send("guest", "news on")
+    _ = write_bytes("bo", "buy 1", 1s)
+    wait(130s)
+    expect is_closed("bo") and not is_closed("guest")
+    wait(8m)
+    expect is_closed("guest") and not is_closed("ann")
+  })
+}

@@ -10,6 +10,16 @@ test "a boulder arrives at once, and another every 15 beats" {
   expect state.boulders.size() == 2
 }
 
+test "a boulder waits while three are in the yard, and arrives as soon as one has gone" {
+  var state = State.new()
+  for _ in 0..3 { receive_boulder(edit state, :river, Interior.of_rock()) }
+
+  pass_beats(edit state, 32)
+  expect state.boulders_made == 3
+  pass_beats(edit state, 1)
+  expect state.boulders_made == 4
+}
+
 test "the saw follows the vote, and exposes its cut a stroke at a time" {
   var state = yard_with([("b2/1-c2/2", :green), ("c3/4", :imperial), ("a4/1-h4/4", :crack)])
   for line in ["buy 1 1 at 300", "saw 1 after column b"] { _ = play(edit state, "ann", line) }
@@ -48,6 +58,15 @@ test "shares bought up to the last stroke carry over to both halves, and orders 
   expect state.promised_by("bo") == 0
   expect state.player("bo").receipts == ["#1 is gone, so your order to buy 100 at 100 has lapsed."]
   expect play(edit state, "ann", "sell 1 1 at 1") fails :no_such_piece
+}
+
+test "what a lamp showed of a piece is still drawn in both halves" {
+  var state = yard_with([("a1/1", :imperial), ("h1/1", :green)])
+  for spot in ["a1/1", "h1/1"] { _ = play(edit state, "ann", "lamp 1 {spot}") }
+
+  pass_beats(edit state, 16)
+  expect play(edit state, "ann", "look 2").contains("\n1 @ . . . ")
+  expect play(edit state, "ann", "look 3").contains("\n1 . . . O ")
 }
 
 test "a player who sells out loses their vote" {
