@@ -11,6 +11,12 @@
 - **May one person have several players?** Nothing but a limit on joining stops it, so someone could
   feed one purse from many by lopsided trades. It's also the only way back from a lost key or an
   empty purse. A ranking that mattered would need invitations.
+- **Does a crack spoil every cell that it touches?** The stone is taken to be its cells, as players
+  see them. The disk that a crack is drawn from can graze a sound cell, by under half its width.
+  Spoiling those too would make cracks much thicker, and the dealer's prices would need redoing.
+- **How many connections may one address have?** One on the Internet may take half of them, and one
+  on a private network all. Thousands that follow busy news can delay others' orders by seconds. A
+  lower limit would also shut out a classroom that shares an address.
 
 ## Rules that must always hold
 1. What's inside a boulder never changes after it arrives.
@@ -36,7 +42,8 @@ The `rules` and `carvers` commands give the main ones. These are the details.
 - The yard runs whether or not anyone is connected. It pauses while the server is down, and takes a
   beat as soon as it starts.
 - A lamp costs 100 coins, and works on any surface cell of a piece, even during a cut. Its light
-  reaches one cell past rock and up to three through jade, and never passes a crack or a finished cut.
+  reaches one cell past rock and up to three through jade. It never passes a crack or leaves the
+  piece, but crosses a cut until the piece falls open.
 - A cut wastes no stone, and has to leave both halves at least 2 cells thick. The piece falls open
   one beat after the last stroke. Its halves get new numbers, and keep the boulder's coordinates.
 
@@ -68,6 +75,8 @@ The `rules` and `carvers` commands give the main ones. These are the details.
 
 ### Connections
 - Case doesn't matter. A name is 1 to 16 ASCII letters or digits, other than "dealer".
+- If the yard can't tell whether a join was saved, it says so, and gives the key to try. A crash or a
+  lost connection just as a join is saved can still leave that name with no owner.
 - A guest can look but not act, and is disconnected after a wrong key, a word that isn't a command,
   or 10 silent minutes. Anyone is disconnected after a line of over 1,024 bytes, or after stalling
   for 2 minutes partway through sending one.

@@ -68,8 +68,8 @@ appraise the stone again until the cut is done, so that's the time to buy.
   in an auction share a cell.
 - Each round of an auction fetches the best price that a carver who has yet to buy would pay for any
   block that's left, which is their rate times its grade. The rounds go on while anyone can buy.
-- Wherever a crack passes between two neighboring cells, one of them is cracked, so no block can
-  cross it. A boulder's veins are all laid before its cracks.
+- Wherever a crack passes between the middles of two neighboring cells, one of them is cracked, so
+  no block holds both. A boulder's veins are all laid before its cracks.
 
 **Of secrets.** Take two yards that differ only in stone that a reader hasn't seen, and in what other
 players' lamps have shown. These proofs are in src/privacy.stet.
@@ -80,13 +80,18 @@ players' lamps have shown. These proofs are in src/privacy.stet.
 - The same goes for a reader's own lamp and its reply, if the cells that it lights are the same; for
   a stroke, if the cells at the blade are; and for an auction, if the piece that's sold is.
 
+**Of a connection**
+- All of its earlier replies and news have been sent before it begins to save a change.
+
 ### Where the proofs stop
 - They cover calls that return. They don't rule out a panic or an endless loop, and they take the
   store's tables on trust.
 - They start from a new yard. Nothing checks that bids are covered, that pieces are apart or that
   lamps' notes are true in data that was saved before, and what's proved of a beat rests on the
   first two. A boulder that arrived before the rule about cracks was proved may have a gap at a rim.
-- They begin once a line has been parsed and its player is known, and end before a reply is sent.
+- Those of the game begin once a line has been parsed and its player is known, and end before a reply
+  is sent.
+- They don't say that the dealer gets a fair price, or how many coins are granted, or to whom.
 - Whether a crack passes between two cells is worked out by code that the claim shares, so that
   geometry is only tested.
 - The proofs of secrets take a beat one piece at a time, and say nothing of how long a reply takes.
@@ -109,7 +114,9 @@ Before any change is saved, the server checks these, so they also bind code that
 - That a lamp's cells are remembered, and how ties are broken in votes and auctions.
 - The dealer's prices, the shapes of veins and cracks, when boulders arrive, and how things are
   worded and drawn.
-- Parsing, signing in, players who act at once, and recovery from crashes.
+- That the news has room for all that one beat can tell.
+- Parsing, joining and signing in, the limits on a client, players who act at once, and recovery
+  from crashes and disk faults.
 
 ## The code
 
