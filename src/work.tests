@@ -137,7 +137,8 @@ test "a holder hears of every payout when a crowd's boulder is carved in sixteen
   for name in holders + bidders { state.join(name, players.hash_key(name)) }
   for name in holders { _ = play(edit state, name, "buy 1 1 at 400") }
 
-  while state.pieces.size() < 16 {
+  for _ in 0..60 {
+    if state.pieces.size() == 16 { break }
     for (id, piece) in state.pieces.all().to_list() {
       if piece.stage is :voting(_) and cuts.through_middle(piece.region) is some(cut) {
         _ = play(edit state, holders[0], "saw {id} {cut.label()}")
