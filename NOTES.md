@@ -1,27 +1,13 @@
 # Notes
 
 ## Open questions
-- **Are carvers players?** The spec names them apart from players, so the server plays them.
-- **Who sells the first shares?** The spec doesn't say. A dealer, played by the server, starts with
-  all of them, which also gives a lone player someone to trade with.
-- **Is what a lamp shows private?** It's taken to be, since that gives players a reason to trade.
-  What the saw shows is public.
-- **How much may an auction tell those who hold no share?** Everyone hears the total and the wares,
-  which hint at the jade in the rest of the boulder. That's taken to be part of the inspection.
-- **May one person have several players?** Nothing but a limit on joining stops it, so someone could
-  feed one purse from many by lopsided trades. It's also the only way back from a lost key or an
-  empty purse. A ranking that mattered would need invitations.
-- **Does a crack spoil every cell that it touches?** The stone is taken to be its cells, as players
-  see them. The disk that a crack is drawn from can graze a sound cell, by under half its width.
-  Spoiling those too would make cracks much thicker, and the dealer's prices would need redoing.
-- **How many connections may one address have?** One on the Internet may take half of them, and one
-  on a private network all. Thousands that follow busy news can delay others' orders by seconds. A
-  lower limit would also shut out a classroom that shares an address.
+None.
 
 ## Rules that must always hold
 1. What's inside a boulder never changes after it arrives.
-2. Nobody sees inside a boulder except by their own lamp, the saw or the carvers' inspection, and
-   what they see is true. No reply, refusal, price or news tells me anything else about it.
+2. Nobody sees inside a boulder except by their own lamp, the saw, the carvers' inspection or being
+   shown, and what they see is true. No reply, refusal, price or news tells me anything else about
+   it, or what another player has seen.
 3. A carver pays only for a block that really fits in the piece without crossing a crack, and no
    stone is sold twice.
 4. When a piece is cut, I own as many shares of each half as I did of the whole.
@@ -31,6 +17,8 @@
    A waiting order can always be filled.
 7. Nobody else can spend my coins, and what the yard has confirmed survives a crash.
 8. Whatever wins a vote can be carried out.
+9. If I've seen all of a piece, following its best plan pays each share exactly the figure that
+   `appraise` gave, and no legal plan pays more.
 
 ## Other rules
 The `rules` and `carvers` commands give the main ones. These are the details.
@@ -38,14 +26,35 @@ The `rules` and `carvers` commands give the main ones. These are the details.
 ### Stone
 - A boulder is 8 by 6 by 4 cells. One arrives every 15 beats, but waits while three are in the yard.
 - A crack is a flat disk, 2 to 4 cells in radius. It spoils the cells that lie in it, and the nearer
-  of any two neighbors that it passes between.
+  of any two neighbors that it passes between. The stone is its cells, so a graze spoils nothing.
 - The yard runs whether or not anyone is connected. It pauses while the server is down, and takes a
   beat as soon as it starts.
 - A lamp costs 100 coins, and works on any surface cell of a piece, even during a cut. Its light
   reaches one cell past rock and up to three through jade. It never passes a crack or leaves the
   piece, but crosses a cut until the piece falls open.
+- What a lamp shows is private, unless it's shown. What the saw shows is public.
 - A cut wastes no stone, and has to leave both halves at least 2 cells thick. The piece falls open
   one beat after the last stroke. Its halves get new numbers, and keep the boulder's coordinates.
+
+### Showing
+- `show` is free, needs no shares, and works during a cut or when the other player is away.
+- They get the cells of that piece that `look` shows me now: none from the rest of its boulder, and
+  none that I see later. From then on, it's as if their own lamp had lit those cells.
+- My reply counts all that I've seen of the piece, whatever they knew, even if that's 0. They get a
+  line of news and no receipt, so one who's away isn't told. Nobody else hears, nor does the dealer.
+- I can't show myself or the dealer.
+
+### Appraising
+- `appraise` is free, needs a player but no shares, and changes nothing. It uses the cells that
+  `look` shows me, and counts the others as rock.
+- A plan finishes a piece by legal cuts, and carves every part. Its worth is what one share would
+  collect, under the carvers' real rules and ties.
+- The best plan has the highest worth, and then the fewest cuts. Further ties go, at each step, to
+  carving, then column cuts, row cuts and layer cuts, lowest place first. The rows are in that order.
+- The foreman's figure ignores any votes. While a piece is on the saw, that cut is the only row, and
+  the best plan and the foreman's both begin with it and count it.
+- Even a fully seen boulder is answered within half a second, and appraisals don't hold up beats or
+  other players' orders.
 
 ### Votes
 - A vote lasts 9 beats on a new boulder, and 6 on a half. Only holders vote, and the dealer doesn't.
@@ -55,6 +64,7 @@ The `rules` and `carvers` commands give the main ones. These are the details.
   take. He saws a larger one across the middle of its longest side.
 
 ### Trading
+- The server plays the dealer, who starts with all of a boulder's shares.
 - A player starts with 10,000 coins. A price is 1 to 1,000,000 coins for a share.
 - A player has one order on a piece, and a new one replaces it. It lapses when the piece falls open
   or is carved.
@@ -66,6 +76,7 @@ The `rules` and `carvers` commands give the main ones. These are the details.
   that as his stock runs down, buys any number at 75%, and collects the payout on what he holds.
 
 ### Carvers
+- The server plays them.
 - They inspect the whole piece, and bid in rounds. The highest bid takes its block, and the others
   bid again for what's left. Each buys at most one block from a piece. A tie goes to the one listed
   first. Unsold stone is thrown away.
@@ -82,6 +93,8 @@ The `rules` and `carvers` commands give the main ones. These are the details.
   for 2 minutes partway through sending one.
 - News starts when you sign in. A client that falls 35,000 items behind is told that it missed some.
   `me` shows your last 10 receipts.
-- `top` counts coins, and not shares.
+- `top` counts coins, and not shares. One person may have several players.
+- An address on the Internet may take half of the connections, and one on a private network all.
 - An address may try to join 200 times at once, and then once a minute. A player may act 100 times
-  at once, and then 5 times a second. The yard has room for 100,000 players.
+  at once, and then 5 times a second, and `appraise` and `show` count as actions. The yard has room
+  for 100,000 players.
