@@ -35,6 +35,13 @@ saw shows a line of cells on both sides of the blade:
 `.` is rock and `/` is a crack. `o`, `O` and `@` are pale, green and imperial jade. The dealer doesn't
 appraise the stone again until the cut is done, so that's the time to buy.
 
+`show 1 to bo` gives bo every cell of that piece that you've seen so far, even if he's away. He keeps
+them as if his own lamp had lit them, and may show them onward. He gets nothing from the rest of the
+boulder, and nothing that you see later. It's free, and nobody else is told.
+
+One person may have several players, and feed one purse from the others by lopsided trades. So `top`
+can be gamed.
+
 ## What's proved
 
 **Of every change that's saved**

@@ -26,6 +26,7 @@ pub fn perform(edit state: State, name: Name, action: Action) -> Text {
 
   lines = match action {
     :lamp(id, spot) => shine_lamp(edit state, name, id, spot)
+    :show(id, partner) => show_piece(edit state, name, id, partner)
     :order(id, side, count, limit) =>
       place_order(edit state, id, Order { owner: name, side, count, limit })
     :cancel(id) => cancel_order(edit state, name, id)
@@ -54,6 +55,17 @@ fn shine_lamp(edit state: State, name: Name, id: PieceId, spot: Cell) -> List<Te
   lines.append(drawing.layers(state.chart_for(name, piece.boulder), piece.region))
   lines.push(drawing.legend())
   lines
+}
+
+fn show_piece(edit state: State, name: Name, id: PieceId, partner: Name) -> List<Text> {
+  piece = state.piece(id)
+  if partner == name { fail Refusal.own_name }
+  if not state.players.has(partner) { fail Refusal.no_such_player }
+
+  seen = state.seen_of(name, piece)
+  state.remember(partner, piece.boulder, seen)
+  state.news.tell(:only(partner), "#{id} {name} shows you what they've seen. Try: look {id}")
+  ["You show {partner} the {seen.size.with_noun("cell", "cells")} that you've seen of #{id}."]
 }
 
 fn cast_vote(edit state: State, id: PieceId, vote: Vote) -> List<Text> {

@@ -3,7 +3,7 @@ import random
 import server/saved_state
 import ./actions
 import ./news { News }
-import ./pieces { Piece, PieceId }
+import ./pieces { BoulderId, Piece, PieceId }
 import ./players { Name }
 import ./protocol
 import ./space { Axis, Cell, Region }
@@ -28,6 +28,11 @@ pub fn boulder_with(patches: [(Str, Grain)]) -> Boulder {
   }
 
   Boulder(interior)
+}
+
+// Puts these cells in a player's notes on the first boulder, as lamps would.
+pub fn let_see(edit state: State, name: Name, label: Str) {
+  state.remember(name, BoulderId(1), state.boulder(BoulderId(1)).inspect(region(label)))
 }
 
 pub const first = PieceId(1)
@@ -90,13 +95,14 @@ pub fn random_command(state: State, edit rng: random.Rng) -> Text {
   count = rng.between(1, if rng.chance(0.1) { 100 } else { 8 })
   axis = Axis.all[rng.below(3)]
   cells = piece.region.cells()
-  match rng.below(14) {
+  match rng.below(15) {
     0..=3 => "buy {id} {count} at {price}"
     4..=6 => "sell {id} {count} at {price}"
     7..=9 => "saw {id} after {axis.name} {axis.label(rng.below(axis.size))}"
     10 => "carve {id}"
     11 => "cancel {id}"
     12 => "lamp {id} {cells[rng.below(cells.size)].label()}"
+    13 => "show {id} to {crowd[rng.below(crowd.size)]}"
     else => "look {id}"
   }
 }

@@ -94,7 +94,8 @@ test "news reaches a silent player, unless they've turned it off" {
 
 test "a guest can't act" {
   with_server(() => {
-    expect send("guest", "lamp 1 a1/1").contains("! Sign in first")
+    _ = join("ann")
+    expect send("guest", each("lamp 1 a1/1", "show 1 to ann")).contains("! Sign in first")
   })
 }
 
@@ -254,6 +255,45 @@ test "one boulder is no guide to the next" {
     strokes = send("guest", "").lines().filter(line => line.contains("/6 "))
     faces = strokes.map(line => "{line.cut_text("/6 ").1 else ""}")
     expect faces.size == 18 and Set.of(faces.chunks(6).map(cut => cut.join("\n"))).size == 3
+  })
+}
+
+// ## Partners
+
+// What `look` draws of the first piece.
+fn drawing_for(connection: Str) -> Text {
+  send(connection, "look 1")
+    .lines()
+    .filter(line => line.first_bytes(1).to_int() is not none)
+    .join("\n")
+}
+
+test "what a player is shown while they're away survives a power failure" {
+  with_server(() => {
+    login = join("bo")
+    _ = send("bo", "quit")
+    _ = join("ann")
+    _ = send("ann", "lamp 1 a1/1")
+    expect send("ann", "show 1 to bo").starts_with("You show bo the ")
+    lit = drawing_for("ann")
+
+    power_loss()
+    start([])
+    _ = send("again", login)
+    expect drawing_for("again") == lit and drawing_for("guest") != lit
+  })
+}
+
+test "a player who lights a lamp while two others show them a piece keeps all three" {
+  with_server(() => {
+    for name in ["ann", "bo", "cy"] { _ = join(name) }
+    _ = send("ann", "lamp 1 a1/1")
+    _ = send("bo", "lamp 1 h1/1")
+    moves = [("ann", "show 1 to cy"), ("bo", "show 1 to cy"), ("cy", "lamp 1 a6/4")]
+    _ = simulate(only: [], () => tasks.map(moves, ((name, line)) => send(name, line)))
+
+    _ = send("ann", "lamp 1 h1/1\nlamp 1 a6/4")
+    expect drawing_for("cy") == drawing_for("ann")
   })
 }
 

@@ -48,7 +48,7 @@ pub fn actions_keep_secrets(
   actor: Name,
   action: Action,
 ) -> ProofOnly<Bool> fails nothing {
-  proved require state.looks_like(twin, viewer), action is not :lamp(_, _)
+  proved require state.looks_like(twin, viewer), action is not :lamp(_, _) | :show(_, _)
 
   claim result
 

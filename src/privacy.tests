@@ -42,14 +42,21 @@ fn disguise(boulder: Boulder, id: BoulderId, known: Knowledge, edit rng: random.
   twin
 }
 
-// The other players' lamps have shown them all of the twin's stone.
-fn twin_of(state: State, reader: Name?, known: Knowledge, edit rng: random.Rng) -> State {
+// The other players have seen all of the twin's stone, except one who is `showing` the reader.
+fn twin_of(
+  state: State,
+  reader: Name?,
+  known: Knowledge,
+  edit rng: random.Rng,
+  showing: Name? = none,
+) -> State {
   var twin = copy state
   for (id, boulder) in state.boulders.all().to_list() {
     disguised = disguise(boulder, id, known, edit rng)
     twin.boulders.put(id, disguised)
     for other in crowd {
-      if other != reader { twin.remember(other, id, disguised.inspect(space.whole)) }
+      if other == reader or other == showing { continue }
+      twin.remember(other, id, disguised.inspect(space.whole))
     }
   }
 
@@ -95,7 +102,18 @@ fn act_in_both(
     }
   }
 
-  var twin = twin_of(before, reader, known, edit rng)
+  var showing: Name? = none
+  if not reply.starts_with("!")
+      and protocol.parse(line) is some(:act(:show(id, partner)))
+      and partner == reader {
+    showing = actor
+    piece = state.piece(id)
+    for cell, _ in before.chart_for(actor, piece.boulder) {
+      if piece.region.contains(cell) { known.grains.add((piece.boulder, cell)) }
+    }
+  }
+
+  var twin = twin_of(before, reader, known, edit rng, showing)
   twins_reply = reply_to(edit twin, actor, line)
   if actor == reader { expect reply == twins_reply }
   expect_alike(state, twin, reader, before.news.count)

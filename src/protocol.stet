@@ -24,10 +24,11 @@ pub type Action =
   | order(PieceId, Side, Count, limit: Price)
   | cancel(PieceId)
   | vote(PieceId, Choice)
+  | show(PieceId, partner: Name)
 
 pub spec fn Action.piece(self) -> PieceId {
   match self {
-    :lamp(id, _) | :order(id, _, _, _) | :cancel(id) | :vote(id, _) => id
+    :lamp(id, _) | :order(id, _, _, _) | :cancel(id) | :vote(id, _) | :show(id, _) => id
   }
 }
 
@@ -37,6 +38,7 @@ pub table Verb | form: Str                    | summary: Str {
   yard         | "yard"                       | "list the pieces in the yard"
   look         | "look PIECE"                 | "draw a piece, with its holders, orders and votes"
   lamp         | "lamp PIECE CELL"            | "shine a lamp in at a surface cell"
+  show         | "show PIECE to NAME"         | "give a player all that you've seen of a piece"
   buy          | "buy PIECE COUNT at PRICE"   | "buy shares for at most that each"
   sell         | "sell PIECE COUNT at PRICE"  | "sell shares for at least that each"
   cancel       | "cancel PIECE"               | "withdraw your waiting order"
@@ -78,6 +80,7 @@ fn parse_arguments(verb: Verb, arguments: [Str]) -> Request? {
     (:yard, []) => :query(:yard)
     (:look, [piece]) => :query(:look(try parse_piece(piece)))
     (:lamp, [piece, cell]) => :act(:lamp(try parse_piece(piece), try Cell.parse(cell)))
+    (:show, [piece, "to", name]) => :act(:show(try parse_piece(piece), parse_partner(name)))
     (:buy, [piece, count, "at", price]) => :act(try parse_order(:buy, piece, count, price))
     (:sell, [piece, count, "at", price]) => :act(try parse_order(:sell, piece, count, price))
     (:cancel, [piece]) => :act(:cancel(try parse_piece(piece)))
@@ -97,6 +100,8 @@ fn parse_arguments(verb: Verb, arguments: [Str]) -> Request? {
 }
 
 fn parse_name(word: Str) -> Name { Name.of(word) else fail Refusal.bad_name }
+
+fn parse_partner(word: Str) -> Name { Name.of(word) else fail Refusal.no_such_player }
 
 fn parse_piece(word: Str) -> PieceId? { PieceId(try word.trim_prefix("#").to_int()) }
 

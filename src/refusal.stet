@@ -10,6 +10,8 @@ pub type Refusal =
   | already_signed_in
   | too_fast
   | no_such_piece
+  | no_such_player
+  | own_name
   | not_on_surface
   | too_few_coins(free: Int)
   | too_few_shares(held: Int)
@@ -32,6 +34,8 @@ pub fn Refusal.message(self) -> Text {
     :already_signed_in => "You're signed in already."
     :too_fast => "That's too many too quickly. Try again in a while."
     :no_such_piece => "There's no such piece. It may have been cut or carved. Try: yard"
+    :no_such_player => "There's no player with that name."
+    :own_name => "That's your own name. Show it to another player."
     :not_on_surface => "That cell isn't on the surface of this piece."
     :too_few_coins(free) => "You have only {free} coins to spend."
     :too_few_shares(held) => "You hold {held.with_noun("share", "shares")} of that piece."

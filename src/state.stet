@@ -19,7 +19,7 @@ spec fn Books.owed(self) -> Int { @granted + @paid_by_carvers - @dealer_profit }
 
 fn Books.owed_to_players(self) -> i128 { i128(@granted) + @paid_by_carvers - @dealer_profit }
 
-// What one player's lamp has shown of one boulder.
+// What one player has seen of one boulder, by their own lamp or by being shown.
 data Notebook { chart: Chart }
 
 pub data PlayerIndexes { coins: store.Index<Int> }
@@ -285,8 +285,13 @@ pub fn State.chart_for(self, viewer: Name?, boulder: BoulderId) -> Chart {
   if viewer is some(name) { stone.overlay(exposed, @notes(name, boulder)) } else { exposed }
 }
 
-// The two yards differ at most in what's inside their boulders, and in what the lamps of players
-// other than `viewer` have shown.
+// The cells that `look` shows a player, and none from the rest of the piece's boulder.
+pub fn State.seen_of(self, name: Name, piece: Piece) -> Chart {
+  @chart_for(name, piece.boulder).filter((cell, _) => piece.region.contains(cell))
+}
+
+// The two yards differ at most in what's inside their boulders, and in what players other than
+// `viewer` have seen.
 pub spec fn State.looks_like(self, twin: State, viewer: Name?) -> Bool {
   identical(@players, twin.players)
     and identical(@pieces, twin.pieces)

@@ -7,6 +7,7 @@ spec fn is_allowed(state: State, name: Name, action: Action) -> Bool {
   held = piece.market.register.held_by(:player(name))
   match action {
     :lamp(_, spot) => piece.region.has_on_surface(spot) and lamp_fee <= state.free_coins(name)
+    :show(_, partner) => partner != name and state.players.row(partner) is not none
     :order(_, :buy, count, limit) =>
       count * limit <= state.free_coins(name) + piece.market.promise(name)
     :order(_, :sell, count, _) => count <= held
@@ -40,7 +41,7 @@ spec fn keeps_stage(was: Piece, now: Piece, name: Name, action: Action) -> Bool 
       == earlier.votes.filter(vote => vote.voter != name) + [Vote { voter: name, choice }]
     :order(_, _, _, _) => later.votes
       == earlier.votes.filter(vote => now.market.register.held_by(:player(vote.voter)) > 0)
-    :lamp(_, _) | :cancel(_) => later.votes == earlier.votes
+    :lamp(_, _) | :show(_, _) | :cancel(_) => later.votes == earlier.votes
   }
 }
 
@@ -58,7 +59,7 @@ spec fn is_as_asked(was: Market, now: Market, name: Name, action: Action, earned
     :order(_, side, count, limit) =>
       is_within_order(was, now, Order { owner: name, side, count, limit }, earned)
     :lamp(_, _) => identical(now, was) and earned == -lamp_fee
-    :vote(_, _) => identical(now, was) and earned == 0
+    :vote(_, _) | :show(_, _) => identical(now, was) and earned == 0
     :cancel(_) => now.register == was.register and now.order_of(name) is none and earned == 0
   }
 }

@@ -41,7 +41,8 @@ fn how_to_play() -> Text {
     Boulders arrive sealed, with straight veins of jade and flat cracks inside.
     Each has {shares.per_piece} shares, and the dealer starts with them all.
     1. Look. A lamp costs {actions.lamp_fee}, and only you see what it shows. Light goes further
-       in jade than in rock, and stops at a crack.
+       in jade than in rock, and stops at a crack. It's free to show another player
+       what you've seen of a piece so far. They keep it, and may show it onward.
     2. Trade. An order takes the best prices within your limit, and the rest of it
        waits. You have one order on a piece, so a new one replaces the old.
     3. Vote. The most shares decide where to saw, or when to carve. If nobody
