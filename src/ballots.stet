@@ -3,7 +3,7 @@ import ./cuts { Cut }
 import ./players { Name }
 import ./refusal { Refusal }
 import ./shares { Register }
-import ./space { Region }
+import ./space { Axis, Region }
 
 // The most cells that fit on the carvers' bench.
 pub const bench_size = 72
@@ -24,6 +24,16 @@ pub fn Choice.refusal(self, piece: Region) -> Refusal? {
     :saw(cut) => if cut.fits(piece) { none } else { :bad_cut }
     :carve => if piece.volume() <= bench_size { none } else { :too_large_to_carve(bench_size) }
   }
+}
+
+// All that could be voted for: carving, and then column, row and layer cuts, lowest place first.
+pub fn legal_choices(piece: Region) -> List<Choice> {
+  var choices: List<Choice> = [:carve]
+  for axis in Axis.all {
+    for after in 0..axis.size { choices.push(:saw(Cut { axis, after })) }
+  }
+
+  choices.filter(choice => choice.refusal(piece) is none)
 }
 
 // What's done if nobody votes.

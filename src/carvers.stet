@@ -119,6 +119,11 @@ pub fn auction(boulder: Boulder, piece: Region) -> List<Sale> {
   sales
 }
 
+// The auction that a piece would have, if every cell that the chart lacks were rock.
+pub fn rehearse(chart: Chart, piece: Region) -> List<Sale> {
+  hold_rounds(stone.filled_with_rock(chart, piece), piece)
+}
+
 fn hold_rounds(chart: Chart, piece: Region) -> List<Sale> {
   claim is_fair(result, chart, piece)
 

@@ -44,6 +44,11 @@ pub fn overlay(take chart: Chart, more: Chart) -> Chart {
   both
 }
 
+// A chart of the whole region, which has rock wherever this one has nothing.
+pub fn filled_with_rock(chart: Chart, region: Region) -> Chart {
+  Map.of_pairs(region.cells().map(cell => (cell, chart.get(cell) else :rock)))
+}
+
 fn Interior.chart_of(self, cells: [Cell]) -> Chart {
   claim every cell: Cell {
     result.get(cell) == if cells.has(cell) { some(@at(cell)) } else { none }

@@ -1,0 +1,89 @@
+// Ways to finish a piece, and the search for the one that pays the most. It's given only a chart,
+// so it can't see into a boulder.
+import ./ballots { Choice }
+import ./carvers
+import ./cuts { Cut }
+import ./space { Region }
+import ./stone { Chart }
+
+// A piece is carved as it is, or else it's cut and each half has a plan of its own.
+pub type Plan = carve | saw(Cut, lower: Plan, upper: Plan)
+
+pub fn Plan.first_choice(self) -> Choice {
+  if self is :saw(cut, _, _) { :saw(cut) } else { :carve }
+}
+
+// `worth` is what one share would collect from all of the plan's auctions.
+pub data Estimate { plan: Plan, worth: Size, cuts: Size }
+
+// The lowest is the best.
+fn Estimate.rank(self) -> (Int, Int) { (-@worth, @cuts) }
+
+fn carved(chart: Chart, piece: Region) -> Estimate {
+  Estimate { plan: :carve, worth: carvers.proceeds(carvers.rehearse(chart, piece)), cuts: 0 }
+}
+
+fn sawn(cut: Cut, lower: Estimate, upper: Estimate) -> Estimate {
+  Estimate {
+    plan: :saw(cut, lower.plan, upper.plan),
+    worth: lower.worth + upper.worth,
+    cuts: 1 + lower.cuts + upper.cuts,
+  }
+}
+
+// Begins with this choice, and leaves the rest to the foreman.
+pub fn left_to_foreman(chart: Chart, piece: Region, first: Choice) -> Estimate {
+  require first.refusal(piece) is none
+
+  :saw(cut) = first else return carved(chart, piece)
+  (lower, upper) = cut.halves(piece)
+  sawn(
+    cut,
+    left_to_foreman(chart, lower, ballots.foremans_choice(lower)),
+    left_to_foreman(chart, upper, ballots.foremans_choice(upper)),
+  )
+}
+
+// The best plan for each part that has been searched. Many ways of cutting lead to the same part,
+// and a boulder has only 408 of them.
+type Solved = Map<Region, Estimate>
+
+// The best plan that begins with each of these choices. The best of them comes first, and ties keep
+// the order of the choices.
+pub fn ranked(chart: Chart, piece: Region, choices: [Choice]) -> List<Estimate> {
+  require choices.all(choice => choice.refusal(piece) is none)
+
+  var solved = Solved()
+  best_for_each(chart, piece, choices, edit solved).sorted_by(estimate => estimate.rank())
+}
+
+fn best_for_each(
+  chart: Chart,
+  piece: Region,
+  choices: [Choice],
+  edit solved: Solved,
+) -> List<Estimate> {
+  var estimates = List<Estimate>()
+  for choice in choices {
+    estimates.push(best_beginning(chart, piece, choice, edit solved))
+  }
+
+  estimates
+}
+
+fn best_beginning(chart: Chart, piece: Region, first: Choice, edit solved: Solved) -> Estimate {
+  :saw(cut) = first else return carved(chart, piece)
+  (lower, upper) = cut.halves(piece)
+  lowers_best = best(chart, lower, edit solved)
+  uppers_best = best(chart, upper, edit solved)
+  sawn(cut, lowers_best, uppers_best)
+}
+
+fn best(chart: Chart, piece: Region, edit solved: Solved) -> Estimate {
+  if solved.get(piece) is some(known) { return known }
+
+  estimates = best_for_each(chart, piece, ballots.legal_choices(piece), edit solved)
+  found = estimates.min_by(estimate => estimate.rank()) else panic("no piece is ever stuck")
+  solved[piece] = found
+  found
+}
