@@ -35,6 +35,13 @@ saw shows a line of cells on both sides of the blade:
 `.` is rock and `/` is a crack. `o`, `O` and `@` are pale, green and imperial jade. The dealer doesn't
 appraise the stone again until the cut is done, so that's the time to buy.
 
+`appraise 1` works out what a vote could do. A plan finishes the piece by legal cuts and carves every
+part. For each choice that could be voted for, you get what a share would collect under the best plan
+that begins with it. Then come the foreman's figure, and the best plan's steps and sales. It's free,
+and nobody else hears of it. It uses only the cells that `look` shows you, and counts the others as
+rock, so **a figure for partly seen stone is neither a promise nor a forecast.** Unseen jade usually
+adds to it, but can also change who wins a round of bids, and leave you with less.
+
 `show 1 to bo` gives bo every cell of that piece that you've seen so far, even if he's away. He keeps
 them as if his own lamp had lit them, and may show them onward. He gets nothing from the rest of the
 boulder, and nothing that you see later. It's free, and nobody else is told.
@@ -132,6 +139,7 @@ Before any change is saved, the server checks these, so they also bind code that
 - **state**, **players**, **purses** and **news** are what's saved, and **audit** checks each change.
   **actions** changes it for a player, **work** changes it at each beat, and **views** and **drawing**
   show it. None of them waits for anything.
+- **plans** searches for the best way to finish a piece, and **appraisal** reports on it.
 - **terms** and **fates** say what the claims on an action and a beat mean. **privacy** and
   **proofs/** have only proofs.
 - **main**, **talk**, **protocol** and **refusal** are the server.

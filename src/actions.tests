@@ -1,4 +1,4 @@
-import ./helpers { heard, let_see, pass_beats, play, yard_with }
+import ./helpers { heard, let_see, pass_beats, play, yard_with, yard_with_find }
 
 test "a lamp costs its fee, and draws what it shows" {
   var state = yard_with([("a1/1-b1/1", :green), ("c1/1", :crack)])
@@ -82,13 +82,6 @@ test "a player keeps their last 10 receipts" {
 }
 
 // ## Showing
-
-// The first piece is green at c3/1-e4/2, and ann has seen just those cells.
-fn yard_with_find() -> State {
-  var state = yard_with([("c3/1-e4/2", :green)])
-  let_see(edit state, "ann", "c3/1-e4/2")
-  state
-}
 
 fn looks_alike(edit state: State, name: Name, other: Name) -> Bool {
   play(edit state, name, "look 1") == play(edit state, other, "look 1")

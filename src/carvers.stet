@@ -1,4 +1,5 @@
 // The carvers, and the auction in which they buy blocks out of a piece.
+import ./shares
 import ./space { Cell, Extent, Region }
 import ./stone { Boulder, Chart }
 
@@ -14,6 +15,11 @@ pub table Carver | title: Str   | ware: Str | long: Int | wide: Int | thick: Int
 }
 
 pub data Bid { carver: Carver, block: Region, strings: Size }
+
+pub fn Bid.label(self) -> Text {
+  price = @strings * shares.coins_per_string
+  "{@carver.title} takes {@block.label()} for a {@carver.ware} at {price}"
+}
 
 // One round of an auction.
 pub data Sale { winner: Bid, bid_count: Size }

@@ -1,4 +1,5 @@
-// Draws stone as text.
+// Draws stone and tables as text.
+import unicode
 import ./space { Axis, Cell, Region }
 import ./stone { Chart, Grain }
 
@@ -51,4 +52,8 @@ pub fn tally(grains: [Grain]) -> Text {
 // Draws a line of cells.
 pub fn strip(chart: Chart, line: Region) -> Text {
   line.cells().map(cell => symbol(chart, cell)).join("")
+}
+
+pub fn in_columns(rows: [List<Text>]) -> List<Text> {
+  unicode.format_table(rows, []).lines().map(line => "{line}")
 }

@@ -2,6 +2,7 @@
 import random
 import server/saved_state
 import ./actions
+import ./appraisal
 import ./news { News }
 import ./pieces { BoulderId, Piece, PieceId }
 import ./players { Name }
@@ -49,6 +50,13 @@ pub fn yard_with(patches: [(Str, Grain)]) -> State {
   state
 }
 
+// The first piece is green at c3/1-e4/2, and ann has seen just those cells.
+pub fn yard_with_find() -> State {
+  var state = yard_with([("c3/1-e4/2", :green)])
+  let_see(edit state, "ann", "c3/1-e4/2")
+  state
+}
+
 pub fn keeps_rules(before: State, after: State) -> Bool {
   var tx = saved_state.fake_tx("", Moment.epoch())
   saved_state.run_rules(before, after, edit tx)
@@ -67,6 +75,7 @@ pub fn pass_beats(edit state: State, count: Int) {
 pub fn play(edit state: State, name: Name, line: Str) -> Text {
   match protocol.parse(line) {
     some(:query(query)) => views.answer(state, name, query, 10s)
+    some(:appraise(id)) => appraisal.report(appraisal.gather(state, name, id))
     some(:act(action)) => {
       var draft = copy state
       reply = actions.perform(edit draft, name, action)
@@ -95,7 +104,7 @@ pub fn random_command(state: State, edit rng: random.Rng) -> Text {
   count = rng.between(1, if rng.chance(0.1) { 100 } else { 8 })
   axis = Axis.all[rng.below(3)]
   cells = piece.region.cells()
-  match rng.below(15) {
+  match rng.below(16) {
     0..=3 => "buy {id} {count} at {price}"
     4..=6 => "sell {id} {count} at {price}"
     7..=9 => "saw {id} after {axis.name} {axis.label(rng.below(axis.size))}"
@@ -103,6 +112,7 @@ pub fn random_command(state: State, edit rng: random.Rng) -> Text {
     11 => "cancel {id}"
     12 => "lamp {id} {cells[rng.below(cells.size)].label()}"
     13 => "show {id} to {crowd[rng.below(crowd.size)]}"
+    14 => "appraise {id}"
     else => "look {id}"
   }
 }

@@ -95,7 +95,8 @@ test "news reaches a silent player, unless they've turned it off" {
 test "a guest can't act" {
   with_server(() => {
     _ = join("ann")
-    expect send("guest", each("lamp 1 a1/1", "show 1 to ann")).contains("! Sign in first")
+    expect send("guest", each("lamp 1 a1/1", "show 1 to ann", "appraise 1"))
+      .contains("! Sign in first")
   })
 }
 
@@ -275,12 +276,13 @@ test "what a player is shown while they're away survives a power failure" {
     _ = join("ann")
     _ = send("ann", "lamp 1 a1/1")
     expect send("ann", "show 1 to bo").starts_with("You show bo the ")
-    lit = drawing_for("ann")
+    (lit, appraised) = (drawing_for("ann"), send("ann", "appraise 1"))
 
     power_loss()
     start([])
     _ = send("again", login)
     expect drawing_for("again") == lit and drawing_for("guest") != lit
+    expect send("again", "appraise 1") == appraised
   })
 }
 
@@ -297,6 +299,18 @@ test "a player who lights a lamp while two others show them a piece keeps all th
   })
 }
 
+test "an appraisal is its own player's, is heard by nobody else, and needs no disk" {
+  with_server(() => {
+    for name in ["ann", "bo"] { _ = join(name) }
+    _ = send("ann", "lamp 1 a1/1")
+    account = send("ann", "me")
+    set_disk_fault(:error, optional: true)  // Nothing should run into it.
+    replies = simulate(only: [], () => tasks.map(["ann", "bo"], name => send(name, "appraise 1")))
+    expect number_before(replies[0], " of 192") > 0 and number_before(replies[1], " of 192") == 0
+    expect send("ann", "me") == account and send("bo", "") == ""
+  })
+}
+
 // ## Limits
 
 test "a player's connections share one limit on actions, which doesn't slow anyone else" {
@@ -308,6 +322,16 @@ test "a player's connections share one limit on actions, which doesn't slow anyo
     expect send("bo", "cancel 1").starts_with("! You have no order")
     wait(1s)
     expect send("again", "cancel 1\n".repeat(5)).count("! You have no order") == 5
+  })
+}
+
+test "appraising and showing count toward the limit on actions" {
+  with_server(() => {
+    for name in ["ann", "bo"] { _ = join(name) }
+    line = each("appraise 1", "show 1 to bo")
+    replies = send("ann", "cancel 1\n".repeat(99) + "{line}\ncancel 1\n{line}")
+    expect replies.count("! You have no order") == 99 and replies.count("! That's too many") == 2
+    expect replies.count("#1") == 1
   })
 }
 

@@ -1,6 +1,7 @@
 // Each step of a long game is played twice: in the real yard, and in a twin that differs in all
 // that one reader shouldn't know. The reader must be sent just the same in both.
 import random
+import ./appraisal
 import ./helpers { crowd, heard, play, random_command }
 import ./pieces { BoulderId }
 import ./players { Name }
@@ -73,6 +74,13 @@ fn all_sent(state: State, reader: Name?, since: Size) -> List<Text> {
 
 fn expect_alike(state: State, twin: State, reader: Name?, since: Size) {
   expect all_sent(state, reader, since) == all_sent(twin, reader, since)
+
+  // An appraisal is made from its evidence alone, which is much quicker to compare.
+  if reader is some(name) {
+    for id in state.pieces.all().keys() {
+      expect appraisal.gather(state, name, id) == appraisal.gather(twin, name, id)
+    }
+  }
 
   // A secret mustn't be put by where a later step could give it away, as in a price or a receipt.
   expect state.pieces.all().to_list() == twin.pieces.all().to_list()

@@ -11,6 +11,7 @@ pub type Request =
   | join(Name)
   | login(Name, key: Text)
   | query(Query)
+  | appraise(PieceId)
   | act(Action)
   | follow_news(Bool)
   | quit
@@ -39,6 +40,7 @@ pub table Verb | form: Str                    | summary: Str {
   look         | "look PIECE"                 | "draw a piece, with its holders, orders and votes"
   lamp         | "lamp PIECE CELL"            | "shine a lamp in at a surface cell"
   show         | "show PIECE to NAME"         | "give a player all that you've seen of a piece"
+  appraise     | "appraise PIECE"             | "what each choice could pay, by what you've seen"
   buy          | "buy PIECE COUNT at PRICE"   | "buy shares for at most that each"
   sell         | "sell PIECE COUNT at PRICE"  | "sell shares for at least that each"
   cancel       | "cancel PIECE"               | "withdraw your waiting order"
@@ -81,6 +83,7 @@ fn parse_arguments(verb: Verb, arguments: [Str]) -> Request? {
     (:look, [piece]) => :query(:look(try parse_piece(piece)))
     (:lamp, [piece, cell]) => :act(:lamp(try parse_piece(piece), try Cell.parse(cell)))
     (:show, [piece, "to", name]) => :act(:show(try parse_piece(piece), parse_partner(name)))
+    (:appraise, [piece]) => :appraise(try parse_piece(piece))
     (:buy, [piece, count, "at", price]) => :act(try parse_order(:buy, piece, count, price))
     (:sell, [piece, count, "at", price]) => :act(try parse_order(:sell, piece, count, price))
     (:cancel, [piece]) => :act(:cancel(try parse_piece(piece)))

@@ -9,6 +9,7 @@ pub type Refusal =
   | not_signed_in
   | already_signed_in
   | too_fast
+  | interrupted
   | no_such_piece
   | no_such_player
   | own_name
@@ -33,6 +34,7 @@ pub fn Refusal.message(self) -> Text {
     :not_signed_in => "Sign in first, with: join NAME, or: login NAME KEY"
     :already_signed_in => "You're signed in already."
     :too_fast => "That's too many too quickly. Try again in a while."
+    :interrupted => "The yard couldn't finish that. Try again in a while."
     :no_such_piece => "There's no such piece. It may have been cut or carved. Try: yard"
     :no_such_player => "There's no player with that name."
     :own_name => "That's your own name. Show it to another player."

@@ -1,4 +1,5 @@
 // Handles one connection. A change gets its reply only once it's on disk.
+import cores
 import error
 import net
 import server/auth_throttle
@@ -7,6 +8,8 @@ import server/rate
 import server/rules
 import server/saved_state
 import ./actions
+import ./appraisal
+import ./pieces { PieceId }
 import ./players { Name }
 import ./protocol
 import ./refusal { Refusal }
@@ -124,6 +127,7 @@ fn Session.carry_out(
     :join(name) => @join(name, connection)
     :login(name, key) => @login(name, key, connection)
     :query(query) => views.answer(database.state(), @player, query, @beat)
+    :appraise(id) => appraise(@player else fail Refusal.not_signed_in, id)
     :act(action) => act(@player else fail Refusal.not_signed_in, action)
     :follow_news(is_on) => {
       if is_on { @follow_news() } else { @news_seen = none }
@@ -136,8 +140,19 @@ fn Session.carry_out(
   }
 }
 
-fn act(name: Name, action: protocol.Action) -> Text {
+fn count_action(name: Name) {
   if not rate.spend(actions_per_player, name, 1) { fail Refusal.too_fast }
+}
+
+// The search runs on a helper thread, so it holds up no beat and no other connection.
+fn appraise(name: Name, id: PieceId) -> Text {
+  count_action(name)
+  evidence = appraisal.gather(database.state(), name, id)
+  cores.compute(() => appraisal.report(evidence)) else fail Refusal.interrupted
+}
+
+fn act(name: Name, action: protocol.Action) -> Text {
+  count_action(name)
   database.change(rules.no_caller(), (state, _) => actions.perform(edit state, name, action))
 }
 

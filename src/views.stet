@@ -1,9 +1,8 @@
 // The replies to requests that only read.
-import unicode
 import ./actions
 import ./ballots
 import ./carvers { Carver }
-import ./drawing
+import ./drawing { in_columns }
 import ./market { Market, Side }
 import ./pieces { Piece, PieceId }
 import ./players { Name }
@@ -47,6 +46,8 @@ fn how_to_play() -> Text {
        waits. You have one order on a piece, so a new one replaces the old.
     3. Vote. The most shares decide where to saw, or when to carve. If nobody
        votes, the foreman halves a piece until it fits the carvers' bench.
+       It's free to appraise a piece: that ranks the choices by the most that a
+       share could collect after each, counting stone you haven't seen as rock.
     4. Watch the blade. Each stroke shows a line of both faces, and the dealer
        doesn't think again until the cut is done. Be quicker than he is.
     5. Collect. Your shares carry over to both halves of a cut, and each pays a
@@ -175,7 +176,3 @@ fn best_price(market: Market, side: Side) -> Text {
 }
 
 fn dimensions(region: Region) -> Text { Axis.all.map(axis => "{region.length(axis)}").join("x") }
-
-fn in_columns(rows: [List<Text>]) -> List<Text> {
-  unicode.format_table(rows, []).lines().map(line => "{line}")
-}

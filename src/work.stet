@@ -217,8 +217,6 @@ fn report_auction(
 }
 
 fn describe(sale: Sale) -> Text {
-  carvers.Bid { carver, block, strings } = sale.winner
-  price = strings * shares.coins_per_string
   rivals = if sale.bid_count > 1 { "the best of {sale.bid_count} bids" } else { "the only bid" }
-  "{carver.title} takes {block.label()} for a {carver.ware} at {price}, {rivals}."
+  "{sale.winner.label()}, {rivals}."
 }

@@ -1,0 +1,70 @@
+// The reply to `appraise`. Its evidence is copied out of the yard first, so that the search can run
+// on another thread while the game goes on.
+import ./ballots { Choice }
+import ./carvers
+import ./drawing
+import ./pieces { PieceId }
+import ./plans { Plan }
+import ./players { Name }
+import ./shares
+import ./space { Region }
+import ./state { State }
+import ./stone { Chart }
+
+// All that an appraisal goes by. `next` is the cut that's on the saw, or else what would win the
+// vote.
+pub data Evidence { id: PieceId, piece: Region, seen: Chart, next: Choice, is_on_saw: Bool }
+
+pub fn gather(state: State, viewer: Name, id: PieceId) -> Evidence {
+  piece = state.piece(id)
+  (next, is_on_saw) = match piece.stage {
+    :voting(ballot) => (ballot.outcome(piece.region, piece.market.register), false)
+    :sawing(cut, _) => (Choice.saw(cut), true)
+  }
+
+  Evidence { id, piece: piece.region, seen: state.seen_of(viewer, piece), next, is_on_saw }
+}
+
+pub fn report(evidence: Evidence) -> Text {
+  Evidence { id, piece, seen, next, is_on_saw } = evidence
+  choices: List<Choice> = if is_on_saw { [next] } else { ballots.legal_choices(piece) }
+  ranking = plans.ranked(seen, piece, choices)
+  foremans_first = if is_on_saw { next } else { ballots.foremans_choice(piece) }
+
+  var rows: List<List<Text>> = [["choice", "a share", "cuts"]]
+  for estimate in ranking {
+    choice = estimate.plan.first_choice()
+    var row: List<Text> = [choice.label(), "{estimate.worth}", "{estimate.cuts}"]
+    if choice == next {
+      row.push(if is_on_saw { "(on the saw)" } else { "(as it stands)" })
+    }
+
+    rows.push(row)
+  }
+
+  var lines: List<Text> = [
+    "#{id}: you have seen {seen.size} of {piece.volume()} cells. Unseen stone counts as rock.",
+  ]
+  lines.append(drawing.in_columns(rows))
+  lines.push(
+    "Left to the foreman: {plans.left_to_foreman(seen, piece, foremans_first).worth} a share."
+  )
+  lines.push("Best plan:")
+  lines.append(steps(ranking[0].plan, seen, piece))
+  lines.join("\n")
+}
+
+fn steps(plan: Plan, seen: Chart, piece: Region) -> List<Text> {
+  step = "  {piece.label()}: {plan.first_choice().label()}"
+  match plan {
+    :carve => {
+      sales = carvers.rehearse(seen, piece)
+      ["{step} for {carvers.proceeds(sales) * shares.coins_per_string}"]
+        + sales.map(sale => "    {sale.winner.label()}.")
+    }
+    :saw(cut, lowers_plan, uppers_plan) => {
+      (lower, upper) = cut.halves(piece)
+      [step] + steps(lowers_plan, seen, lower) + steps(uppers_plan, seen, upper)
+    }
+  }
+}
