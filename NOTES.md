@@ -54,7 +54,8 @@ The `rules` and `carvers` commands give the main ones. These are the details.
 - The foreman's figure ignores any votes. While a piece is on the saw, that cut is the only row, and
   the best plan and the foreman's both begin with it and count it.
 - Even a fully seen boulder is answered within half a second, and appraisals don't hold up beats or
-  other players' orders.
+  other players' orders. A player's own appraisals are answered one at a time, and a crowd that asks
+  for more than the machine's cores can do waits its turn.
 
 ### Votes
 - A vote lasts 9 beats on a new boulder, and 6 on a half. Only holders vote, and the dealer doesn't.

@@ -7,6 +7,7 @@ import server/listener
 import server/rate
 import server/rules
 import server/saved_state
+import server/slots
 import ./actions
 import ./appraisal
 import ./pieces { PieceId }
@@ -31,6 +32,8 @@ pub const options: listener.Options = listener.Options {
   shutdown_timeout: 4s,
   files_per_connection: 0,
   memory_per_connection: 256 << 10,
+  // Or a player who connects would wait behind other players' appraisals.
+  queues_new_callers: false,
 }
 
 // `player` is none until the client signs in, and `news_seen` is none while the news is off.
@@ -144,11 +147,14 @@ fn count_action(name: Name) {
   if not rate.spend(actions_per_player, name, 1) { fail Refusal.too_fast }
 }
 
-// The search runs on a helper thread, so it holds up no beat and no other connection.
+// The search runs on a helper thread, so it holds up no beat and no other connection. A player's
+// appraisals take turns, so that one with many connections can't keep every helper busy.
 fn appraise(name: Name, id: PieceId) -> Text {
   count_action(name)
-  evidence = appraisal.gather(database.state(), name, id)
-  cores.compute(() => appraisal.report(evidence)) else fail Refusal.interrupted
+  slots.run_when_free("appraise {name}", () => 1, forever, () => {
+    evidence = appraisal.gather(database.state(), name, id)
+    cores.compute(() => appraisal.report(evidence)) else fail Refusal.interrupted
+  }) else fail Refusal.interrupted
 }
 
 fn act(name: Name, action: protocol.Action) -> Text {

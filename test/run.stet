@@ -1,5 +1,6 @@
 // Plays the built server over real sockets. A crowd rushes for one boulder, the server is killed,
-// and after a restart each of the hundred who got a share has to be paid the same for it.
+// and after a restart each of the hundred who got a share has to be paid the same for it. Then
+// another crowd appraises a boulder, which mustn't hold up an order.
 //
 // It runs in an empty folder, with the program's path in PROGRAM and a free port in PORT.
 import exec
@@ -44,10 +45,14 @@ fn numbers_after(text: Str, words: Str) -> List<Int> {
   numbers
 }
 
+fn login_in(transcript: Str) -> Text {
+  (_, rest) = transcript.cut_text("come back with: ")
+  (rest else panic("a player couldn't join")).lines()[0]
+}
+
 // Waits until a shareholder has been paid for all four quarters, and returns the total.
 fn collect(port: net.Port, transcript: Str) -> Int {
-  (_, rest) = transcript.cut_text("come back with: ")
-  login = (rest else panic("a player couldn't join")).lines()[0]
+  login = login_in(transcript)
   for _ in 0..600 {
     lines = visit(port, "{login}\nme")
     account = lines.lines().filter(line => not line.starts_with("*")).join("\n")
@@ -64,13 +69,70 @@ fn collect(port: net.Port, transcript: Str) -> Int {
   panic("the boulder was never carved")
 }
 
-fn start_server(port: net.Port, beat: Str) -> exec.Child {
+fn start_server(port: net.Port, beat: Str, folder: Str = "data") -> exec.Child {
   program = Env.get("PROGRAM") else panic("PROGRAM isn't set")
-  command = exec.any_program(program, ["--listen", "127.0.0.1:{port}", "--beat", beat])
+  command =
+    exec.any_program(program, ["--listen", "127.0.0.1:{port}", "--beat", beat, "--data", folder])
   :started(server) = exec.start(command, exec.Start { output: :pipe, error: :inherit })
     else panic("the server didn't start")
   ensure(Exec.stream(server, :output)?.next() is not none, "the server listens")
   server
+}
+
+// How long the server takes over these lines. Its replies have to contain the `expected` words.
+fn time_visit(port: net.Port, lines: Str, expected: Str) -> Duration {
+  began = Clock.monotonic()
+  ensure(visit(port, lines).contains(expected), "a timed command is carried out")
+  Clock.monotonic() - began
+}
+
+// Returns the logins of a crowd who have seen all of the first boulder that a lamp can reach from
+// above or below.
+fn informed_crowd(port: net.Port) -> List<Text> {
+  logins = tasks.map_index(crowd_size, i => login_in(visit(port, "join p{i}")))
+  var lamps = ""
+  for column in "abcdefgh".chars {
+    for row in 1..=6 {
+      lamps.add("lamp 1 {column}{row}/1\nlamp 1 {column}{row}/4\n")
+    }
+  }
+
+  _ = visit(port, "{logins[0]}\n{lamps}")
+  for i in 1..crowd_size { _ = visit(port, "{logins[i - 1]}\nshow 1 to p{i}") }
+
+  logins
+}
+
+// Times a visit that begins once each of the `busy` has connected to ask for `count` appraisals.
+fn time_in_rush(port: net.Port, busy: [Text], count: Int, lines: Str, expected: Str) -> Duration {
+  (replies, time) = tasks.all(
+    () => tasks.map(busy, login => visit(port, login + "\nappraise 1".repeat(count))),
+    () => {
+      _ = tasks.sleep(100ms)
+      time_visit(port, lines, expected)
+    },
+  )
+  ensure(replies.all(reply => reply.count("Best plan:") == count), "every appraisal is answered")
+  time
+}
+
+fn appraise_in_a_crowd(port: net.Port) {
+  server = start_server(port, "1h", "appraised")
+  logins = informed_crowd(port)
+  appraisal = "{logins[1]}\nappraise 1"
+  ensure(numbers_after(visit(port, appraisal), "have seen")[0] >= 96, "the lamps were shown onward")
+  ensure(
+    time_visit(port, appraisal, "Best plan:") < 500ms,
+    "an appraisal takes under half a second",
+  )
+
+  hog = List.filled(99, logins[2])
+  beside_hog = time_in_rush(port, hog, 1, appraisal, "Best plan:")
+  ensure(beside_hog < 500ms, "one player's appraisals don't hold up another's")
+
+  order = time_in_rush(port, logins[3..], 3, "{logins[1]}\nbuy 1 1 at 1000", "p1 buys 1 share")
+  ensure(order < 1s, "a crowd's appraisals don't hold up an order")
+  ensure(exec.stop(server, :term, 10s) is :exited(0), "the server stops cleanly")
 }
 
 fn main() {
@@ -88,4 +150,6 @@ fn main() {
   payouts = holders.map(transcript => collect(port, transcript))
   ensure(Set.of(payouts).size == 1, "every share pays the same")
   ensure(exec.stop(hurried, :term, 10s) is :exited(0), "the server stops cleanly")
+
+  appraise_in_a_crowd(port)
 }
