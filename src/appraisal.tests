@@ -1,3 +1,6 @@
+import random
+import ./quarry
+import ./work
 import ./helpers { let_see, pass_beats, play, yard_with, yard_with_find }
 
 // The table of choices, without its heading.
@@ -142,4 +145,49 @@ test "a partner who has been shown a piece gets the same appraisal" {
   var state = yard_with_find()
   _ = play(edit state, "ann", "show 1 to bo")
   expect play(edit state, "bo", "appraise 1") == play(edit state, "ann", "appraise 1")
+}
+
+// ## Following the plan
+
+// Ann buys 10 shares, and votes by the steps of her first appraisal until the boulder is gone.
+// Returns what she's paid.
+fn follow_plan(edit state: State) -> Int {
+  _ = play(edit state, "ann", "buy 1 10 at 1000")
+  (reply, coins) = (play(edit state, "ann", "appraise 1"), state.player("ann").coins)
+  while state.pieces.size() > 0 {
+    for (id, piece) in state.pieces.all().to_list() {
+      if piece.stage is :sawing(_, _) { continue }
+      step =
+        reply.cut_text("\n  {piece.region.label()}: ").1?.lines()[0] else panic("it has no step")
+      vote = if step.strip_prefix("saw ") is some(cut) { "saw {id} {cut}" } else { "carve {id}" }
+      _ = play(edit state, "ann", vote)
+    }
+
+    pass_beats(edit state, 1)
+  }
+
+  state.player("ann").coins - coins
+}
+
+test "a holder who votes by the plan is paid its figure" {
+  var state = yard_with_find()
+  expect follow_plan(edit state) == 1_080
+}
+
+test "a quarried boulder that's fully seen pays just the best figure, or just the foreman's" {
+  set_time_limit(120s)
+  var rng = random.new(each(0..4)), state = State.new()
+  state.beats_to_arrival = 1_000_000
+  state.join("ann", players.hash_key("ann"))
+  origin = each(quarry.Origin.all)
+  work.receive_boulder(edit state, origin, quarry.dig(origin, edit rng))
+  let_see(edit state, "ann", "a1/1-h6/4")
+  reply = play(edit state, "ann", "appraise 1")
+
+  var unattended = copy state
+  pass_beats(edit unattended, 33)
+  expect reply.contains("Left to the foreman: {unattended.books.paid_by_carvers / 100} a share.")
+
+  figure = rows_in(reply)[0].words().get(4)?.to_int() else panic("a row has a figure")
+  expect follow_plan(edit state) == 10 * figure
 }

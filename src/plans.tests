@@ -29,6 +29,24 @@ test "unseen stone counts as rock" {
   expect best_of(chart, space.whole).worth == 3
 }
 
+test "a figure isn't a promise, since more jade can change who wins a round" {
+  boulder = boulder_with([
+    ("a1/1-c2/1", :pale),
+    ("c2/2", :pale),
+    ("c1/1", :green),
+    ("a1/2-b1/2", :green),
+    ("a3/2", :green),
+    ("b1/1", :imperial),
+    ("a2/2", :imperial),
+    ("c3/2", :imperial),
+  ])
+  piece = region("a1/1-c3/2")
+  var chart = boulder.inspect(piece)
+  expect best_of(chart, piece).worth == 41
+  chart.swap_remove(helpers.cell("a1/1"))
+  expect best_of(chart, piece).worth == 48
+}
+
 // ## A plain version
 
 // Every plan that there is, in the order that breaks ties. Its worth comes from real auctions.
