@@ -5,7 +5,7 @@ part terms
 import ./ballots { Vote }
 import ./drawing
 import ./market { Fill, Market, Order }
-import ./pieces { Piece, PieceId }
+import ./pieces { BoulderId, Piece, PieceId }
 import ./players { Name, Trader }
 import ./protocol { Action }
 import ./purses { Entry, Message }
@@ -21,6 +21,10 @@ pub fn perform(edit state: State, name: Name, action: Action) -> Text {
   claim identical(state.boulders, old state.boulders)
   claim state.balances_with(old state)
   claim if succeeds { keeps_to_terms(old state, state, name, action) }
+  claim if succeeds and action is :show(id, partner) {
+    has_shown(old state, state, name, id, partner)
+  }
+
   claim if succeeds and (old state).covers_bids() { state.covers_bids() }
   claim if (old state).is_valid() and (old state).has_true_notes() { state.has_true_notes() }
 
@@ -58,6 +62,9 @@ fn shine_lamp(edit state: State, name: Name, id: PieceId, spot: Cell) -> List<Te
 }
 
 fn show_piece(edit state: State, name: Name, id: PieceId, partner: Name) -> List<Text> {
+  claim if succeeds { has_shown(old state, state, name, id, partner) }
+  claim if (old state).is_valid() and (old state).has_true_notes() { state.has_true_notes() }
+
   piece = state.piece(id)
   if partner == name { fail Refusal.own_name }
   if not state.players.has(partner) { fail Refusal.no_such_player }

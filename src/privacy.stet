@@ -1,6 +1,7 @@
 // Proofs that a viewer can't tell a yard from a twin that has other stone wherever they haven't
 // looked. Nothing calls these functions.
 import ./actions
+import ./appraisal
 import ./stone { Interior }
 import ./quarry { Origin }
 import ./work
@@ -36,6 +37,22 @@ pub fn queries_keep_secrets(
   claim result
 
   ask(state, viewer, query, beat) == ask(twin, viewer, query, beat)
+}
+
+fn appraise(state: State, viewer: Name, id: PieceId) -> Outcome {
+  :replied(appraisal.report(appraisal.gather(state, viewer, id) catch reason {
+    return :refused(reason)
+  }))
+}
+
+// So does `appraise`.
+pub fn appraisals_keep_secrets(state: State, twin: State, viewer: Name, id: PieceId) -> Bool
+    fails nothing {
+  proved require state.looks_like(twin, viewer)
+
+  claim result
+
+  appraise(state, viewer, id) == appraise(twin, viewer, id)
 }
 
 // ## Actions
@@ -109,6 +126,49 @@ pub fn own_lamps_keep_secrets(
       reply == twins_reply and state.looks_like(twin, viewer)
     }
   )
+}
+
+// A show is refused alike in both yards. Its reply says nothing of what the partner knew, and only
+// the partner can tell what was in it.
+pub fn shows_keep_secrets(
+  edit state: State,
+  edit twin: State,
+  viewer: Name?,
+  actor: Name,
+  id: PieceId,
+  partner: Name,
+) -> ProofOnly<Bool> fails nothing {
+  proved require state.looks_like(twin, viewer)
+
+  claim result
+
+  reply = attempt(edit state, actor, :show(id, partner))
+  twins_reply = attempt(edit twin, actor, :show(id, partner))
+  is_refused_alike = reply == twins_reply or (reply is :replied(_) and twins_reply is :replied(_))
+  proof_only(
+    is_refused_alike
+      and (viewer != actor or reply == twins_reply)
+      and (viewer == partner or state.looks_like(twin, viewer))
+  )
+}
+
+// The partner learns what the other has seen of that piece, and no more.
+pub fn being_shown_keeps_secrets(
+  edit state: State,
+  edit twin: State,
+  viewer: Name,
+  actor: Name,
+  id: PieceId,
+) -> ProofOnly<Bool> fails nothing {
+  proved require state.looks_like(twin, viewer)
+
+  claim result
+
+  piece = state.pieces.get(id) else return proof_only(true)
+  (seen, twins_seen) = (state.seen_of(actor, piece), twin.seen_of(actor, piece))
+  _ = attempt(edit state, actor, :show(id, viewer))
+  _ = attempt(edit twin, actor, :show(id, viewer))
+  proof_only(if identical(seen, twins_seen) { state.looks_like(twin, viewer) })
 }
 
 // ## Beats

@@ -8,7 +8,7 @@ import ./players { Coins, KeyHash, Name, Player, Trader }
 import ./purses { Entry, Message }
 import ./refusal { Refusal }
 import ./space { Cell }
-import ./stone { Boulder, Chart }
+import ./stone { Boulder, Chart, Grain }
 
 const max_players = 100_000
 
@@ -267,6 +267,11 @@ pub spec fn State.has_no_new_notes(self, before: State) -> Bool {
   }
 }
 
+// What a player's notebook says of a cell.
+pub spec fn State.noted(self, name: Name, boulder: BoulderId, cell: Cell) -> Grain? {
+  (try @notebooks.row((boulder, name))).chart.get(cell)
+}
+
 pub fn State.remember(edit self, name: Name, boulder: BoulderId, lit: Chart) {
   @notebooks.put((boulder, name), Notebook { chart: stone.overlay(@notes(name, boulder), lit) })
 }
@@ -287,6 +292,11 @@ pub fn State.chart_for(self, viewer: Name?, boulder: BoulderId) -> Chart {
 
 // The cells that `look` shows a player, and none from the rest of the piece's boulder.
 pub fn State.seen_of(self, name: Name, piece: Piece) -> Chart {
+  claim every cell: Cell {
+    result.get(cell)
+      == if piece.region.contains(cell) { @chart_for(name, piece.boulder).get(cell) } else { none }
+  }
+
   @chart_for(name, piece.boulder).filter((cell, _) => piece.region.contains(cell))
 }
 

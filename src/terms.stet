@@ -45,6 +45,26 @@ spec fn keeps_stage(was: Piece, now: Piece, name: Name, action: Action) -> Bool 
   }
 }
 
+// The partner's notes gain just the cells of that piece which `name` has seen, and lose none.
+// Nobody else's change.
+spec fn has_shown(before: State, after: State, name: Name, id: PieceId, partner: Name) -> Bool {
+  piece = before.pieces.row(id) else return false
+  boulder = before.boulders.row(piece.boulder) else return false
+  every reader: Name {
+    every stone: BoulderId {
+      every cell: Cell {
+        known = before.noted(reader, stone, cell)
+        after.noted(reader, stone, cell)
+          == if reader == partner and stone == piece.boulder and piece.region.contains(cell) {
+            before.noted(name, stone, cell) else boulder.exposed.get(cell) else known
+          } else {
+            known
+          }
+      }
+    }
+  }
+}
+
 spec fn earnings(before: State, after: State, name: Name) -> Int {
   after.purse(:player(name)) - before.purse(:player(name))
 }
