@@ -4,7 +4,7 @@ import ./ballots { Choice }
 import ./carvers
 import ./drawing
 import ./pieces { PieceId }
-import ./plans { Plan }
+import ./plans { Estimate, Plan }
 import ./players { Name }
 import ./shares
 import ./space { Region }
@@ -14,6 +14,7 @@ import ./stone { Chart }
 // All that an appraisal goes by. `next` is the cut that's on the saw, or else what would win the
 // vote.
 pub data Evidence { id: PieceId, piece: Region, seen: Chart, next: Choice, is_on_saw: Bool }
+  where next.refusal(piece) is none
 
 pub fn gather(state: State, viewer: Name, id: PieceId) -> Evidence {
   piece = state.piece(id)
@@ -25,10 +26,25 @@ pub fn gather(state: State, viewer: Name, id: PieceId) -> Evidence {
   Evidence { id, piece: piece.region, seen: state.seen_of(viewer, piece), next, is_on_saw }
 }
 
+// The best plan for each choice that's still open, best first.
+fn Evidence.ranking(self) -> List<Estimate> {
+  claim result.size > 0 and result[0].is_right(@seen, @piece)
+  claim @allows(result[0].plan)
+  claim every other: Plan {
+    if @allows(other) { result[0].matches(other, @seen, @piece) }
+  }
+
+  choices: List<Choice> = if @is_on_saw { [@next] } else { ballots.legal_choices(@piece) }
+  plans.ranked(@seen, @piece, choices)
+}
+
+spec fn Evidence.allows(self, plan: Plan) -> Bool {
+  plan.is_legal_for(@piece) and (not @is_on_saw or plan.first_choice() == @next)
+}
+
 pub fn report(evidence: Evidence) -> Text {
   Evidence { id, piece, seen, next, is_on_saw } = evidence
-  choices: List<Choice> = if is_on_saw { [next] } else { ballots.legal_choices(piece) }
-  ranking = plans.ranked(seen, piece, choices)
+  ranking = evidence.ranking()
   foremans_first = if is_on_saw { next } else { ballots.foremans_choice(piece) }
 
   var rows: List<List<Text>> = [["choice", "a share", "cuts"]]

@@ -28,9 +28,25 @@ pub fn Choice.refusal(self, piece: Region) -> Refusal? {
 
 // All that could be voted for: carving, and then column, row and layer cuts, lowest place first.
 pub fn legal_choices(piece: Region) -> List<Choice> {
+  claim every choice: Choice { result.has(choice) == (choice.refusal(piece) is none) }
+
   var choices: List<Choice> = [:carve]
-  for axis in Axis.all {
-    for after in 0..axis.size { choices.push(:saw(Cut { axis, after })) }
+  for done, axis in Axis.all {
+    invariant choices.has(:carve)
+    invariant every cut: Cut {
+      if Axis.all[..done].has(cut.axis) { choices.has(:saw(cut)) }
+    }
+
+    for after in 0..axis.size {
+      invariant choices.has(:carve)
+      invariant every cut: Cut {
+        if Axis.all[..done].has(cut.axis) or (cut.axis == axis and cut.after < after) {
+          choices.has(:saw(cut))
+        }
+      }
+
+      choices.push(:saw(Cut { axis, after }))
+    }
   }
 
   choices.filter(choice => choice.refusal(piece) is none)

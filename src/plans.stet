@@ -1,5 +1,7 @@
 // Ways to finish a piece, and the search for the one that pays the most. It's given only a chart,
 // so it can't see into a boulder.
+part worth
+
 import ./ballots { Choice }
 import ./carvers
 import ./cuts { Cut }
@@ -32,8 +34,11 @@ fn sawn(cut: Cut, lower: Estimate, upper: Estimate) -> Estimate {
 }
 
 // Begins with this choice, and leaves the rest to the foreman.
+// allow(may-not-terminate): each call is for a smaller part of the piece.
 pub fn left_to_foreman(chart: Chart, piece: Region, first: Choice) -> Estimate {
   require first.refusal(piece) is none
+
+  claim result.is_right(chart, piece) and result.plan.first_choice() == first
 
   :saw(cut) = first else return carved(chart, piece)
   (lower, upper) = cut.halves(piece)
@@ -53,18 +58,44 @@ type Solved = Map<Region, Estimate>
 pub fn ranked(chart: Chart, piece: Region, choices: [Choice]) -> List<Estimate> {
   require choices.all(choice => choice.refusal(piece) is none)
 
+  claim result.size == choices.size
+  claim every estimate in result {
+    choices.has(estimate.plan.first_choice())
+      and estimate.is_best_after(estimate.plan.first_choice(), chart, piece)
+  }
+
+  claim every choice in choices {
+    any estimate in result { estimate.plan.first_choice() == choice }
+  }
+
+  claim every i in 0..result.size {
+    every j in 0..i {
+      result[j].worth > result[i].worth
+        or (result[j].worth == result[i].worth and result[j].cuts <= result[i].cuts)
+    }
+  }
+
   var solved = Solved()
   best_for_each(chart, piece, choices, edit solved).sorted_by(estimate => estimate.rank())
 }
 
+// allow(may-not-terminate): each call of `best` is for a smaller part of the piece.
 fn best_for_each(
   chart: Chart,
   piece: Region,
   choices: [Choice],
   edit solved: Solved,
 ) -> List<Estimate> {
+  proved require is_sound(solved, chart), every choice in choices { choice.refusal(piece) is none }
+
+  claim is_sound(solved, chart) and result.size == choices.size
+  claim every i in 0..choices.size { result[i].is_best_after(choices[i], chart, piece) }
+
   var estimates = List<Estimate>()
-  for choice in choices {
+  for done, choice in choices {
+    invariant is_sound(solved, chart) and estimates.size == done
+    invariant every i in 0..done { estimates[i].is_best_after(choices[i], chart, piece) }
+
     estimates.push(best_beginning(chart, piece, choice, edit solved))
   }
 
@@ -72,6 +103,10 @@ fn best_for_each(
 }
 
 fn best_beginning(chart: Chart, piece: Region, first: Choice, edit solved: Solved) -> Estimate {
+  proved require is_sound(solved, chart), first.refusal(piece) is none
+
+  claim is_sound(solved, chart) and result.is_best_after(first, chart, piece)
+
   :saw(cut) = first else return carved(chart, piece)
   (lower, upper) = cut.halves(piece)
   lowers_best = best(chart, lower, edit solved)
@@ -80,10 +115,23 @@ fn best_beginning(chart: Chart, piece: Region, first: Choice, edit solved: Solve
 }
 
 fn best(chart: Chart, piece: Region, edit solved: Solved) -> Estimate {
+  proved require is_sound(solved, chart)
+
+  claim is_sound(solved, chart) and result.is_best(chart, piece)
+
   if solved.get(piece) is some(known) { return known }
 
   estimates = best_for_each(chart, piece, ballots.legal_choices(piece), edit solved)
   found = estimates.min_by(estimate => estimate.rank()) else panic("no piece is ever stuck")
+  prove found.is_best(chart, piece) by {
+    prove every other: Plan { found.matches(other, chart, piece) } by {
+      if ballots.legal_choices(piece).find(other.first_choice()) is some(i) {
+        prove estimates[i].matches(other, chart, piece)
+        prove found.rank() <= estimates[i].rank()
+      }
+    }
+  }
+
   solved[piece] = found
   found
 }
