@@ -3,13 +3,13 @@
 import ./ballots { Choice }
 import ./carvers
 import ./drawing
-import ./pieces { PieceId }
+import ./pieces { Piece, PieceId }
 import ./plans { Estimate, Plan }
 import ./players { Name }
 import ./shares
-import ./space { Region }
+import ./space { Cell, Region }
 import ./state { State }
-import ./stone { Chart }
+import ./stone { Boulder, Chart }
 
 // All that an appraisal goes by. `next` is the cut that's on the saw, or else what would win the
 // vote.
@@ -83,4 +83,41 @@ fn steps(plan: Plan, seen: Chart, piece: Region) -> List<Text> {
       [step] + steps(lowers_plan, seen, lower) + steps(uppers_plan, seen, upper)
     }
   }
+}
+
+// If a player has seen all of a piece, its best plan really pays a share just the figure given, and
+// no other that could still be followed pays more.
+pub proof fn full_sight_is_exact(
+  state: State,
+  viewer: Name,
+  id: PieceId,
+  piece: Piece,
+  boulder: Boulder,
+  best: Estimate,
+  other: Plan,
+) {
+  require state.has_true_notes(), state.has_piece(id, piece)
+  require identical(state.boulders.row(piece.boulder), some(boulder))
+  require every cell: Cell {
+    if piece.region.contains(cell) { state.chart_for(viewer, piece.boulder).has(cell) }
+  }
+
+  require plans.auctions_return(boulder, state.seen_of(viewer, piece))
+  require gather(state, viewer, id) returns evidence and best == evidence.ranking()[0]
+
+  claim is_open(best.plan, piece) and best.plan.payout(boulder, piece.region) == best.worth
+  claim if is_open(other, piece) { other.payout(boulder, piece.region) <= best.worth }
+
+  seen = state.seen_of(viewer, piece)
+  prove boulder.is_charted(seen, piece.region)
+  plans.full_chart_is_exact(best.plan, boulder, seen, piece.region)
+  if is_open(other, piece) {
+    plans.full_chart_is_exact(other, boulder, seen, piece.region)
+  }
+}
+
+// The plan is legal, and begins with any cut that's on the saw.
+spec fn is_open(plan: Plan, piece: Piece) -> Bool {
+  plan.is_legal_for(piece.region)
+    and if piece.stage is :sawing(cut, _) { plan.first_choice() == :saw(cut) }
 }

@@ -13,6 +13,11 @@ fn price(boulder: Boulder, piece: Region) -> Size? {
   carvers.proceeds(carvers.auction(boulder, piece))
 }
 
+// The strings of coins that the carvers would pay for this part of a boulder.
+pub spec fn auction_price(boulder: Boulder, piece: Region) -> Size? {
+  price(boulder.sealed(), piece)
+}
+
 // The strings of coins that the carvers pay for a piece at the next beat.
 spec fn fetches(state: State, piece: Piece) -> Int {
   boulder = state.boulders.row(piece.boulder) else return 0

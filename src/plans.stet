@@ -6,7 +6,8 @@ import ./ballots { Choice }
 import ./carvers
 import ./cuts { Cut }
 import ./space { Region }
-import ./stone { Chart }
+import ./stone { Boulder, Chart }
+import ./work
 
 // A piece is carved as it is, or else it's cut and each half has a plan of its own.
 pub type Plan = carve | saw(Cut, lower: Plan, upper: Plan)

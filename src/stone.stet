@@ -200,6 +200,19 @@ pub proof fn inspection_tells_only_of_region(a: Boulder, b: Boulder, region: Reg
   charts_agree(a.interior, b.interior, region.cells())
 }
 
+// The chart has all of the region, just as it really is.
+pub spec fn Boulder.is_charted(self, chart: Chart, region: Region) -> Bool {
+  every cell: Cell {
+    if region.contains(cell) { chart.get(cell) == @true_grain(cell) }
+  }
+}
+
+pub proof fn full_chart_is_inspection(boulder: Boulder, chart: Chart, region: Region) {
+  require boulder.is_charted(chart, region)
+
+  claim identical(filled_with_rock(chart, region), boulder.inspect(region))
+}
+
 proof fn charts_agree(a: Interior, b: Interior, cells: [Cell]) {
   require every cell in cells { a.at(cell) == b.at(cell) }
 

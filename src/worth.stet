@@ -50,3 +50,38 @@ spec fn Estimate.is_best_after(self, first: Choice, chart: Chart, piece: Region)
 spec fn is_sound(solved: Solved, chart: Chart) -> Bool {
   every piece, estimate in solved { estimate.is_best(chart, piece) }
 }
+
+// ## What's really paid
+
+// What one share collects from the plan's real auctions.
+pub spec fn Plan.payout(self, boulder: Boulder, piece: Region) -> Int {
+  :saw(cut, lower, upper) = self else return work.auction_price(boulder, piece) else 0
+  if not cut.fits(piece) { return 0 }
+  lower.payout(boulder, cut.halves(piece).0) + upper.payout(boulder, cut.halves(piece).1)
+}
+
+// No auction of a part of this boulder panics or goes on forever, whether it's real or rehearsed.
+pub spec fn auctions_return(boulder: Boulder, chart: Chart) -> Bool {
+  every piece: Region {
+    work.auction_price(boulder, piece) is not none and rehearsed_price(chart, piece) is not none
+  }
+}
+
+pub proof fn full_chart_is_exact(plan: Plan, boulder: Boulder, chart: Chart, piece: Region) {
+  require plan.is_legal_for(piece),
+    boulder.is_charted(chart, piece),
+    auctions_return(boulder, chart)
+
+  claim plan.worth(chart, piece) == plan.payout(boulder, piece)
+
+  match plan {
+    :carve => {
+      stone.full_chart_is_inspection(boulder.sealed(), chart, piece)
+      prove carvers.rehearse(chart, piece) == carvers.auction(boulder.sealed(), piece)
+    }
+    :saw(cut, lower, upper) => {
+      full_chart_is_exact(lower, boulder, chart, cut.halves(piece).0)
+      full_chart_is_exact(upper, boulder, chart, cut.halves(piece).1)
+    }
+  }
+}
