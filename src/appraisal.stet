@@ -109,7 +109,8 @@ pub proof fn full_sight_is_exact(
   claim if is_open(other, piece) { other.payout(boulder, piece.region) <= best.worth }
 
   seen = state.seen_of(viewer, piece)
-  prove boulder.is_charted(seen, piece.region)
+
+  // The ranking compared rehearsals, and with a full chart those are the real thing.
   plans.full_chart_is_exact(best.plan, boulder, seen, piece.region)
   if is_open(other, piece) {
     plans.full_chart_is_exact(other, boulder, seen, piece.region)

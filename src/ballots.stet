@@ -33,12 +33,8 @@ pub fn legal_choices(piece: Region) -> List<Choice> {
   var choices: List<Choice> = [:carve]
   for done, axis in Axis.all {
     invariant choices.has(:carve)
-    invariant every cut: Cut {
-      if Axis.all[..done].has(cut.axis) { choices.has(:saw(cut)) }
-    }
 
     for after in 0..axis.size {
-      invariant choices.has(:carve)
       invariant every cut: Cut {
         if Axis.all[..done].has(cut.axis) or (cut.axis == axis and cut.after < after) {
           choices.has(:saw(cut))

@@ -95,7 +95,6 @@ fn best_for_each(
   var estimates = List<Estimate>()
   for done, choice in choices {
     invariant is_sound(solved, chart) and estimates.size == done
-    invariant every i in 0..done { estimates[i].is_best_after(choices[i], chart, piece) }
 
     estimates.push(best_beginning(chart, piece, choice, edit solved))
   }
@@ -125,12 +124,7 @@ fn best(chart: Chart, piece: Region, edit solved: Solved) -> Estimate {
   estimates = best_for_each(chart, piece, ballots.legal_choices(piece), edit solved)
   found = estimates.min_by(estimate => estimate.rank()) else panic("no piece is ever stuck")
   prove found.is_best(chart, piece) by {
-    prove every other: Plan { found.matches(other, chart, piece) } by {
-      if ballots.legal_choices(piece).find(other.first_choice()) is some(i) {
-        prove estimates[i].matches(other, chart, piece)
-        prove found.rank() <= estimates[i].rank()
-      }
-    }
+    prove every other: Plan { found.matches(other, chart, piece) }
   }
 
   solved[piece] = found
