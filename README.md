@@ -56,7 +56,7 @@ can be gamed.
   won from the dealer. No boulder's interior changes, and no stone is in two pieces.
 - Every player could pay for all of their waiting bids at once, and holds every share that they
   offer. A piece always has exactly 100 shares.
-- Each cell that has been exposed, or that a player's lamp has shown, is what's really there.
+- Each cell that has been exposed, or that a lamp or a partner has shown a player, is really there.
 
 **Of an action**
 - It's accepted exactly when the rules allow it, and touches no piece but the one that it names.
@@ -67,6 +67,16 @@ can be gamed.
   it unless its voter votes again or sells out.
 - A lamp costs just its fee. It shows the cells that its light gets to, and no others. Those are in
   the piece, at most three steps away, and never reached only through a crack.
+- A show moves no coin or share. The partner's notes gain just the cells of that piece which the
+  player has seen, and lose none. Nobody else's notes change.
+
+**Of an appraisal's search**
+- There's a plan for each choice that's open. It's legal, its worth and its number of cuts are
+  right, and no plan that begins the same way is worth more, or as much with fewer cuts. They're
+  ranked by the same rule.
+- If a player has seen all of a piece, the real auctions of its best plan pay a share exactly the
+  plan's figure, and those of no other legal plan pay more. During a cut, that's among the plans that
+  begin with it.
 
 **Of a beat**
 - Each piece moves on with its owners and orders, or is halved, or is carved. Each cell of a halved
@@ -86,13 +96,15 @@ can be gamed.
   no block holds both. A boulder's veins are all laid before its cracks.
 
 **Of secrets.** Take two yards that differ only in stone that a reader hasn't seen, and in what other
-players' lamps have shown. These proofs are in src/privacy.stet.
-- Each reply or refusal that a reader gets to a query, an order, a cancellation or a vote is the
-  same in both. So is each refusal of a lamp.
+players have seen. These proofs are in src/privacy.stet.
+- Each reply or refusal that a reader gets to a query, an appraisal, a show, an order, a cancellation
+  or a vote is the same in both. So is each refusal of a lamp.
 - After anyone's action, or an arrival, a vote's countdown or a split, the two have the same news,
-  prices, purses and receipts. That holds whatever another player's lamp showed.
+  prices, purses and receipts. That holds whatever another player's lamp showed, or they showed to
+  a third.
 - The same goes for a reader's own lamp and its reply, if the cells that it lights are the same; for
-  a stroke, if the cells at the blade are; and for an auction, if the piece that's sold is.
+  a show to the reader, if what its sender has seen of that piece is; for a stroke, if the cells at
+  the blade are; and for an auction, if the piece that's sold is.
 
 **Of a connection**
 - All of its earlier replies and news have been sent before it begins to save a change.
@@ -126,6 +138,11 @@ Before any change is saved, the server checks these, so they also bind code that
 - That an order takes the best price first, then the oldest order and then the dealer, and that a
   waiting order is dropped only when it's the lowest of too many bids.
 - That a lamp's cells are remembered, and how ties are broken in votes and auctions.
+- That only a show's partner hears of it, that they get no receipt, and the count in its reply.
+- Of an appraisal: that unseen stone counts as rock, the further ties between plans, the foreman's
+  choices, the marks on the rows, and that the reply prints what the search found.
+- That an appraisal is quick, and holds up no order. A fully seen boulder took about 30 ms, and four
+  cores answered about 200 a second. If a crowd asks for more, appraisals wait, but the game doesn't.
 - The dealer's prices, the shapes of veins and cracks, when boulders arrive, and how things are
   worded and drawn.
 - That the news has room for all that one beat can tell.
@@ -140,8 +157,8 @@ Before any change is saved, the server checks these, so they also bind code that
   **actions** changes it for a player, **work** changes it at each beat, and **views** and **drawing**
   show it. None of them waits for anything.
 - **plans** searches for the best way to finish a piece, and **appraisal** reports on it.
-- **terms** and **fates** say what the claims on an action and a beat mean. **privacy** and
-  **proofs/** have only proofs.
+- **terms**, **fates** and **worth** say what the claims on an action, a beat and a plan mean.
+  **privacy** and **proofs/** have only proofs.
 - **main**, **talk**, **protocol** and **refusal** are the server.
 
 NOTES.md has the open questions and the finer rules.
