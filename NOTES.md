@@ -50,7 +50,8 @@ The `rules` and `carvers` commands give the main ones. These are the details.
 - A plan finishes a piece by legal cuts, and carves every part. Its worth is what one share would
   collect, under the carvers' real rules and ties.
 - The best plan has the highest worth, and then the fewest cuts. Further ties go, at each step, to
-  carving, then column cuts, row cuts and layer cuts, lowest place first. The rows are in that order.
+  carving, then column cuts, row cuts and layer cuts, lowest place first. The rows are in that
+  order.
 - The foreman's figure ignores any votes. While a piece is on the saw, that cut is the only row, and
   the best plan and the foreman's both begin with it and count it.
 - Even a fully seen boulder is answered within half a second, and appraisals don't hold up beats or

@@ -35,16 +35,16 @@ saw shows a line of cells on both sides of the blade:
 `.` is rock and `/` is a crack. `o`, `O` and `@` are pale, green and imperial jade. The dealer doesn't
 appraise the stone again until the cut is done, so that's the time to buy.
 
-`appraise 1` works out what a vote could do. A plan finishes the piece by legal cuts and carves every
-part. For each choice that could be voted for, you get what a share would collect under the best plan
-that begins with it. Then come the foreman's figure, and the best plan's steps and sales. It's free,
-and nobody else hears of it. It uses only the cells that `look` shows you, and counts the others as
-rock, so **a figure for partly seen stone is neither a promise nor a forecast.** Unseen jade usually
-adds to it, but can also change who wins a round of bids, and leave you with less.
+`appraise 1` works out what a vote could do. A plan finishes the piece by legal cuts and carves
+every part. For each choice that could be voted for, you get what a share would collect under the
+best plan that begins with it. Then come the foreman's figure, and the best plan's steps and sales.
+It's free, and nobody else hears of it. It uses only the cells that `look` shows you, and counts the
+others as rock, so **a figure for partly seen stone is neither a promise nor a forecast.** Unseen
+jade usually adds to it, but can also change who wins a round of bids, and leave you with less.
 
-`show 1 to bo` gives bo every cell of that piece that you've seen so far, even if he's away. He keeps
-them as if his own lamp had lit them, and may show them onward. He gets nothing from the rest of the
-boulder, and nothing that you see later. It's free, and nobody else is told.
+`show 1 to bo` gives bo every cell of that piece that you've seen so far, even if he's away. He
+keeps them as if his own lamp had lit them, and may show them onward. He gets nothing from the rest
+of the boulder, and nothing that you see later. It's free, and nobody else is told.
 
 One person may have several players, and feed one purse from the others by lopsided trades. So `top`
 can be gamed.
@@ -75,8 +75,8 @@ can be gamed.
   right, and no plan that begins the same way is worth more, or as much with fewer cuts. They're
   ranked by the same rule.
 - If a player has seen all of a piece, the real auctions of its best plan pay a share exactly the
-  plan's figure, and those of no other legal plan pay more. During a cut, that's among the plans that
-  begin with it.
+  plan's figure, and those of no other legal plan pay more. During a cut, that's among the plans
+  that begin with it.
 
 **Of a beat**
 - Each piece moves on with its owners and orders, or is halved, or is carved. Each cell of a halved
@@ -97,8 +97,8 @@ can be gamed.
 
 **Of secrets.** Take two yards that differ only in stone that a reader hasn't seen, and in what other
 players have seen. These proofs are in src/privacy.stet.
-- Each reply or refusal that a reader gets to a query, an appraisal, a show, an order, a cancellation
-  or a vote is the same in both. So is each refusal of a lamp.
+- Each reply or refusal that a reader gets to a query, an appraisal, a show, an order, a
+  cancellation or a vote is the same in both. So is each refusal of a lamp.
 - After anyone's action, or an arrival, a vote's countdown or a split, the two have the same news,
   prices, purses and receipts. That holds whatever another player's lamp showed, or they showed to
   a third.
@@ -142,7 +142,8 @@ Before any change is saved, the server checks these, so they also bind code that
 - Of an appraisal: that unseen stone counts as rock, the further ties between plans, the foreman's
   choices, the marks on the rows, and that the reply prints what the search found.
 - That an appraisal is quick, and holds up no order. A fully seen boulder took about 30 ms, and four
-  cores answered about 200 a second. If a crowd asks for more, appraisals wait, but the game doesn't.
+  cores answered about 200 a second. If a crowd asks for more, appraisals wait, but the game
+  doesn't.
 - The dealer's prices, the shapes of veins and cracks, when boulders arrive, and how things are
   worded and drawn.
 - That the news has room for all that one beat can tell.

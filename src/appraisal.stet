@@ -28,6 +28,11 @@ pub fn gather(state: State, viewer: Name, id: PieceId) -> Evidence {
 
 // The best plan for each choice that's still open, best first.
 fn Evidence.ranking(self) -> List<Estimate> {
+  claim every choice: Choice {
+    result.any(estimate => estimate.plan.first_choice() == choice)
+      == (choice.refusal(@piece) is none and (not @is_on_saw or choice == @next))
+  }
+
   claim result.size > 0 and result[0].is_right(@seen, @piece)
   claim @allows(result[0].plan)
   claim every other: Plan {
