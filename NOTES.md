@@ -1,7 +1,9 @@
 # Notes
 
 ## Open questions
-None.
+- **May I give away shares that my waiting order offers for sale?** The ticket for `give` doesn't
+  say, and rule 6 needs those shares to be there. So that gift is refused, just as coins behind a bid
+  can't be spent. The other way would be to make the gift, and shrink or withdraw the order.
 
 ## Rules that must always hold
 1. What's inside a boulder never changes after it arrives.
@@ -19,6 +21,8 @@ None.
 8. Whatever wins a vote can be carried out.
 9. If I've seen all of a piece, following its best plan pays each share exactly the figure that
    `appraise` gave, and no legal plan pays more.
+10. A gift moves exactly the shares that I named, from me to that player, and no coins.
+11. Nobody else can give away my shares.
 
 ## Other rules
 The `rules` and `carvers` commands give the main ones. These are the details.
@@ -60,8 +64,9 @@ The `rules` and `carvers` commands give the main ones. These are the details.
 
 ### Votes
 - A vote lasts 9 beats on a new boulder, and 6 on a half. Only holders vote, and the dealer doesn't.
-- A vote weighs what its voter holds at the close, and is dropped if they sell out. A tie goes to the
-  choice with the oldest standing vote, and voting again makes yours the newest.
+- A vote weighs what its voter holds at the close, and is dropped if they sell or give away their
+  last share. A tie goes to the choice with the oldest standing vote, and voting again makes yours
+  the newest.
 - With no votes, the foreman carves a piece of up to 72 cells, which is the most that the carvers
   take. He saws a larger one across the middle of its longest side.
 
@@ -76,6 +81,15 @@ The `rules` and `carvers` commands give the main ones. These are the details.
   the dealer. A piece keeps its 100 best bids, and whoever's is dropped is told.
 - The dealer appraises a piece once, from its skin and its exposed cells. He asks 90% to 120% of
   that as his stock runs down, buys any number at 75%, and collects the payout on what he holds.
+
+### Giving
+- `give` moves 1 to 100 shares at once and for nothing, during a vote or a cut. The other player
+  needn't agree, or be connected. I can't give to myself or the dealer.
+- A gift is made whole or not at all. It can't include shares that my waiting order offers for sale,
+  and it leaves every order as it was.
+- Everyone else hears my reply as news, and both of us get it as a receipt.
+- The shares are then theirs like any others. What I've seen doesn't go with them, and the dealer's
+  prices don't move.
 
 ### Carvers
 - The server plays them.
@@ -98,5 +112,5 @@ The `rules` and `carvers` commands give the main ones. These are the details.
 - `top` counts coins, and not shares. One person may have several players.
 - An address on the Internet may take half of the connections, and one on a private network all.
 - An address may try to join 200 times at once, and then once a minute. A player may act 100 times
-  at once, and then 5 times a second, and `appraise` and `show` count as actions. The yard has room
-  for 100,000 players.
+  at once, and then 5 times a second, and `appraise`, `show` and `give` count as actions. The yard
+  has room for 100,000 players.
