@@ -7,7 +7,7 @@ const by_layer = Choice.saw(Cut { axis: :layer, after: 1 })
 fn holders() -> Register {
   var register = Register()
   for name in ["ann", "ann", "ann", "bo", "bo", "cy"] {
-    register.move_share(:dealer, :player(name))
+    register.move_shares(:dealer, :player(name), 1)
   }
 
   register
@@ -34,7 +34,7 @@ test "no share counts twice, by voting again or by changing hands" {
   var register = holders()
   expect ballot.tally(register).values() == [2, 3]
 
-  register.move_share(:player("ann"), :player("bo"))
+  register.move_shares(:player("ann"), :player("bo"), 1)
   expect ballot.tally(register).values() == [3, 2]
 }
 

@@ -232,9 +232,22 @@ fn Market.trade_share(edit self, owner: Name, side: Side, party: Trader) {
   }
 
   match side {
-    :buy => @register.move_share(party, :player(owner))
-    :sell => @register.move_share(:player(owner), party)
+    :buy => @register.move_shares(party, :player(owner), 1)
+    :sell => @register.move_shares(:player(owner), party, 1)
   }
+}
+
+// Shares that the giver has on offer can't be given, so that their order can still be filled.
+pub fn Market.give(edit self, giver: Name, partner: Name, count: Count) {
+  require giver != partner
+
+  held = @register.held_by(:player(giver))
+  if count > held { fail Refusal.too_few_shares(held) }
+  if @order_of(giver) is some(order) and order.side is :sell and count > held - order.count {
+    fail Refusal.shares_on_offer(order.count)
+  }
+
+  @register.move_shares(:player(giver), :player(partner), count)
 }
 
 pub fn Market.cancel(edit self, name: Name) {

@@ -49,6 +49,30 @@ test "a crowd of low bids can't shut out a better one" {
   expect market.drop_spare_bid()?.owner == "low99"
 }
 
+test "a gift can't include shares that are on offer, so the offer can still be filled" {
+  var market = new_market()
+  _ = market.trade("ann", :buy, 5, 500)
+  _ = market.trade("ann", :sell, 2, 160)
+  expect market.give("ann", "bo", 6) fails :too_few_shares(5)
+  expect market.give("ann", "bo", each(4, 5)) fails :shares_on_offer(2)
+
+  market.give("ann", "bo", 3)
+  expect market.give("ann", "bo", 1) fails :shares_on_offer(2)
+  expect market.trade("cy", :buy, 2, 160) == "ann 160, ann 160"
+  expect market.register.holdings
+    == Map.of_pairs([(Trader.dealer, 95), (:player("bo"), 3), (:player("cy"), 2)])
+}
+
+test "a waiting bid doesn't hold back a gift, and no order is changed by one" {
+  var market = new_market()
+  _ = market.trade("ann", :buy, 5, 500)
+  for name in ["ann", "bo"] { _ = market.trade(name, :buy, 4, 100) }
+  orders = copy market.orders
+
+  market.give("ann", "bo", 5)
+  expect market.register.held_by(:player("bo")) == 5 and market.orders == orders
+}
+
 type Seat = Int where 0 <= it < 4
 type NearDealer = Int where 140 <= it <= 250
 

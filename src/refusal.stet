@@ -16,6 +16,7 @@ pub type Refusal =
   | not_on_surface
   | too_few_coins(free: Int)
   | too_few_shares(held: Int)
+  | shares_on_offer(offered: Int)
   | no_order
   | bad_count
   | bad_price
@@ -41,6 +42,8 @@ pub fn Refusal.message(self) -> Text {
     :not_on_surface => "That cell isn't on the surface of this piece."
     :too_few_coins(free) => "You have only {free} coins to spend."
     :too_few_shares(held) => "You hold {held.with_noun("share", "shares")} of that piece."
+    :shares_on_offer(offered) =>
+      "Your order to sell sets aside {offered} of your shares. Cancel it first, or give fewer."
     :no_order => "You have no order waiting on that piece."
     :bad_count => "An order is for 1 to 100 shares."
     :bad_price => "A price is 1 to 1000000 coins for each share."

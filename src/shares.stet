@@ -22,15 +22,15 @@ pub fn Register.new() -> Register {
 
 pub fn Register.held_by(self, holder: Trader) -> Int { @holdings.get(holder) else 0 }
 
-pub fn Register.move_share(edit self, from: Trader, to: Trader) {
-  require from != to and @held_by(from) >= 1
+pub fn Register.move_shares(edit self, from: Trader, to: Trader, count: Int) {
+  require from != to and 1 <= count <= @held_by(from)
 
-  claim @held_by(from) == old @held_by(from) - 1 and @held_by(to) == old @held_by(to) + 1
+  claim @held_by(from) == old @held_by(from) - count and @held_by(to) == old @held_by(to) + count
   claim every other: Trader {
     other == from or other == to or @held_by(other) == (old self).held_by(other)
   }
 
-  (kept, received) = (@held_by(from) - 1, @held_by(to) + 1)
+  (kept, received) = (@held_by(from) - count, @held_by(to) + count)
   if kept == 0 { _ = @holdings.swap_remove(from) } else { @holdings[from] = kept }
   @holdings[to] = received
 }

@@ -1,8 +1,8 @@
 test "each holder gets a coin for each share, from each string" {
   var register = Register()
-  for _ in 0..33 { register.move_share(:dealer, :player("ann")) }
-  register.move_share(:player("ann"), :player("bo"))
-  register.move_share(:player("bo"), :player("cy"))
+  register.move_shares(:dealer, :player("ann"), 33)
+  register.move_shares(:player("ann"), :player("bo"), 1)
+  register.move_shares(:player("bo"), :player("cy"), 1)
 
   expect register.divide(7) == [
     Payout { holder: :dealer, coins: 469 },
