@@ -46,6 +46,12 @@ jade usually adds to it, but can also change who wins a round of bids, and leave
 keeps them as if his own lamp had lit them, and may show them onward. He gets nothing from the rest
 of the boulder, and nothing that you see later. It's free, and nobody else is told.
 
+`give 1 4 to bo` moves 4 of your shares to bo, at once and for nothing, even if he's away or the
+piece is on the saw. Everyone hears of it, and you both get a receipt. They're then his like any
+others, to vote, sell, give onward or collect on. What you've seen doesn't go with them, and if you
+give away your last share, your vote is dropped. You can't give shares that your waiting order offers
+for sale, so cancel it first.
+
 One person may have several players, and feed one purse from the others by lopsided trades. So `top`
 can be gamed.
 

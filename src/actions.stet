@@ -4,7 +4,7 @@ part terms
 
 import ./ballots { Vote }
 import ./drawing
-import ./market { Fill, Market, Order }
+import ./market { Count, Fill, Market, Order }
 import ./pieces { BoulderId, Piece, PieceId }
 import ./players { Name, Trader }
 import ./protocol { Action }
@@ -34,6 +34,7 @@ pub fn perform(edit state: State, name: Name, action: Action) -> Text {
     :order(id, side, count, limit) =>
       place_order(edit state, id, Order { owner: name, side, count, limit })
     :cancel(id) => cancel_order(edit state, name, id)
+    :give(id, count, partner) => give_shares(edit state, name, id, count, partner)
     :vote(id, choice) => cast_vote(edit state, id, Vote { voter: name, choice })
   }
 
@@ -73,6 +74,25 @@ fn show_piece(edit state: State, name: Name, id: PieceId, partner: Name) -> List
   state.remember(partner, piece.boulder, seen)
   state.news.tell(:only(partner), "#{id} {name} shows you what they've seen. Try: look {id}")
   ["You show {partner} the {seen.size.with_noun("cell", "cells")} that you've seen of #{id}."]
+}
+
+fn give_shares(
+  edit state: State,
+  name: Name,
+  id: PieceId,
+  count: Count,
+  partner: Name,
+) -> List<Text> {
+  var piece = state.piece(id)
+  if partner == name { fail Refusal.gift_to_self }
+  if not state.players.has(partner) { fail Refusal.no_such_player }
+
+  piece.give(name, partner, count)
+  state.pieces.put(id, piece)
+
+  line = "#{id} {name} gives {partner} {count.with_noun("share", "shares")}."
+  state.send([:news(:all_but(name), line), :receipt(name, line), :receipt(partner, line)])
+  [line]
 }
 
 fn cast_vote(edit state: State, id: PieceId, vote: Vote) -> List<Text> {

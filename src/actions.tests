@@ -1,4 +1,5 @@
 import ./helpers { heard, let_see, pass_beats, play, yard_with, yard_with_find }
+import ./stone
 
 test "a lamp costs its fee, and draws what it shows" {
   var state = yard_with([("a1/1-b1/1", :green), ("c1/1", :crack)])
@@ -157,4 +158,120 @@ test "a show during a cut counts the blade's cells too, and is still drawn in bo
   }
 
   expect play(edit state, "bo", "look 2").contains("\n3 ? ? O O ")
+}
+
+// ## Giving
+
+// Ann holds 10 shares of the first piece, and the dealer has the rest.
+fn yard_with_giver(patches: [(Str, stone.Grain)]) -> State {
+  var state = yard_with(patches)
+  _ = play(edit state, "ann", "buy 1 10 at 400")
+  state
+}
+
+fn balances(state: State) -> List<Int> {
+  state.players.all().values().map(player => Int(player.coins)) + [state.books.dealer_profit]
+}
+
+test "a gift moves shares and no coins, is news to everyone else, and leaves two receipts" {
+  var state = yard_with_giver([])
+  before = copy state
+  drawn = play(edit state, "cy", "look 1")
+  line = "#1 ann gives bo 4 shares."
+  expect play(edit state, "ann", "give 1 4 to bo") == line
+  expect heard(state.news, before.news.count, each(some("bo"), some("cy"), none)) == "* {line}\n"
+  expect heard(state.news, before.news.count, "ann") == ""
+
+  // The dealer's prices are among what stays the same.
+  expect drawn.contains("Holders: dealer 90, ann 10\n")
+  expect play(edit state, "cy", "look 1") == drawn.replace("ann 10", "ann 6, bo 4")
+  expect balances(state) == balances(before)
+  for name in ["ann", "bo"] { expect play(edit state, name, "me").ends_with("\n  {line}") }
+
+  expect play(edit state, "cy", "me") == "cy has 10000 coins."
+}
+
+test "given shares weigh in their new holder's vote" {
+  var state = yard_with_giver([])
+  for line in ["buy 1 6 at 400", "saw 1 after row 2"] { _ = play(edit state, "bo", line) }
+  _ = play(edit state, "ann", "saw 1 after column b")
+  expect play(edit state, "cy", "look 1").ends_with("""
+    Votes: 6 to saw after row 2, 10 to saw after column b
+    As it stands: saw after column b
+    """)
+
+  _ = play(edit state, "ann", "give 1 3 to bo")
+  expect play(edit state, "cy", "look 1").ends_with("""
+    Votes: 9 to saw after row 2, 7 to saw after column b
+    As it stands: saw after row 2
+    """)
+}
+
+test "a player who gives away their last share loses their vote, and a gift back doesn't restore it" {
+  var state = yard_with_giver([])
+  no_votes = "Votes: none\nAs it stands: saw after column d"
+  for line in ["saw 1 after column b", "give 1 10 to bo"] { _ = play(edit state, "ann", line) }
+  drawn = play(edit state, "cy", "look 1")
+  expect drawn.contains("Holders: dealer 90, bo 10\n") and drawn.ends_with(no_votes)
+
+  expect play(edit state, "bo", "give 1 1 to ann") == "#1 bo gives ann 1 share."
+  expect play(edit state, "cy", "look 1").ends_with(no_votes)
+}
+
+test "shares that are given during a cut carry over to both halves, and collect the payout" {
+  var state = yard_with_giver([("a1/1-b2/2", :green)])
+  pass_beats(edit state, 9 + 2)
+  var undisturbed = copy state
+  _ = play(edit state, "ann", "give 1 4 to bo")
+  (since, before) = (state.news.count, balances(state))
+
+  pass_beats(edit state, 5)
+  pass_beats(edit undisturbed, 5)
+  expect heard(state.news, since, none) == heard(undisturbed.news, since - 1, none)
+  for line in ["look 2", "look 3"] {
+    expect play(edit state, "cy", line).contains("Holders: dealer 90, ann 6, bo 4\n")
+  }
+
+  pass_beats(edit state, 17)
+  expect state.books.paid_by_carvers == 4_800
+  expect balances(state) == [before[0] + 288, before[1] + 192, before[2], before[3] + 4_320]
+}
+
+test "what I've seen doesn't go with a gift, which can be given onward or sold" {
+  var state = yard_with_giver([("a1/1", :imperial)])
+  for line in ["lamp 1 a1/1", "give 1 4 to bo"] { _ = play(edit state, "ann", line) }
+  expect play(edit state, "ann", "look 1").contains("\n1 @ ")
+  expect play(edit state, "bo", "look 1").contains("\n1 ? ") and looks_alike(edit state, "bo", "cy")
+
+  expect play(edit state, "bo", "give 1 1 to cy") == "#1 bo gives cy 1 share."
+  expect play(edit state, "bo", "sell 1 3 at 1") == "#1 dealer buys 3 shares from bo for 531."
+  expect play(edit state, "bo", "look 1").contains("Holders: dealer 93, ann 6, cy 1\n")
+}
+
+test "all 100 shares can be given at once" {
+  var state = yard_with([])
+  state.pay(:dealer, :player("ann"), 30_000)
+  for line in ["buy 1 100 at 400", "give #1 100 to bo"] { _ = play(edit state, "ann", line) }
+
+  expect play(edit state, "ann", "look 1").contains("Holders: bo 100\n")
+}
+
+test "a gift needs a piece that's in the yard, shares that I hold, and another player" {
+  var state = yard_with_giver([])
+  expect play(edit state, "ann", "give 1 11 to bo") fails :too_few_shares(10)
+  expect play(edit state, "cy", "give 1 1 to bo") fails :too_few_shares(0)
+  expect play(edit state, "ann", "give 1 {each(-1, 0, 101)} to bo") fails :bad_gift_count
+  expect play(edit state, "ann", "give 99 1 to bo") fails :no_such_piece
+  expect play(edit state, "ann", "give 1 1 to {each("ann", "ANN")}") fails :gift_to_self
+  expect play(edit state, "ann", "give 1 1 to {each("dealer", "nobody")}") fails :no_such_player
+  expect play(edit state, "ann", "give 1 to bo") fails :usage("give PIECE COUNT to NAME")
+}
+
+test "shares that are on offer can be given once the order is withdrawn" {
+  var state = yard_with_giver([])
+  _ = play(edit state, "ann", "sell 1 7 at 500")
+  expect play(edit state, "ann", "give 1 4 to bo") fails :shares_on_offer(7)
+
+  _ = play(edit state, "ann", each("sell 1 6 at 500", "cancel 1"))
+  expect play(edit state, "ann", "give 1 4 to bo") == "#1 ann gives bo 4 shares."
 }

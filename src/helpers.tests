@@ -104,7 +104,7 @@ pub fn random_command(state: State, edit rng: random.Rng) -> Text {
   count = rng.between(1, if rng.chance(0.1) { 100 } else { 8 })
   axis = Axis.all[rng.below(3)]
   cells = piece.region.cells()
-  match rng.below(16) {
+  match rng.below(18) {
     0..=3 => "buy {id} {count} at {price}"
     4..=6 => "sell {id} {count} at {price}"
     7..=9 => "saw {id} after {axis.name} {axis.label(rng.below(axis.size))}"
@@ -113,6 +113,7 @@ pub fn random_command(state: State, edit rng: random.Rng) -> Text {
     12 => "lamp {id} {cells[rng.below(cells.size)].label()}"
     13 => "show {id} to {crowd[rng.below(crowd.size)]}"
     14 => "appraise {id}"
+    15..=16 => "give {id} {count} to {crowd[rng.below(crowd.size)]}"
     else => "look {id}"
   }
 }

@@ -3,7 +3,7 @@ import server/store
 import ./ballots { Ballot, Choice, Vote }
 import ./cuts { Cut }
 import ./dealer
-import ./market { Fill, Market, Order }
+import ./market { Count, Fill, Market, Order }
 import ./players { Name, Trader }
 import ./quarry { Origin }
 import ./refusal { Refusal }
@@ -98,6 +98,11 @@ pub fn Piece.place(edit self, order: Order) -> List<Fill> {
   fills = @market.place(order)
   if edit @stage is :voting(ballot) { ballot.drop_former_holders(@market.register) }
   fills
+}
+
+pub fn Piece.give(edit self, giver: Name, partner: Name, count: Count) {
+  @market.give(giver, partner, count)
+  if edit @stage is :voting(ballot) { ballot.drop_former_holders(@market.register) }
 }
 
 pub fn Piece.cancel(edit self, name: Name) { @market.cancel(name) }

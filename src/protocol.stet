@@ -26,10 +26,12 @@ pub type Action =
   | cancel(PieceId)
   | vote(PieceId, Choice)
   | show(PieceId, partner: Name)
+  | give(PieceId, Count, partner: Name)
 
 pub spec fn Action.piece(self) -> PieceId {
   match self {
     :lamp(id, _) | :order(id, _, _, _) | :cancel(id) | :vote(id, _) | :show(id, _) => id
+    :give(id, _, _) => id
   }
 }
 
@@ -44,6 +46,7 @@ pub table Verb | form: Str                    | summary: Str {
   buy          | "buy PIECE COUNT at PRICE"   | "buy shares for at most that each"
   sell         | "sell PIECE COUNT at PRICE"  | "sell shares for at least that each"
   cancel       | "cancel PIECE"               | "withdraw your waiting order"
+  give         | "give PIECE COUNT to NAME"   | "give a player some of your shares, for nothing"
   saw          | "saw PIECE after AXIS PLACE" | "vote for a cut after a column, row or layer"
   carve        | "carve PIECE"                | "vote to send a piece to the carvers"
   carvers      | "carvers"                    | "what the carvers want, and what they pay"
@@ -87,6 +90,7 @@ fn parse_arguments(verb: Verb, arguments: [Str]) -> Request? {
     (:buy, [piece, count, "at", price]) => :act(try parse_order(:buy, piece, count, price))
     (:sell, [piece, count, "at", price]) => :act(try parse_order(:sell, piece, count, price))
     (:cancel, [piece]) => :act(:cancel(try parse_piece(piece)))
+    (:give, [piece, count, "to", name]) => :act(try parse_gift(piece, count, name))
     (:saw, [piece, "after", axis, place]) =>
       :act(:vote(try parse_piece(piece), :saw(try parse_cut(axis, place))))
     (:carve, [piece]) => :act(:vote(try parse_piece(piece), :carve))
@@ -112,6 +116,11 @@ fn parse_order(side: Side, piece: Str, count_word: Str, price_word: Str) -> Acti
   count = Count.of(try count_word.to_int()) else fail Refusal.bad_count
   limit = Price.of(try price_word.to_int()) else fail Refusal.bad_price
   :order(try parse_piece(piece), side, count, limit)
+}
+
+fn parse_gift(piece: Str, count_word: Str, partner: Str) -> Action? {
+  count = Count.of(try count_word.to_int()) else fail Refusal.bad_gift_count
+  :give(try parse_piece(piece), count, parse_partner(partner))
 }
 
 fn parse_cut(axis_word: Str, place: Str) -> Cut? {

@@ -12,9 +12,17 @@ spec fn is_allowed(state: State, name: Name, action: Action) -> Bool {
       count * limit <= state.free_coins(name) + piece.market.promise(name)
     :order(_, :sell, count, _) => count <= held
     :cancel(_) => piece.market.order_of(name) is not none
+    :give(_, count, partner) => partner != name
+      and state.players.row(partner) is not none
+      and count <= held - offered(piece.market, name)
     :vote(_, choice) =>
       piece.stage is :voting(_) and held > 0 and choice.refusal(piece.region) is none
   }
+}
+
+// The shares that a player's waiting order offers for sale.
+spec fn offered(market: Market, name: Name) -> Int {
+  if market.order_of(name) is some(order) and order.side is :sell { order.count } else { 0 }
 }
 
 // An action touches only the piece that it names, and costs nobody more than they agreed to.
@@ -27,19 +35,25 @@ spec fn keeps_to_terms(before: State, after: State, name: Name, action: Action) 
     and keeps_stage(was, now, name, action)
     and is_as_asked(was.market, now.market, name, action, earnings(before, after, name))
     and every other: Name {
-      other == name or is_as_ordered(was.market, now.market, other, earnings(before, after, other))
+      earned = earnings(before, after, other)
+      other == name
+        or if action is :give(_, count, partner) and other == partner {
+          is_gift(was.market, now.market, other, count, earned)
+        } else {
+          is_as_ordered(was.market, now.market, other, earned)
+        }
     }
 }
 
 // No action moves the saw or a vote's deadline. A vote stands until its voter casts another, or
-// sells out.
+// parts with their last share.
 spec fn keeps_stage(was: Piece, now: Piece, name: Name, action: Action) -> Bool {
   :voting(earlier) = was.stage else return now.stage == was.stage
   :voting(later) = now.stage else return false
   later.beats_left == earlier.beats_left and match action {
     :vote(_, choice) => later.votes
       == earlier.votes.filter(vote => vote.voter != name) + [Vote { voter: name, choice }]
-    :order(_, _, _, _) => later.votes
+    :order(_, _, _, _) | :give(_, _, _) => later.votes
       == earlier.votes.filter(vote => now.market.register.held_by(:player(vote.voter)) > 0)
     :lamp(_, _) | :show(_, _) | :cancel(_) => later.votes == earlier.votes
   }
@@ -81,7 +95,14 @@ spec fn is_as_asked(was: Market, now: Market, name: Name, action: Action, earned
     :lamp(_, _) => identical(now, was) and earned == -lamp_fee
     :vote(_, _) | :show(_, _) => identical(now, was) and earned == 0
     :cancel(_) => now.register == was.register and now.order_of(name) is none and earned == 0
+    :give(_, count, _) => is_gift(was, now, name, -count, earned)
   }
+}
+
+// A player has gained `count` shares, or lost them if it's negative. Their coins and their order
+// are as they were.
+spec fn is_gift(was: Market, now: Market, name: Name, count: Int, earned: Int) -> Bool {
+  gained(was, now, name) == count and earned == 0 and now.order_of(name) == was.order_of(name)
 }
 
 // The owner of an order has traded no more than it said, at its price or better.

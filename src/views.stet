@@ -44,6 +44,8 @@ fn how_to_play() -> Text {
        what you've seen of a piece so far. They keep it, and may show it onward.
     2. Trade. An order takes the best prices within your limit, and the rest of it
        waits. You have one order on a piece, so a new one replaces the old.
+       You can also give shares to another player for nothing, unless you have
+       them on offer. They're then theirs to vote, sell, give or collect on.
     3. Vote. The most shares decide where to saw, or when to carve. If nobody
        votes, the foreman halves a piece until it fits the carvers' bench.
        It's free to appraise a piece: that ranks the choices by the most that a

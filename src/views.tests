@@ -25,3 +25,9 @@ test "the fullest purse is listed first" {
   expect answer(state, none, :top, 10s)
     == "player  coins\nbo      10005\ncy      10000\nann     9995"
 }
+
+test "help and rules explain gifts" {
+  state = yard_with([])
+  expect answer(state, none, :help, 10s).contains("\ngive PIECE COUNT to NAME ")
+  expect answer(state, none, :rules, 10s).contains("give shares to another player")
+}

@@ -285,4 +285,5 @@ test "in a long game, every order is covered, and every share is carried over or
 
   expect state.books.paid_by_carvers > 0
   expect heard(state.news, 0, none).contains("shares from ann")
+  expect heard(state.news, 0, none).contains("ann gives")
 }
