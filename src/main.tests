@@ -95,7 +95,7 @@ test "news reaches a silent player, unless they've turned it off" {
 test "a guest can't act" {
   with_server(() => {
     _ = join("ann")
-    expect send("guest", each("lamp 1 a1/1", "show 1 to ann", "appraise 1"))
+    expect send("guest", each("lamp 1 a1/1", "show 1 to ann", "appraise 1", "give 1 1 to ann"))
       .contains("! Sign in first")
   })
 }
@@ -311,6 +311,123 @@ test "an appraisal is its own player's, is heard by nobody else, and needs no di
   })
 }
 
+// ## Gifts
+
+// Ann joins, and buys 10 shares of the first piece. Returns the line to log in with.
+fn join_giver() -> Text {
+  login = join("ann")
+  expect send("ann", "buy 1 10 at 1000").starts_with("#1 ann buys 10 shares")
+  login
+}
+
+fn holders() -> Text {
+  send("guest", "look 1").lines().first_where(line => line.starts_with("Holders: "))
+    else panic("the first piece has gone")
+}
+
+test "everyone but the giver hears of a gift, once" {
+  with_server(() => {
+    _ = join_giver()
+    for name in ["bo", "cy"] { _ = join(name) }
+    expect send("ann", "give 1 4 to bo") == "#1 ann gives bo 4 shares.\n"
+    for name in ["bo", "cy"] { expect send(name, "") == "* #1 ann gives bo 4 shares.\n" }
+
+    expect send("ann", "") == "" and holders() == "Holders: dealer 90, ann 6, bo 4"
+  })
+}
+
+test "what a player is given while they're away survives a power failure" {
+  with_server(() => {
+    login = join("bo")
+    _ = send("bo", "quit")
+    _ = join_giver()
+    expect send("ann", "give 1 1 to BO") == "#1 ann gives bo 1 share.\n"
+
+    power_loss()
+    start([])
+    _ = send("again", login)
+    expect send("again", "me")
+      == "bo has 10000 coins.\n#1: 1 share\nLately:\n  #1 ann gives bo 1 share.\n"
+  })
+}
+
+test "a gift that's refused gets its reason, changes nothing, and is heard by nobody" {
+  with_server(() => {
+    _ = join_giver()
+    _ = send("ann", "sell 1 2 at 5000")
+    names: List<Text> = ["ann", "bo", "cy", "guest"]
+    for name in ["bo", "cy"] { _ = join(name) }
+    _ = send("guest", "news on")
+    before = names.map(name => send(name, "me\nlook 1"))
+
+    for (name, line, reason) in [
+      ("ann", "give 1 11 to bo", "You hold 10 shares of that piece."),
+      ("ann", "give 1 0 to bo", "A gift is of 1 to 100 shares."),
+      ("ann", "give 1 101 to bo", "A gift is of 1 to 100 shares."),
+      (
+        "ann",
+        "give 99 1 to bo",
+        "There's no such piece. It may have been cut or carved. Try: yard",
+      ),
+      ("ann", "give 1 1 to ann", "That's your own name. Give them to another player."),
+      ("ann", "give 1 1 to dealer", "There's no player with that name."),
+      ("ann", "give 1 1 to nobody", "There's no player with that name."),
+      ("cy", "give 1 1 to bo", "You hold 0 shares of that piece."),
+      ("guest", "give 1 1 to bo", "Sign in first, with: join NAME, or: login NAME KEY"),
+      ("ann", "give 1 to bo", "Write it as: give PIECE COUNT to NAME"),
+      (
+        "ann",
+        "give 1 9 to bo",
+        "Your order to sell sets aside 2 of your shares. Cancel it first, or give fewer.",
+      ),
+    ] {
+      expect send(name, line) == "! {reason}\n"
+    }
+
+    expect names.map(name => send(name, "me\nlook 1")) == before
+  })
+}
+
+test "a player on two connections can't give the same shares twice, or give them and offer them" {
+  with_server(() => {
+    _ = send("again", join_giver())
+    for name in ["bo", "cy"] { _ = join(name) }
+    rival = each("give 1 6 to cy", "sell 1 6 at 5000")
+    (gift, other) = simulate(
+      only: [],
+      () => tasks.all(() => send("ann", "give 1 6 to bo"), () => send("again", rival)),
+    )
+    expect gift.contains("! You") != other.contains("! You")
+    expect holders().contains("bo 6") == gift.contains("#1 ann gives bo 6 shares.")
+  })
+}
+
+test "a purchase and two gifts that cross all count" {
+  with_server(() => {
+    _ = join_giver()
+    for name in ["bo", "cy"] { _ = join(name) }
+    _ = send("ann", "give 1 4 to bo")
+    moves = [("ann", "give 1 5 to bo"), ("bo", "give 1 2 to ann"), ("cy", "buy 1 1 at 1000")]
+    _ = simulate(only: [], () => tasks.map(moves, ((name, line)) => send(name, line)))
+    expect holders() == "Holders: dealer 89, bo 7, ann 3, cy 1"
+  })
+}
+
+test "whatever fails, a gift happens whole or not at all, and a confirmed one is kept" {
+  set_time_limit(120s)
+  with_server(() => {
+    logins = [join_giver(), join("bo")]
+    reply = simulate(() => send("ann", "give 1 4 to bo"))
+
+    line = "#1 ann gives bo 4 shares."
+    (ann, bo) = (send("ann-again", "{logins[0]}\nme"), send("bo-again", "{logins[1]}\nme"))
+    was_saved = ann.contains(": 6 shares\n") and bo.contains(": 4 shares\n")
+    was_dropped = ann.contains(": 10 shares\n") and not bo.contains("share")
+    expect was_saved or (was_dropped and not reply.contains(line))
+    expect ann.contains("  {line}") == was_saved and bo.contains("  {line}") == was_saved
+  })
+}
+
 // ## Limits
 
 test "a player's connections share one limit on actions, which doesn't slow anyone else" {
@@ -332,6 +449,17 @@ test "appraising and showing count toward the limit on actions" {
     replies = send("ann", "cancel 1\n".repeat(99) + "{line}\ncancel 1\n{line}")
     expect replies.count("! You have no order") == 99 and replies.count("! That's too many") == 2
     expect replies.count("#1") == 1
+  })
+}
+
+test "giving counts toward the limit on actions" {
+  with_server(() => {
+    _ = join_giver()
+    _ = join("bo")
+    wait(1s)  // The purchase no longer counts.
+    replies = send("ann", "cancel 1\n".repeat(99) + "give 1 1 to bo\ncancel 1\ngive 1 1 to bo")
+    expect replies.count("! You have no order") == 99 and replies.count("! That's too many") == 2
+    expect holders() == "Holders: dealer 90, ann 9, bo 1"
   })
 }
 
