@@ -4,7 +4,7 @@ part terms
 
 import ./ballots { Vote }
 import ./drawing
-import ./market { Count, Fill, Market, Order }
+import ./market { Count, Fill, Market, Order, Side }
 import ./pieces { BoulderId, Piece, PieceId }
 import ./players { Name, Trader }
 import ./protocol { Action }
@@ -25,6 +25,11 @@ pub fn perform(edit state: State, name: Name, action: Action) -> Text {
     has_shown(old state, state, name, id, partner)
   }
 
+  claim if succeeds and action is :give(id, count, partner) {
+    has_given(old state, state, name, id, count, partner)
+  }
+
+  claim if succeeds { spares_others_shares(old state, state, name) }
   claim if succeeds and (old state).covers_bids() { state.covers_bids() }
   claim if (old state).is_valid() and (old state).has_true_notes() { state.has_true_notes() }
 
@@ -83,6 +88,13 @@ fn give_shares(
   count: Count,
   partner: Name,
 ) -> List<Text> {
+  claim succeeds == is_allowed(old state, name, :give(id, count, partner))
+  claim if succeeds {
+    keeps_to_terms(old state, state, name, :give(id, count, partner))
+  }
+
+  claim if succeeds { has_given(old state, state, name, id, count, partner) }
+
   var piece = state.piece(id)
   if partner == name { fail Refusal.gift_to_self }
   if not state.players.has(partner) { fail Refusal.no_such_player }

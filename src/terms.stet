@@ -79,6 +79,52 @@ spec fn has_shown(before: State, after: State, name: Name, id: PieceId, partner:
   }
 }
 
+// Just `count` shares have gone from `name` to the partner. No coin, order or dealer's price has
+// moved, and nobody has seen anything new.
+spec fn has_given(
+  before: State,
+  after: State,
+  name: Name,
+  id: PieceId,
+  count: Int,
+  partner: Name,
+) -> Bool {
+  was = before.pieces.row(id)?.market else return false
+  now = after.pieces.row(id)?.market else return false
+  (every holder: Trader {
+    now.register.held_by(holder) - was.register.held_by(holder)
+      == if holder == :player(partner) {
+        count
+      } else if holder == :player(name) {
+        -count
+      } else {
+        0
+      }
+  })
+    and (every trader: Trader { after.purse(trader) == before.purse(trader) })
+    and now.orders == was.orders
+    and (every side: Side { now.dealer_price(side) == was.dealer_price(side) })
+    and after.has_no_new_notes(before)
+}
+
+// Whatever `name` does, another player loses only shares that they had on offer, and is paid their
+// price for each.
+spec fn spares_others_shares(before: State, after: State, name: Name) -> Bool {
+  every id: PieceId {
+    if before.pieces.row(id) is some(was) {
+      after.pieces.row(id) is some(now) and every other: Name {
+        lost = -gained(was.market, now.market, other)
+        other == name
+          or lost <= 0
+          or (was.market.order_of(other) is some(order)
+            and order.side is :sell
+            and lost <= order.count
+            and earnings(before, after, other) == lost * order.limit)
+      }
+    }
+  }
+}
+
 spec fn earnings(before: State, after: State, name: Name) -> Int {
   after.purse(:player(name)) - before.purse(:player(name))
 }
