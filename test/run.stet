@@ -1,6 +1,6 @@
 // Plays the built server over real sockets. A crowd rushes for one boulder, the server is killed,
 // and after a restart each of the hundred who got a share has to be paid the same for it. Then
-// another crowd appraises a boulder, which mustn't hold up an order.
+// another crowd appraises a boulder, which mustn't hold up an order. A third pools its shares.
 //
 // It runs in an empty folder, with the program's path in PROGRAM and a free port in PORT.
 import exec
@@ -135,6 +135,21 @@ fn appraise_in_a_crowd(port: net.Port) {
   ensure(exec.stop(server, :term, 10s) is :exited(0), "the server stops cleanly")
 }
 
+// A hundred holders give p0 their shares at once, and p0 passes on all 100 in one gift.
+fn give_in_a_crowd(port: net.Port) {
+  server = start_server(port, "1h", "given")
+  logins = tasks.map_index(crowd_size, i => login_in(visit(port, "join p{i}")))
+  replies =
+    tasks.map(logins[1..=100], login => visit(port, "{login}\nbuy 1 1 at 10000\ngive 1 1 to p0"))
+  ensure(replies.all(reply => not reply.contains("\n! ")), "no gift is refused")
+  _ = visit(port, "{logins[0]}\ngive 1 100 to p199")
+  _ = exec.stop(server, :kill, 10s)
+
+  restarted = start_server(port, "1h", "given")
+  ensure(visit(port, "look 1").contains("Holders: p199 100\n"), "every gift is kept")
+  ensure(exec.stop(restarted, :term, 10s) is :exited(0), "the server stops cleanly")
+}
+
 fn main() {
   port = settings.port("PORT") else panic("PORT isn't set")
   paused = start_server(port, "1h")
@@ -152,4 +167,5 @@ fn main() {
   ensure(exec.stop(hurried, :term, 10s) is :exited(0), "the server stops cleanly")
 
   appraise_in_a_crowd(port)
+  give_in_a_crowd(port)
 }
