@@ -66,15 +66,20 @@ can be gamed.
 
 **Of an action**
 - It's accepted exactly when the rules allow it, and touches no piece but the one that it names.
-- An order trades no more shares than it says, at its price or better. Any other player gives or gets
-  shares only as their own waiting order said, and pays or is paid just its price for each.
+- An order trades no more shares than it says, at its price or better. It moves any other
+  player's shares only as their own waiting order said, and they pay or get just its price for each.
 - The rest of an order waits only if nothing within its limit is on offer.
 - It never moves the saw or a vote's deadline. A vote is saved as it was cast, and no action removes
-  it unless its voter votes again or sells out.
+  it unless its voter votes again, or sells or gives away their last share.
 - A lamp costs just its fee. It shows the cells that its light gets to, and no others. Those are in
   the piece, at most three steps away, and never reached only through a crack.
 - A show moves no coin or share. The partner's notes gain just the cells of that piece which the
   player has seen, and lose none. Nobody else's notes change.
+- A gift moves exactly the shares that it names, from the giver to the partner, and nobody else's. It
+  changes no purse, waiting order or dealer's price, and adds nothing to anyone's notes. It's accepted
+  exactly when the partner is another player, and the giver has that many shares that aren't on offer.
+- No action takes shares from another player, except those that their waiting order offered, at its
+  price. So nobody else can give away your shares.
 
 **Of an appraisal's search**
 - There's a plan for each choice that's open. It's legal, its worth and its number of cuts are
@@ -104,7 +109,7 @@ can be gamed.
 **Of secrets.** Take two yards that differ only in stone that a reader hasn't seen, and in what other
 players have seen. These proofs are in src/privacy.stet.
 - Each reply or refusal that a reader gets to a query, an appraisal, a show, an order, a
-  cancellation or a vote is the same in both. So is each refusal of a lamp.
+  cancellation, a gift or a vote is the same in both. So is each refusal of a lamp.
 - After anyone's action, or an arrival, a vote's countdown or a split, the two have the same news,
   prices, purses and receipts. That holds whatever another player's lamp showed, or they showed to
   a third.
@@ -145,6 +150,7 @@ Before any change is saved, the server checks these, so they also bind code that
   waiting order is dropped only when it's the lowest of too many bids.
 - That a lamp's cells are remembered, and how ties are broken in votes and auctions.
 - That only a show's partner hears of it, that they get no receipt, and the count in its reply.
+- Who hears of a gift, its two receipts, and that one which is refused changes nothing.
 - Of an appraisal: that unseen stone counts as rock, the further ties between plans, the foreman's
   choices, the marks on the rows, and that the reply prints what the search found.
 - That an appraisal is quick, and holds up no order. A fully seen boulder took about 30 ms, and four
