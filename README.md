@@ -64,8 +64,8 @@ can be gamed.
   offer. A piece always has exactly 100 shares.
 - Each cell that has been exposed, or that a lamp or a partner has shown a player, is really there.
 
-**Of an action**
-- It's accepted exactly when the rules allow it, and touches no piece but the one that it names.
+**Of an action** (an order, a cancellation, a vote, a lamp, a show or a gift)
+- It's accepted exactly when the game's rules allow it, and touches only the piece that it names.
 - An order trades no more shares than it says, at its price or better. It moves any other
   player's shares only as their own waiting order said, and they pay or get just its price for each.
 - The rest of an order waits only if nothing within its limit is on offer.
@@ -73,13 +73,13 @@ can be gamed.
   it unless its voter votes again, or sells or gives away their last share.
 - A lamp costs just its fee. It shows the cells that its light gets to, and no others. Those are in
   the piece, at most three steps away, and never reached only through a crack.
-- A show moves no coin or share. The partner's notes gain just the cells of that piece which the
-  player has seen, and lose none. Nobody else's notes change.
+- A show moves no coin or share. Your partner gains just the cells of that piece which you've seen,
+  and forgets none. Nobody else sees anything new.
 - A gift moves exactly the shares that it names, from the giver to the partner, and nobody else's. It
-  changes no purse, waiting order or dealer's price, and adds nothing to anyone's notes. It's accepted
-  exactly when the partner is another player, and the giver has that many shares that aren't on offer.
+  changes no purse, waiting order or dealer's price, and shows nobody any stone. It's allowed
+  exactly when the partner is another player, and the giver has that many shares not on offer.
 - No action takes shares from another player, except those that their waiting order offered, at its
-  price. So nobody else can give away your shares.
+  price. So no other player's action can give away your shares.
 
 **Of an appraisal's search**
 - There's a plan for each choice that's open. It's legal, its worth and its number of cuts are
@@ -110,24 +110,29 @@ can be gamed.
 players have seen. These proofs are in src/privacy.stet.
 - Each reply or refusal that a reader gets to a query, an appraisal, a show, an order, a
   cancellation, a gift or a vote is the same in both. So is each refusal of a lamp.
-- After anyone's action, or an arrival, a vote's countdown or a split, the two have the same news,
-  prices, purses and receipts. That holds whatever another player's lamp showed, or they showed to
-  a third.
-- The same goes for a reader's own lamp and its reply, if the cells that it lights are the same; for
-  a show to the reader, if what its sender has seen of that piece is; for a stroke, if the cells at
-  the blade are; and for an auction, if the piece that's sold is.
+- After any action, or any step of a beat, the two still look alike to the reader, with the same
+  news, prices, purses and receipts. Only these can tell them apart:
+  - the reader's own lamp, by the cells that it lights
+  - a show to the reader, by what its sender has seen of that piece
+  - a stroke, by the cells at the blade
+  - an auction, by the stone in the piece that's sold
 
 **Of a connection**
-- All of its earlier replies and news have been sent before it begins to save a change.
+- All of its earlier replies and news should be sent before it begins to save a change. It's proved
+  only that whatever it has begun to send goes out first. A client that's far behind on the news can
+  get a reply ahead of older news (see REVIEWS.md).
 
 ### Where the proofs stop
 - They cover calls that return. They don't rule out a panic or an endless loop, and they take the
   store's tables on trust.
-- They start from a new yard. Nothing checks that bids are covered, that pieces are apart or that
-  lamps' notes are true in data that was saved before, and what's proved of a beat rests on the
-  first two. A boulder that arrived before the rule about cracks was proved may have a gap at a rim.
+- They start from a new yard. In one that was saved by a version without these proofs, nothing
+  checks that players can pay for their bids, that no stone is in two pieces, or that what players
+  have seen is true. What's proved of a beat rests on the first two. A boulder from such a version
+  may also have a gap at a crack's rim.
 - Those of the game begin once a line has been parsed and its player is known, and end before a reply
-  is sent.
+  is sent. That nobody can act or look in your name is only tested.
+- An action that the game allows can still be refused, if its player is over the limit on actions or
+  the yard can't save it.
 - They don't say that the dealer gets a fair price, or how many coins are granted, or to whom.
 - Whether a crack passes between two cells is worked out by code that the claim shares, so that
   geometry is only tested.
@@ -150,7 +155,8 @@ Before any change is saved, the server checks these, so they also bind code that
   waiting order is dropped only when it's the lowest of too many bids.
 - That a lamp's cells are remembered, and how ties are broken in votes and auctions.
 - That only a show's partner hears of it, that they get no receipt, and the count in its reply.
-- Who hears of a gift, its two receipts, and that one which is refused changes nothing.
+- That a refused action changes nothing.
+- Who hears of a trade or a gift, and the receipts in `me`.
 - Of an appraisal: that unseen stone counts as rock, the further ties between plans, the foreman's
   choices, the marks on the rows, and that the reply prints what the search found.
 - That an appraisal is quick, and holds up no order. A fully seen boulder took about 30 ms, and four
