@@ -7,43 +7,9 @@ import exec
 import net
 import settings
 import tasks
-import server/listener { Connection }
+import ./client { ensure, lamps_on_top_and_bottom, numbers_after, start_server, visit }
 
 const crowd_size = 200  // As many as one address may join at once.
-
-fn ensure(holds: Bool, what: Literal) {
-  if holds { return }
-  Log.line("expected that {what}")
-  tasks.quit(1)
-}
-
-// Reads up to a line that has these words in it, and returns all that was read.
-fn read_through(edit client: Connection, words: Str) -> Text {
-  var text = ""
-  loop {
-    line = client.read_line(4_096).utf8_lossy()
-    text.add("{line}\n")
-    if line.contains(words) { return text }
-  }
-}
-
-// Sends these lines on a new connection, and returns the replies.
-fn visit(port: net.Port, lines: Str) -> Text {
-  socket = net.connect("127.0.0.1", port)
-  var client = listener.wrap_outgoing(socket.id(), 60s)
-  client.send("{lines}\nquit\n")
-  read_through(edit client, "Goodbye.")
-}
-
-fn numbers_after(text: Str, words: Str) -> List<Int> {
-  var numbers = List<Int>()
-  for line in text.lines() {
-    (_, rest) = line.cut_text(words)
-    if rest?.words().first()?.trim_suffix(".").to_int() is some(number) { numbers.push(number) }
-  }
-
-  numbers
-}
 
 fn login_in(transcript: Str) -> Text {
   (_, rest) = transcript.cut_text("come back with: ")
@@ -69,16 +35,6 @@ fn collect(port: net.Port, transcript: Str) -> Int {
   panic("the boulder was never carved")
 }
 
-fn start_server(port: net.Port, beat: Str, folder: Str = "data") -> exec.Child {
-  program = Env.get("PROGRAM") else panic("PROGRAM isn't set")
-  command =
-    exec.any_program(program, ["--listen", "127.0.0.1:{port}", "--beat", beat, "--data", folder])
-  :started(server) = exec.start(command, exec.Start { output: :pipe, error: :inherit })
-    else panic("the server didn't start")
-  ensure(Exec.stream(server, :output)?.next() is not none, "the server listens")
-  server
-}
-
 // How long the server takes over these lines. Its replies have to contain the `expected` words.
 fn time_visit(port: net.Port, lines: Str, expected: Str) -> Duration {
   began = Clock.monotonic()
@@ -90,14 +46,7 @@ fn time_visit(port: net.Port, lines: Str, expected: Str) -> Duration {
 // above or below.
 fn informed_crowd(port: net.Port) -> List<Text> {
   logins = tasks.map_index(crowd_size, i => login_in(visit(port, "join p{i}")))
-  var lamps = ""
-  for column in "abcdefgh".chars {
-    for row in 1..=6 {
-      lamps.add("lamp 1 {column}{row}/1\nlamp 1 {column}{row}/4\n")
-    }
-  }
-
-  _ = visit(port, "{logins[0]}\n{lamps}")
+  _ = visit(port, "{logins[0]}\n{lamps_on_top_and_bottom(1)}")
   for i in 1..crowd_size { _ = visit(port, "{logins[i - 1]}\nshow 1 to p{i}") }
 
   logins

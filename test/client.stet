@@ -1,0 +1,61 @@
+// What the scripts share: starting the built server, and talking to it.
+import exec
+import net
+import tasks
+import server/listener { Connection }
+
+pub fn ensure(holds: Bool, what: Literal) {
+  if holds { return }
+  Log.line("expected that {what}")
+  tasks.quit(1)
+}
+
+// Reads up to a line that has these words in it, and returns all that was read.
+fn read_through(edit client: Connection, words: Str) -> Text {
+  var text = ""
+  loop {
+    line = client.read_line(4_096).utf8_lossy()
+    text.add("{line}\n")
+    if line.contains(words) { return text }
+  }
+}
+
+// Sends these lines on a new connection, and returns the replies.
+pub fn visit(port: net.Port, lines: Str) -> Text {
+  socket = net.connect("127.0.0.1", port)
+  var client = listener.wrap_outgoing(socket.id(), 60s)
+  client.send("{lines}\nquit\n")
+  read_through(edit client, "Goodbye.")
+}
+
+pub fn numbers_after(text: Str, words: Str) -> List<Int> {
+  var numbers = List<Int>()
+  for line in text.lines() {
+    (_, rest) = line.cut_text(words)
+    if rest?.words().first()?.trim_suffix(".").to_int() is some(number) { numbers.push(number) }
+  }
+
+  numbers
+}
+
+pub fn start_server(port: net.Port, beat: Str, folder: Str = "data") -> exec.Child {
+  program = Env.get("PROGRAM") else panic("PROGRAM isn't set")
+  command =
+    exec.any_program(program, ["--listen", "127.0.0.1:{port}", "--beat", beat, "--data", folder])
+  :started(server) = exec.start(command, exec.Start { output: :pipe, error: :inherit })
+    else panic("the server didn't start")
+  ensure(Exec.stream(server, :output)?.next() is not none, "the server listens")
+  server
+}
+
+// The 96 lamps that light a whole boulder from above and below.
+pub fn lamps_on_top_and_bottom(piece: Int) -> Text {
+  var lamps = ""
+  for column in "abcdefgh".chars {
+    for row in 1..=6 {
+      lamps.add("lamp {piece} {column}{row}/1\nlamp {piece} {column}{row}/4\n")
+    }
+  }
+
+  lamps
+}
