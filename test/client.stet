@@ -38,12 +38,19 @@ pub fn numbers_after(text: Str, words: Str) -> List<Int> {
   numbers
 }
 
-pub fn start_server(port: net.Port, beat: Str, folder: Str = "data") -> exec.Child {
+// `memory` is the server's limit, as in "128M".
+pub fn start_server(
+  port: net.Port,
+  beat: Str,
+  folder: Str = "data",
+  memory: Str? = none,
+) -> exec.Child {
   program = Env.get("PROGRAM") else panic("PROGRAM isn't set")
   command =
     exec.any_program(program, ["--listen", "127.0.0.1:{port}", "--beat", beat, "--data", folder])
-  :started(server) = exec.start(command, exec.Start { output: :pipe, error: :inherit })
-    else panic("the server didn't start")
+  var start = exec.Start { output: :pipe, error: :inherit }
+  if memory is some(limit) { start.settings.push(exec.any_env("STET_MEMORY", limit)) }
+  :started(server) = exec.start(command, start) else panic("the server didn't start")
   ensure(Exec.stream(server, :output)?.next() is not none, "the server listens")
   server
 }

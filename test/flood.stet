@@ -1,0 +1,118 @@
+// Floods the built server with shows while its memory is limited. The game has to go on.
+import exec
+import net
+import settings
+import tasks
+import server/rules
+import server/saved_state
+import ../src/players { Name }
+import ../src/state { database }
+import ./client { ensure, lamps_on_top_and_bottom, start_server, visit }
+
+const key = "00112233445566778899aabbccddeeff"
+
+// A saved yard, whose players are ann, bo, dee and a `crowd` from p0 up.
+data Yard { folder: Path, port: net.Port, memory: Text, crowd: Int }
+
+// One address may join only 200 times, so this writes the players straight into the store.
+fn Yard.found(self) {
+  var names: List<Name> = ["ann", "bo", "dee"]
+  for i in 0..@crowd { names.push("p{i}") }
+
+  key_hash = players.hash_key(key)
+  with saved_state.Store = database.open_in(@folder, saved_state.Options {}) {
+    database.change(rules.no_caller(), (state, _) => {
+      for name in names { state.join(name, key_hash) }
+    })
+
+    database.close()
+  }
+}
+
+fn Yard.start(self, beat: Str) -> exec.Child { start_server(@port, beat, "{@folder}", @memory) }
+
+// Returns the replies to a player's lines.
+fn Yard.play(self, name: Str, lines: Str) -> Text {
+  replies = visit(@port, "login {name} {key}\nnews off\n{lines}")
+  "{replies.cut_text("The news is off.\n").1 else panic("a player couldn't sign in")}"
+}
+
+fn Yard.accepts(self, name: Str, lines: Str) -> Bool {
+  not @play(name, lines).lines().any(line => line.starts_with("!"))
+}
+
+// A player lights a boulder, and it's passed on to one in a hundred of the crowd. They each show a
+// hundred more, whatever is refused. Returns those whose shows were confirmed.
+fn Yard.flood(self, lighter: Str, piece: Int) -> List<Text> {
+  leaders = @crowd / 100
+  lit = @accepts(lighter, "{lamps_on_top_and_bottom(piece)}show {piece} to p0")
+  ensure(lit, "the boulder is lit")
+  for i in 1..leaders { _ = @play("p{i - 1}", "show {piece} to p{i}") }
+
+  replies = tasks.map_index(leaders, max_tasks: 16, i => {
+    @play("p{i}", List.filled_by(100, j => "show {piece} to p{100 * i + j}").join("\n"))
+  })
+
+  replies.join("")
+    .lines()
+    .filter_map(line => "{try (try line.strip_prefix("You show ")).words().first()}")
+}
+
+// Waits until a player has receipts for this many payouts.
+fn Yard.await_payouts(self, name: Str, count: Int, time: Duration) {
+  deadline = Clock.monotonic() + time
+  while @play(name, "me").count("pays you") < count {
+    ensure(Clock.monotonic() < deadline, "the holders are paid on time")
+    _ = tasks.sleep(100ms)
+  }
+}
+
+// The foreman has carved the first boulder by its 35th beat.
+fn play_through_flood(yard: Yard) {
+  server = yard.start("1s")
+  deadline = Clock.monotonic() + 45s
+  ensure(yard.accepts("bo", "buy 1 10 at 500"), "bo buys shares")
+  _ = yard.flood("ann", 1)
+  ensure(yard.accepts("bo", "buy 1 1 at 1\ncancel 1\ngive 1 1 to ann"), "trade goes on")
+
+  for name in ["ann", "bo"] { yard.await_payouts(name, 4, deadline - Clock.monotonic()) }
+
+  ensure(visit(yard.port, "join cy").contains("Welcome, cy."), "a player can join afterward")
+  ensure(yard.accepts("bo", "lamp 9 a1/1\nshow 9 to cy"), "lamps and shows work afterward")
+  ensure(exec.stop(server, :term, 10s) is :exited(0), "the server stops cleanly")
+}
+
+// The yard takes one beat each time that it starts, and here it takes no others until the end.
+fn restart_after_floods(yard: Yard) {
+  var server = yard.start("1h")
+  for (lighter, piece) in [("ann", 1), ("dee", 2)] {
+    while not yard.accepts("bo", "buy {piece} 10 at 500") {
+      _ = exec.stop(server, :kill, 10s)
+      server = yard.start("1h")
+    }
+
+    shown = yard.flood(lighter, piece)
+    _ = exec.stop(server, :kill, 10s)
+    server = yard.start("1h")
+
+    // Once this is saved, so is the opening beat.
+    ensure(yard.accepts("bo", "buy {piece} 1 at 1\ncancel {piece}"), "trade goes on")
+    lit = yard.play(lighter, "look {piece}")
+    are_kept = tasks.map(shown, max_tasks: 16, name => yard.play(name, "look {piece}") == lit)
+    ensure(not shown.is_empty() and not are_kept.has(false), "every confirmed show is kept")
+  }
+
+  _ = exec.stop(server, :kill, 10s)
+  server = yard.start("20ms")
+  yard.await_payouts("bo", 8, 30s)
+  ensure(exec.stop(server, :term, 10s) is :exited(0), "the server stops cleanly")
+}
+
+fn main() {
+  port = settings.port("PORT") else panic("PORT isn't set")
+  steady = Yard { folder: "steady", port, memory: "128M", crowd: 20_000 }
+  restarted = Yard { ..steady, folder: "restarted", port: port + 1 }
+  for yard in [steady, restarted] { yard.found() }
+
+  _ = tasks.all(() => play_through_flood(steady), () => restart_after_floods(restarted))
+}
