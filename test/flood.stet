@@ -108,11 +108,101 @@ fn restart_after_floods(yard: Yard) {
   ensure(exec.stop(server, :term, 10s) is :exited(0), "the server stops cleanly")
 }
 
+// ## A yard that's always short of room
+
+const no_room = "! The yard has no room for that just now."
+
+fn Yard.draw_piece(self) -> Text {
+  rows = visit(@port, "yard").lines().filter(line => line.starts_with("#"))
+  if rows.is_empty() { "0" } else { rows[Random.below(rows.size)].cut(' ').0 }
+}
+
+fn Yard.draw_player(self) -> Text { "p{Random.below(@crowd)}" }
+
+// Sends some of each command that may be refused for lack of room, and returns the replies.
+fn Yard.take_room(self) -> Text {
+  piece = @draw_piece()
+  shows = List.filled_by(90, _ => "show {piece} to {@draw_player()}")
+  lamps = List.filled_by(4, layer => "lamp {piece} a1/{layer + 1}")
+  @play(@draw_player(), (lamps + shows).join("\n")) + visit(@port, "join n{Random.below(1 << 40)}")
+}
+
+// Sends one of each command that never may, and returns the replies. The vote is the foreman's.
+fn Yard.trade(self) -> Text {
+  piece = @draw_piece()
+  @play(@draw_player(), """
+    buy {piece} 2 at 1000
+    saw {piece} after column d
+    give {piece} 1 to ann
+    sell {piece} 1 at 1
+    buy {piece} 1 at 1
+    cancel {piece}
+    """)
+}
+
+// A crowd takes whatever room there is, all through the first boulder's life and for a while after.
+fn play_while_full(yard: Yard) {
+  var server = yard.start("1h")
+  ensure(yard.accepts("bo", "buy 1 10 at 500"), "bo buys shares")
+  _ = yard.flood("ann", 1)
+  ensure(yard.accepts("bo", "buy 1 1 at 1\ncancel 1\ngive 1 1 to ann"), "a full yard trades")
+  expect_refusals_change_nothing(yard)
+  _ = exec.stop(server, :kill, 10s)
+
+  server = yard.start("300ms")
+  end = Clock.monotonic() + 15s
+  _ = tasks.all(
+    () => tasks.map_index(4, _ => {
+      while Clock.monotonic() < end {
+        ensure(not yard.take_room().contains("can't write"), "the books stay open")
+      }
+    }),
+    () => {
+      while Clock.monotonic() < end and tasks.sleep(50ms) is :woke {
+        replies = yard.trade()
+        ensure(
+          not replies.contains("can't write") and not replies.contains(no_room),
+          "trade has room",
+        )
+      }
+    },
+    () => yard.await_payouts("bo", 4, 30s),
+  )
+  _ = exec.stop(server, :kill, 10s)
+
+  // The room comes back as the boulders go.
+  server = yard.start("20ms")
+  deadline = Clock.monotonic() + 20s
+  while yard.take_room().contains(no_room) {
+    ensure(Clock.monotonic() < deadline and tasks.sleep(1s) is :woke, "there's room again")
+  }
+
+  ensure(exec.stop(server, :term, 10s) is :exited(0), "the server stops cleanly")
+}
+
+fn expect_refusals_change_nothing(yard: Yard) {
+  last = "p{yard.crowd - 1}"
+  before = yard.play(last, "me\nlook 1\ntop")
+  replies = [
+    yard.play("p0", "show 1 to {last}"),
+    yard.play(last, "lamp 1 a1/1"),
+    visit(yard.port, "join cy"),
+  ]
+  ensure(replies.all(reply => reply.contains(no_room)), "a full yard says that it has no room")
+  ensure(yard.play(last, "me\nlook 1\ntop") == before, "a refused show or lamp changes nothing")
+  ensure(yard.play("bo", "give 1 1 to cy").contains("no player"), "a refused join adds nobody")
+}
+
 fn main() {
   port = settings.port("PORT") else panic("PORT isn't set")
   steady = Yard { folder: "steady", port, memory: "128M", crowd: 20_000 }
   restarted = Yard { ..steady, folder: "restarted", port: port + 1 }
-  for yard in [steady, restarted] { yard.found() }
+  cramped = Yard { folder: "cramped", port: port + 2, memory: "32M", crowd: 50_000 }
+  for yard in [steady, restarted, cramped] { yard.found() }
 
-  _ = tasks.all(() => play_through_flood(steady), () => restart_after_floods(restarted))
+  _ = tasks.all(
+    () => play_through_flood(steady),
+    () => restart_after_floods(restarted),
+    () => play_while_full(cramped),
+  )
 }
