@@ -172,9 +172,9 @@ Before any change is saved, the server checks these, so they also bind code that
 
 - **space**, **cuts**, **stone**, **quarry** and **carvers** are the stone, and what's done to it.
 - **shares**, **dealer**, **market**, **ballots** and **pieces** are who owns it, and who decides.
-- **state**, **players**, **purses** and **news** are what's saved, and **audit** checks each change.
-  **actions** changes it for a player, **work** changes it at each beat, and **views** and **drawing**
-  show it. None of them waits for anything.
+- **state**, **players**, **purses**, **notebooks** and **news** are what's saved, and **audit** checks
+  each change. **actions** changes it for a player, **work** changes it at each beat, and **views**
+  and **drawing** show it. None of them waits for anything.
 - **plans** searches for the best way to finish a piece, and **appraisal** reports on it.
 - **terms**, **fates** and **worth** say what the claims on an action, a beat and a plan mean.
   **privacy** and **proofs/** have only proofs.

@@ -3,6 +3,7 @@ import server/saved_state
 import server/store
 import ./audit
 import ./news { News }
+import ./notebooks { Notebook }
 import ./pieces { BoulderId, Piece, PieceId }
 import ./players { Coins, KeyHash, Name, Player, Trader }
 import ./purses { Entry, Message }
@@ -18,9 +19,6 @@ pub data Books { granted: Coins = 0, paid_by_carvers: Coins = 0, dealer_profit: 
 spec fn Books.owed(self) -> Int { @granted + @paid_by_carvers - @dealer_profit }
 
 fn Books.owed_to_players(self) -> i128 { i128(@granted) + @paid_by_carvers - @dealer_profit }
-
-// What one player has seen of one boulder, by their own lamp or by being shown.
-data Notebook { chart: Chart }
 
 pub data PlayerIndexes { coins: store.Index<Int> }
 
@@ -255,7 +253,9 @@ pub spec fn State.has_true_notes(self) -> Bool {
     if @notebooks.row(key) is some(notebook) {
       Int(key.0) <= @boulders_made
         and if @boulders.row(key.0) is some(boulder) {
-          every cell, grain in notebook.chart { grain == boulder.true_grain(cell) }
+          every cell: Cell {
+            notebook.at(cell) is none or notebook.at(cell) == boulder.true_grain(cell)
+          }
         }
     }
   }
@@ -269,15 +269,15 @@ pub spec fn State.has_no_new_notes(self, before: State) -> Bool {
 
 // What a player's notebook says of a cell.
 pub spec fn State.noted(self, name: Name, boulder: BoulderId, cell: Cell) -> Grain? {
-  (try @notebooks.row((boulder, name))).chart.get(cell)
+  (try @notebooks.row((boulder, name))).at(cell)
 }
 
 pub fn State.remember(edit self, name: Name, boulder: BoulderId, lit: Chart) {
-  @notebooks.put((boulder, name), Notebook { chart: stone.overlay(@notes(name, boulder), lit) })
+  @notebooks.put((boulder, name), @notes(name, boulder).adding(lit))
 }
 
-fn State.notes(self, name: Name, boulder: BoulderId) -> Chart {
-  @notebooks.get((boulder, name))?.chart else Chart()
+fn State.notes(self, name: Name, boulder: BoulderId) -> Notebook {
+  @notebooks.get((boulder, name)) else Notebook.blank()
 }
 
 // All that a viewer may know of a boulder. `viewer` is none for a guest.
@@ -287,7 +287,7 @@ pub fn State.chart_for(self, viewer: Name?, boulder: BoulderId) -> Chart {
   }
 
   exposed = @boulder(boulder).exposed
-  if viewer is some(name) { stone.overlay(exposed, @notes(name, boulder)) } else { exposed }
+  if viewer is some(name) { stone.overlay(exposed, @notes(name, boulder).chart()) } else { exposed }
 }
 
 // The cells that `look` shows a player, and none from the rest of the piece's boulder.
