@@ -30,6 +30,29 @@ fn keep_time(beat: Beat) {
   }
 }
 
+// This runs beside the beats, so that none has to wait for it. A failure is followed by a `pause`.
+fn keep_sweeping(pause: Duration) {
+  while not tasks.is_canceled() {
+    sweep_when_due() catch e {
+      if not tasks.is_canceled() { Log.line("can't drop old notebooks: {e}") }
+      _ = tasks.sleep(pause)
+    }
+  }
+}
+
+fn sweep_when_due() {
+  if database.state().unswept_boulder() is none {
+    due = database.watch(state => state.unswept_boulder() is not none)
+    _ = due.key.wait_until(forever, () => due.is_due())
+    return
+  }
+
+  database.change(rules.no_caller(), (state, tx) => {
+    tx.allow_when_full()
+    state.sweep()
+  })
+}
+
 fn serve(options: Options) {
   has_listened = listener.serve(
     options.listen.host,
@@ -38,7 +61,9 @@ fn serve(options: Options) {
     port => Console.line("listening on {options.listen.line_with_port(port)}"),
     connection => talk.handle_connection(edit connection, options.beat),
     talk.send_goodbye,
-    background: () => keep_time(options.beat),
+    background: () => {
+      _ = tasks.all(() => keep_time(options.beat), () => keep_sweeping(options.beat))
+    },
   )
   if not has_listened { tasks.quit(1) }
 }

@@ -1,7 +1,8 @@
 // These tests run the real main on a simulated network, disk and clock.
 import tasks
 import server/scenarios {
-  checkpoint, power_loss, send_sigterm, set_disk_fault, start, wait, write_bytes, write_bytes_until,
+  checkpoint, power_loss, send_sigterm, set_disk_fault, start, stored_rows, wait, write_bytes,
+  write_bytes_until,
 }
 
 with scenarios
@@ -283,6 +284,17 @@ test "what a player is shown while they're away survives a power failure" {
     _ = send("again", login)
     expect drawing_for("again") == lit and drawing_for("guest") != lit
     expect send("again", "appraise 1") == appraised
+  })
+}
+
+test "what was seen of a boulder is dropped once it has gone" {
+  with_server(() => {
+    for name in ["ann", "bo"] { _ = join(name) }
+    _ = send("ann", "lamp 1 a1/1\nshow 1 to bo")
+    wait(5m)
+    expect stored_rows("notebooks").size == 2
+    wait(1m)
+    expect stored_rows("notebooks").is_empty()
   })
 }
 

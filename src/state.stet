@@ -13,6 +13,9 @@ import ./stone { Boulder, Chart, Grain }
 
 const max_players = 100_000
 
+// Removing a row takes about a kilobyte until the change is saved, and other changes wait for it.
+const notebooks_per_sweep = 500
+
 // Where the coins in the players' purses came from. The dealer's credit has no limit.
 pub data Books { granted: Coins = 0, paid_by_carvers: Coins = 0, dealer_profit: Int = 0 }
 
@@ -210,7 +213,7 @@ pub spec fn State.has_piece(self, id: PieceId, piece: Piece) -> Bool {
   identical(@pieces.row(id), some(piece))
 }
 
-// A boulder is forgotten along with its last piece.
+// A boulder goes with its last piece. Its notebooks are left for `sweep`.
 pub fn State.remove_piece(edit self, id: PieceId, boulder: BoulderId) {
   claim @pieces.row(id) is none and @pieces.differs_only_at(old @pieces, id)
   claim every name: Name { @promises(name) <= (old self).promises(name) }
@@ -221,28 +224,7 @@ pub fn State.remove_piece(edit self, id: PieceId, boulder: BoulderId) {
   }
 
   @pieces.remove(id)
-  if @pieces.all().values().any(piece => piece.boulder == boulder) { return }
-
-  @boulders.remove(boulder)
-  forget(edit @notebooks, boulder)
-}
-
-fn forget(edit notebooks: store.Table<(BoulderId, Name), Notebook>, boulder: BoulderId) {
-  claim every key: (BoulderId, Name) {
-    identical(notebooks.row(key), if key.0 == boulder { none } else { (old notebooks).row(key) })
-  }
-
-  keys = notebooks.all().under(boulder).keys()
-  for done, key in keys {
-    invariant every other: (BoulderId, Name) {
-      identical(
-        notebooks.row(other),
-        if keys[..done].has(other) { none } else { (old notebooks).row(other) },
-      )
-    }
-
-    notebooks.remove(key)
-  }
+  if not @pieces.all().values().any(piece => piece.boulder == boulder) { @boulders.remove(boulder) }
 }
 
 // ## What each player has seen
@@ -278,6 +260,22 @@ pub fn State.remember(edit self, name: Name, boulder: BoulderId, lit: Chart) {
 
 fn State.notes(self, name: Name, boulder: BoulderId) -> Notebook {
   @notebooks.get((boulder, name)) else Notebook.blank()
+}
+
+// A boulder that has left the yard, but that someone still has a notebook on.
+pub fn State.unswept_boulder(self) -> BoulderId? {
+  var passed: BoulderId? = none
+  loop {
+    (boulder, _) = try @notebooks.all().after(passed).limit(1).keys().first()
+    if not @boulders.has(boulder) { return boulder }
+    passed = boulder
+  }
+}
+
+// Drops some of the notebooks on a boulder that has gone. There may be too many for one change.
+pub fn State.sweep(edit self) {
+  boulder = @unswept_boulder() else return
+  _ = @notebooks.remove_range(:under(boulder), notebooks_per_sweep)
 }
 
 // All that a viewer may know of a boulder. `viewer` is none for a guest.
