@@ -23,6 +23,8 @@
    `appraise` gave, and no legal plan pays more.
 10. A gift moves exactly the shares that I named, from me to that player, and no coins.
 11. Nobody else can give away my shares.
+12. No amount of showing stops the beats or my payout, or my orders, cancellations, votes and gifts.
+13. I never forget what I've seen of a boulder while any of it is in the yard.
 
 ## Other rules
 The `rules` and `carvers` commands give the main ones. These are the details.
@@ -114,3 +116,5 @@ The `rules` and `carvers` commands give the main ones. These are the details.
 - An address may try to join 200 times at once, and then once a minute. A player may act 100 times
   at once, and then 5 times a second, and `appraise`, `show` and `give` count as actions. The yard
   has room for 100,000 players.
+- When memory is short, every join, lamp and show is refused, even one that would add nothing. That
+  changes nothing, and doesn't count toward the limits above. Room comes back as boulders leave.

@@ -22,7 +22,10 @@ type Beat = Duration where it > 0s, "has to be longer than 0s"
 fn keep_time(beat: Beat) {
   loop {
     seed = Random.bytes(8).load_le64(0)
-    database.change(rules.no_caller(), (state, _) => work.beat(edit state, seed)) catch e {
+    database.change(rules.no_caller(), (state, tx) => {
+      tx.allow_when_full()  // Only beats can see a boulder out, and so free its notebooks.
+      work.beat(edit state, seed)
+    }) catch e {
       if not tasks.is_canceled() { Log.line("can't save a beat: {e}") }
     }
 

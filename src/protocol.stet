@@ -35,6 +35,14 @@ pub spec fn Action.piece(self) -> PieceId {
   }
 }
 
+// Whether it may be refused when memory is short. Trading and voting have to go on.
+pub fn Action.needs_room(self) -> Bool {
+  match self {
+    :lamp(_, _) | :show(_, _) => true
+    :order(_, _, _, _) | :cancel(_) | :vote(_, _) | :give(_, _, _) => false
+  }
+}
+
 pub table Verb | form: Str                    | summary: Str {
   join         | "join NAME"                  | "become a player, and get your key"
   login        | "login NAME KEY"             | "come back as that player"

@@ -5,6 +5,7 @@ pub type Refusal =
   | bad_name
   | name_taken
   | yard_full
+  | no_room
   | wrong_key
   | not_signed_in
   | already_signed_in
@@ -33,6 +34,7 @@ pub fn Refusal.message(self) -> Text {
     :bad_name => "A name is 1 to 16 letters or digits, and can't be \"dealer\"."
     :name_taken => "That name is taken."
     :yard_full => "The yard has no room for another player."
+    :no_room => "The yard has no room for that just now. Try again in a while."
     :wrong_key => "That name and key don't match."
     :not_signed_in => "Sign in first, with: join NAME, or: login NAME KEY"
     :already_signed_in => "You're signed in already."

@@ -3,6 +3,7 @@ import cores
 import error
 import net
 import server/auth_throttle
+import server/config
 import server/listener
 import server/rate
 import server/rules
@@ -20,6 +21,9 @@ import ./views
 const max_line_size = 1_024
 const joins_per_address = rate.Rate { name: "joins", n: 60, per: 1h, burst: 200 }
 const actions_per_player = rate.Rate { name: "actions", n: 5, per: 1s, burst: 100 }
+
+// Joins, lamps and shows stop this far short of filling memory. It's about what the news can take.
+const memory_kept_free = 4 << 20
 
 const greeting = """
   Welcome to the Jade Saw Yard.
@@ -147,6 +151,13 @@ fn count_action(name: Name) {
   if not rate.spend(actions_per_player, name, 1) { fail Refusal.too_fast }
 }
 
+// Once memory is full, the store refuses every change that adds data. So those that the game can do
+// without stop sooner, and before a rate limit counts them, which takes memory too. This doesn't
+// ask how much a show would add, since that would tell what its partner has seen.
+fn check_room() {
+  if not config.has_memory_for_growth(memory_kept_free) { fail Refusal.no_room }
+}
+
 // The search runs on a helper thread, so it holds up no beat and no other connection. A player's
 // appraisals take turns, so that one with many connections can't keep every helper busy.
 fn appraise(name: Name, id: PieceId) -> Text {
@@ -158,12 +169,14 @@ fn appraise(name: Name, id: PieceId) -> Text {
 }
 
 fn act(name: Name, action: protocol.Action) -> Text {
+  if action.needs_room() { check_room() }
   count_action(name)
   database.change(rules.no_caller(), (state, _) => actions.perform(edit state, name, action))
 }
 
 fn Session.join(edit self, name: Name, connection: listener.Connection) -> Text {
   if @player is not none { fail Refusal.already_signed_in }
+  check_room()
   if not rate.spend(joins_per_address, "{connection.source()}", 1) { fail Refusal.too_fast }
 
   key = players.new_key()
