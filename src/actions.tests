@@ -1,4 +1,4 @@
-import ./helpers { heard, let_see, pass_beats, play, yard_with, yard_with_find }
+import ./helpers { heard, let_see, pass_beats, play, receipts, yard_with, yard_with_find }
 import ./stone
 
 test "a lamp costs its fee, and draws what it shows" {
@@ -189,6 +189,15 @@ test "a gift moves shares and no coins, is news to everyone else, and leaves two
   for name in ["ann", "bo"] { expect play(edit state, name, "me").ends_with("\n  {line}") }
 
   expect play(edit state, "cy", "me") == "cy has 10000 coins."
+}
+
+test "purchases don't erase the receipt for a gift" {
+  var state = yard_with_giver([])
+  var lines: List<Text> = [play(edit state, "ann", "give 1 1 to bo")]
+  for _ in 0..11 { lines.push(play(edit state, "bo", "buy 1 1 at 400")) }
+
+  _ = lines.remove(1)
+  expect receipts(edit state, "bo") == lines
 }
 
 test "given shares weigh in their new holder's vote" {

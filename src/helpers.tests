@@ -87,6 +87,16 @@ pub fn play(edit state: State, name: Name, line: Str) -> Text {
   }
 }
 
+// The receipts in a reply to `me`.
+pub fn receipts_in(account: Str) -> List<Text> {
+  (_, listed) = account.cut_text("Lately:\n")
+  (listed else "").lines().filter_map(line => "{try line.strip_prefix("  ")}")
+}
+
+pub fn receipts(edit state: State, name: Name) -> List<Text> {
+  receipts_in(play(edit state, name, "me"))
+}
+
 // All that a reader who has had the first `seen` items is sent, batch after batch.
 pub fn heard(news: News, seen: Size, reader: Name?) -> Text {
   (lines, had) = news.next_batch(seen, reader)

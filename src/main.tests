@@ -1,9 +1,10 @@
 // These tests run the real main on a simulated network, disk and clock.
 import tasks
 import server/scenarios {
-  checkpoint, power_loss, send_sigterm, set_disk_fault, start, stored_rows, wait, write_bytes,
+  checkpoint, kill, power_loss, send_sigterm, set_disk_fault, start, stored_rows, wait, write_bytes,
   write_bytes_until,
 }
+import ./helpers
 
 with scenarios
 
@@ -360,6 +361,40 @@ test "what a player is given while they're away survives a power failure" {
     _ = send("again", login)
     expect send("again", "me")
       == "bo has 10000 coins.\n#1: 1 share\nLately:\n  #1 ann gives bo 1 share.\n"
+  })
+}
+
+fn receipts(connection: Str) -> List<Text> { helpers.receipts_in(send(connection, "me")) }
+
+test "gifts to a player who's away don't erase his payouts, even after a kill" {
+  with_server(() => {
+    login = join("bo")
+    _ = send("bo", "buy 1 1 at 400")
+    wait(6m)
+    earlier = receipts("bo")
+    expect earlier.size == 5 and earlier.count(line => line.contains("pays you")) == 4
+    _ = send("bo", "quit")
+
+    // The third boulder has just come. It takes four purses to be sure of 78 of its shares.
+    for name in ["ann", "cy", "dee", "ed"] {
+      _ = join(name)
+      _ = send(name, "buy 9 20 at 500")
+    }
+
+    pooled = ["cy", "dee", "ed"].map(name => "#9 {name} gives ann 20 shares.")
+    for name in ["cy", "dee", "ed"] { _ = send(name, "give 9 20 to ann") }
+
+    for count in 1..=12 { _ = send("ann", "give 9 {count} to bo") }
+
+    gifts = List.filled_by(10, i => "#9 ann gives bo {i + 3} shares.")
+    _ = send("back", login)
+    expect receipts("back") == earlier + gifts
+    expect receipts("ann") == pooled + gifts
+
+    kill()
+    start([])
+    _ = send("again", login)
+    expect receipts("again") == earlier + gifts
   })
 }
 
