@@ -25,6 +25,7 @@
 11. Nobody else can give away my shares.
 12. No amount of showing stops the beats or my payout, or my orders, cancellations, votes and gifts.
 13. I never forget what I've seen of a boulder while any of it is in the yard.
+14. A gift to me never erases a receipt of another kind.
 
 ## Other rules
 The `rules` and `carvers` commands give the main ones. These are the details.
@@ -110,7 +111,8 @@ The `rules` and `carvers` commands give the main ones. These are the details.
   or 10 silent minutes. Anyone is disconnected after a line of over 1,024 bytes, or after stalling
   for 2 minutes partway through sending one.
 - News starts when you sign in. A client that falls 35,000 items behind is told that it missed some.
-  `me` shows your last 10 receipts.
+- `me` shows the last 10 gifts that I received, and my last 10 other receipts, which include gifts
+  that I made. They're one list, oldest first. Any from before gifts were told apart count as other.
 - `top` counts coins, and not shares. One person may have several players.
 - An address on the Internet may take half of the connections, and one on a private network all.
 - An address may try to join 200 times at once, and then once a minute. A player may act 100 times

@@ -103,7 +103,11 @@ fn give_shares(
   state.pieces.put(id, piece)
 
   line = "#{id} {name} gives {partner} {count.with_noun("share", "shares")}."
-  state.send([:news(:all_but(name), line), :receipt(name, line), :receipt(partner, line)])
+  state.send([
+    :news(:all_but(name), line),
+    :receipt(name, :other, line),
+    :receipt(partner, :gift_received, line),
+  ])
   [line]
 }
 
@@ -196,7 +200,7 @@ fn report(id: PieceId, order: Order, trading: Trading) -> (List<Text>, List<Mess
     line = "#{id} {buyer.label()} buys {count} from {seller.label()} for {total}."
     messages.push(:news(:all_but(order.owner), line))
     for trader in [buyer, seller] {
-      if trader is :player(name) { messages.push(:receipt(name, line)) }
+      if trader is :player(name) { messages.push(:receipt(name, :other, line)) }
     }
 
     lines.push(line)

@@ -71,7 +71,7 @@ test "whoever has the lowest of too many bids is told that it's dropped" {
   notice = "#1 has too many bids, so your order to buy 1 at 5 is dropped."
   expect play(edit state, "ann", "buy 1 1 at 5") == notice
   _ = play(edit state, "ann", "buy 1 1 at 6")
-  expect state.player("p99").receipts == [notice]
+  expect receipts(edit state, "p99") == [notice]
 }
 
 test "a player keeps their last 10 receipts" {
@@ -79,7 +79,7 @@ test "a player keeps their last 10 receipts" {
   var replies = List<Text>()
   for _ in 0..12 { replies.push(play(edit state, "ann", "buy 1 2 at 300")) }
 
-  expect state.player("ann").receipts == replies[2..]
+  expect receipts(edit state, "ann") == replies[2..]
 }
 
 // ## Showing

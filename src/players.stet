@@ -1,8 +1,10 @@
 // A player's name, key and purse.
 import codec
 import sha256
+import server/store
 
 pub const starting_coins = 10_000
+const max_receipts_of_kind = 10
 
 pub type Coins = Int where it >= 0
 
@@ -21,8 +23,27 @@ pub fn Trader.label(self) -> Text {
 
 pub type KeyHash = [u8; 32]
 
-// `receipts` has the latest few, so that a player can see what happened while they were away.
-pub data Player { key_hash: KeyHash, coins: Coins, receipts: List<Text> = [] }
+// Anyone can send a gift unasked, so those that a player receives are counted apart.
+pub type ReceiptKind = gift_received | other
+
+pub data Receipt { kind: ReceiptKind, text: Text }
+
+pub Receipt is store.Row {
+  version = 2
+  fn upgrade(take old: Text) -> Receipt { Receipt { kind: :other, text: old } }
+}
+
+// `receipts` has the latest few of each kind, oldest first, so that a player can see what happened
+// while they were away.
+pub data Player { key_hash: KeyHash, coins: Coins, receipts: List<Receipt> = [] }
+
+pub fn Player.keep(edit self, receipt: Receipt) {
+  @receipts.push(receipt)
+  if @receipts.count(kept => kept.kind == receipt.kind) > max_receipts_of_kind
+      and @receipts.find_where(kept => kept.kind == receipt.kind) is some(oldest) {
+    _ = @receipts.remove(oldest)
+  }
+}
 
 // The yard makes up the keys, so that nobody sends a password of their own over plain TCP.
 pub fn new_key() -> Text { codec.hex(Random.bytes(16)) }

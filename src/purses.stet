@@ -1,20 +1,18 @@
 // The players' purses and the yard's books, and the only two ways that a player's row is edited.
 // These are handed just the tables that they change, so they can't see into a boulder.
 import ./news { Audience, News }
-import ./players { Name, Player, Trader }
+import ./players { Name, Player, Receipt, ReceiptKind, Trader }
 import ./state { Books, Players }
-
-const max_receipts = 10
 
 // Coins that go into a purse, or out of it if they're negative.
 pub data Entry { trader: Trader, coins: Int }
 
 // A player keeps a receipt, in case they're away when the news is told.
-pub type Message = news(Audience, Text) | receipt(Name, Text)
+pub type Message = news(Audience, Text) | receipt(Name, ReceiptKind, Text)
 
 // Tells one player now, and leaves them a receipt.
 pub fn notice(name: Name, text: Str) -> List<Message> {
-  [:news(:only(name), text), :receipt(name, text)]
+  [:news(:only(name), text), :receipt(name, :other, text)]
 }
 
 // The dealer's purse is his profit, which may be negative.
@@ -56,10 +54,8 @@ pub fn deliver(edit players: Players, edit news: News, messages: [Message]) {
   for message in messages {
     match message {
       :news(audience, text) => news.tell(audience, text)
-      :receipt(name, text) => update(edit players, name, player => {
-        player.receipts.push(text)
-        if player.receipts.size > max_receipts { _ = player.receipts.remove(0) }
-      })
+      :receipt(name, kind, text) =>
+        update(edit players, name, player => player.keep(Receipt { kind, text }))
     }
   }
 }

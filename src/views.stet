@@ -82,7 +82,7 @@ fn account(state: State, name: Name) -> List<Text> {
   }
 
   if not player.receipts.is_empty() { lines.push("Lately:") }
-  lines + player.receipts.map(receipt => "  {receipt}")
+  lines + player.receipts.map(receipt => "  {receipt.text}")
 }
 
 fn price_list() -> List<Text> {

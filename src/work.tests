@@ -1,4 +1,4 @@
-import ./helpers { crowd, heard, pass_beats, play, random_command, yard_with }
+import ./helpers { crowd, heard, pass_beats, play, random_command, receipts, yard_with }
 import ./market { Order }
 import ./players { Name }
 
@@ -56,7 +56,7 @@ test "shares bought up to the last stroke carry over to both halves, and orders 
     #3     river  4x6x4  44   55   7      vote closes within 60s
     """
   expect state.promised_by("bo") == 0
-  expect state.player("bo").receipts == ["#1 is gone, so your order to buy 100 at 100 has lapsed."]
+  expect receipts(edit state, "bo") == ["#1 is gone, so your order to buy 100 at 100 has lapsed."]
   expect play(edit state, "ann", "sell 1 1 at 1") fails :no_such_piece
 }
 
