@@ -475,6 +475,52 @@ test "whatever fails, a gift happens whole or not at all, and a confirmed one is
   })
 }
 
+// ## The order of replies and news
+
+// Two players each send a line, the second of them `delay` later. Returns what he then reads.
+fn race(first: Str, second: Str, delay: Duration) -> Text {
+  simulate(
+    only: [],
+    () => tasks.all(
+      () => send_and_listen("ann", first, 5s),
+      () => {
+        _ = tasks.sleep(delay)
+        send_and_listen("bo", second, 5s)
+      },
+    ),
+  ).1
+}
+
+test "a bid that's canceled as it's filled is withdrawn, or else its news comes before the refusal" {
+  with_server(() => {
+    _ = join_giver()
+    _ = join("bo")
+    price = number_before(send("ann", "look 1"), "\nNow:") + 1  // This is above the dealer's bid.
+    _ = send("bo", "buy 1 1 at {price}")
+    set_disk_fault(:slow(each(1ms, 1s)))
+
+    heard = race("sell 1 1 at {price}", "cancel 1", each(0s, 100ms))
+    expect [
+      "Your order to buy 1 at {price} is withdrawn.\n* #1 ann offers to sell 1 at {price}.\n",
+      "* #1 bo buys 1 share from ann for {price}.\n! You have no order waiting on that piece.\n",
+    ].has(heard)
+  })
+}
+
+test "when two gifts cross, a player hears of a share before he reads that he gave it back" {
+  with_server(() => {
+    _ = join_giver()
+    _ = join("bo")
+    set_disk_fault(:slow(each(1ms, 1s)))
+
+    heard = race("give 1 1 to bo", "give 1 1 to ann", each(0s, 100ms))
+    expect [
+      "! You hold 0 shares of that piece.\n* #1 ann gives bo 1 share.\n",
+      "* #1 ann gives bo 1 share.\n#1 bo gives ann 1 share.\n",
+    ].has(heard)
+  })
+}
+
 // ## Limits
 
 test "a player's connections share one limit on actions, which doesn't slow anyone else" {

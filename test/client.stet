@@ -11,7 +11,7 @@ pub fn ensure(holds: Bool, what: Literal) {
 }
 
 // Reads up to a line that has these words in it, and returns all that was read.
-fn read_through(edit client: Connection, words: Str) -> Text {
+pub fn read_through(edit client: Connection, words: Str) -> Text {
   var text = ""
   loop {
     line = client.read_line(4_096).utf8_lossy()

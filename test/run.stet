@@ -1,13 +1,17 @@
 // Plays the built server over real sockets. A crowd rushes for one boulder, the server is killed,
 // and after a restart each of the hundred who got a share has to be paid the same for it. Then
-// another crowd appraises a boulder, which mustn't hold up an order. A third pools its shares.
+// another crowd appraises a boulder, which mustn't hold up an order. A third pools its shares, and
+// a fourth buries a player in news.
 //
 // It runs in an empty folder, with the program's path in PROGRAM and a free port in PORT.
 import exec
 import net
 import settings
 import tasks
-import ./client { ensure, lamps_on_top_and_bottom, numbers_after, start_server, visit }
+import server/listener
+import ./client {
+  ensure, lamps_on_top_and_bottom, numbers_after, read_through, start_server, visit,
+}
 
 const crowd_size = 200  // As many as one address may join at once.
 
@@ -99,6 +103,26 @@ fn give_in_a_crowd(port: net.Port) {
   ensure(exec.stop(restarted, :term, 10s) is :exited(0), "the server stops cleanly")
 }
 
+// Bo stops reading while he's shown a piece 19,000 times. He then sends a line, and reads again.
+fn reply_to_slow_reader(port: net.Port, folder: Str, line: Str, reply: Str) {
+  server = start_server(port, "1h", folder)
+  logins = tasks.map_index(190, i => login_in(visit(port, "join p{i}")))
+  ann = login_in(visit(port, "join ann"))
+
+  socket = net.connect("127.0.0.1", port)
+  var bo = listener.wrap_outgoing(socket.id(), 60s)
+  bo.send("join bo\nbuy 1 1 at 1000\n")
+  _ = read_through(edit bo, "bo buys")
+  _ = tasks.map(logins, login => visit(port, "{login}\nnews off" + "\nshow 1 to bo".repeat(100)))
+  bo.send("{line}\n")
+  bo.flush()
+
+  order = time_visit(port, "{ann}\nbuy 1 1 at 1000", "ann buys 1 share")
+  ensure(order < 1s, "a slow reader doesn't hold up an order")
+  ensure(read_through(edit bo, reply).count("shows you") == 19_000, "older news comes first")
+  ensure(exec.stop(server, :term, 10s) is :exited(0), "the server stops cleanly")
+}
+
 fn main() {
   port = settings.port("PORT") else panic("PORT isn't set")
   paused = start_server(port, "1h")
@@ -117,4 +141,6 @@ fn main() {
 
   appraise_in_a_crowd(port)
   give_in_a_crowd(port)
+  reply_to_slow_reader(port, "gave", "give 1 1 to ann", "bo gives ann 1 share")
+  reply_to_slow_reader(port, "quit", "quit", "Goodbye.")
 }
