@@ -5,6 +5,7 @@ import server/scenarios {
   write_bytes_until,
 }
 import ./helpers
+import ./protocol { Verb }
 
 with scenarios
 
@@ -233,18 +234,22 @@ test "whatever the disk does to a join, its reply is true, and the name isn't lo
   })
 }
 
+// Makes 3,000 lines of news, which is more than a connection's buffers hold.
+fn rush_of_bids() {
+  for i in 0..30 {
+    _ = send_and_listen(
+      "crowd-{i}",
+      "join {i.zero_pad(16)}\nnews off" + "\nbuy 1 1 at 5".repeat(100),
+      200ms,
+    )
+  }
+}
+
 test "a player who stops reading during a rush gets all of its news afterward" {
   set_time_limit(120s)
   with_server(() => {
     _ = join("ann")
-    for i in 0..30 {
-      _ = send_and_listen(
-        "crowd-{i}",
-        "join {i.zero_pad(16)}\nnews off" + "\nbuy 1 1 at 5".repeat(100),
-        200ms,
-      )
-    }
-
+    rush_of_bids()
     expect send_and_listen("ann", "", 1s).count("offers to buy") == 3_000
   })
 }
@@ -518,6 +523,86 @@ test "when two gifts cross, a player hears of a share before he reads that he ga
       "! You hold 0 shares of that piece.\n* #1 ann gives bo 1 share.\n",
       "* #1 ann gives bo 1 share.\n#1 bo gives ann 1 share.\n",
     ].has(heard)
+  })
+}
+
+test "each reply agrees with just the news that came before it, however commands race" {
+  set_time_limit(120s)
+  with_server(() => {
+    _ = join_giver()
+    _ = join("bo")
+    set_disk_fault(:slow(each(1ms, 300ms)))
+    asked = each("me", "look 1", "give 1 100 to ann", "give 1 1 to ann\nme\ngive 1 100 to ann")
+    heard = race("give 1 1 to bo\n".repeat(4), "buy 1 1 at 1\n{asked}\n".repeat(3), 0s)
+
+    // Bo counts his shares as he reads.
+    var held = 0
+    for line in heard.lines() {
+      if line == "* #1 ann gives bo 1 share." { held += 1 }
+      if line == "#1 bo gives ann 1 share." { held -= 1 }
+      expect held >= 0
+      if line.starts_with("! You hold") or (line.starts_with("#1: ") and line.contains("share")) {
+        expect number_before(line, " share") == held
+      }
+
+      if line.starts_with("Holders: ") { expect line.contains("ann {10 - held}") }
+    }
+
+    expect heard.count("* #1 ann gives bo") == 4
+  })
+}
+
+// A line for each command, and how its reply begins.
+table example(verb: Verb) -> (Str, Str) {
+  :join     => ("join cy", "Welcome, cy.")
+  :login    => ("login ann wrong", "! That name and key don't match.")
+  :yard     => ("yard", "piece")
+  :look     => ("look 1", "#1 is 8x6x4")
+  :lamp     => ("lamp 1 a1/1", "You pay")
+  :show     => ("show 1 to ann", "You show")
+  :appraise => ("appraise 1", "#1")
+  :buy      => ("buy 1 0 at 1", "! An order is for")
+  :sell     => ("sell 1 1 at 1", "! You hold 0")
+  :cancel   => ("cancel 2", "! There's no such piece.")
+  :give     => ("give 1 1 to bo", "! That's your own name.")
+  :saw      => ("saw 1", "! Write it as")
+  :carve    => ("carve 1", "! ")
+  :carvers  => ("carvers", "carver")
+  :me       => ("me", "bo has")
+  :top      => ("top", "player")
+  :news     => ("news on", "The news is on.")
+  :rules    => ("rules", "Boulders arrive")
+  :help     => ("help", "join NAME")
+  :quit     => ("quit", "Goodbye.")
+}
+
+test "whatever a client that's far behind sends, all of its news comes before the answer" {
+  set_time_limit(120s)
+  with_server(() => {
+    _ = join("ann")
+    login = join("bo")
+    var cases: List<(Text, Text)> = [
+      (login, "Welcome back, bo."),
+      ("dance", "! That isn't a command."),
+      ("x".repeat(1_025), "! That line is too long."),
+    ]
+    for verb in Verb.all {
+      (line, answer) = example(verb)
+      cases.push((line, answer))
+    }
+
+    for i, (line, _) in cases {
+      is_guest = line.starts_with("join") or line.starts_with("login")
+      _ = send("reader-{i}", if is_guest { "news on" } else { login })
+    }
+
+    rush_of_bids()
+    wait(2s)  // The last of the bids are saved.
+    for i, (line, answer) in cases {
+      lines = send_and_listen("reader-{i}", line, 1s).lines().map(it => "{it}")
+      expect lines[..3_000].all(it => it.contains("offers to buy"))
+      expect lines[3_000].starts_with(answer)
+    }
   })
 }
 
