@@ -26,6 +26,8 @@
 12. No amount of showing stops the beats or my payout, or my orders, cancellations, votes and gifts.
 13. I never forget what I've seen of a boulder while any of it is in the yard.
 14. A gift to me never erases a receipt of another kind.
+15. I hear of things in the order that they happened. While my news is on, each reply or refusal
+    comes after all my news from before my command took effect, and before any from later.
 
 ## Other rules
 The `rules` and `carvers` commands give the main ones. These are the details.
@@ -111,6 +113,9 @@ The `rules` and `carvers` commands give the main ones. These are the details.
   or 10 silent minutes. Anyone is disconnected after a line of over 1,024 bytes, or after stalling
   for 2 minutes partway through sending one.
 - News starts when you sign in. A client that falls 35,000 items behind is told that it missed some.
+- A command doesn't wait for my unread news, but its reply does. That goes for `quit`, and for the
+  refusal of a line that's too long. `news off` drops what's waiting. If I had the news on as a
+  guest, what's from before I signed in is a guest's news.
 - `me` shows the last 10 gifts that I received, and my last 10 other receipts, which include gifts
   that I made. They're one list, oldest first. Any from before gifts were told apart count as other.
 - `top` counts coins, and not shares. One person may have several players.

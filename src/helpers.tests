@@ -99,7 +99,7 @@ pub fn receipts(edit state: State, name: Name) -> List<Text> {
 
 // All that a reader who has had the first `seen` items is sent, batch after batch.
 pub fn heard(news: News, seen: Size, reader: Name?) -> Text {
-  (lines, had) = news.next_batch(seen, reader)
+  (lines, had) = news.next_batch(seen, news.count, reader)
   if had == news.count { lines } else { lines + heard(news, had, reader) }
 }
 

@@ -1,8 +1,8 @@
 // These tests run the real main on a simulated network, disk and clock.
 import tasks
 import server/scenarios {
-  checkpoint, kill, power_loss, send_sigterm, set_disk_fault, start, stored_rows, wait, write_bytes,
-  write_bytes_until,
+  DiskFault, checkpoint, kill, power_loss, send_sigterm, set_disk_fault, start, stored_rows, wait,
+  write_bytes, write_bytes_until,
 }
 import ./helpers
 import ./protocol { Verb }
@@ -234,9 +234,9 @@ test "whatever the disk does to a join, its reply is true, and the name isn't lo
   })
 }
 
-// Makes 3,000 lines of news, which is more than a connection's buffers hold.
-fn rush_of_bids() {
-  for i in 0..30 {
+// Each bidder makes 100 lines of news. A connection's buffers hold nearly 3,000.
+fn rush_of_bids(bidders: Int) {
+  for i in 0..bidders {
     _ = send_and_listen(
       "crowd-{i}",
       "join {i.zero_pad(16)}\nnews off" + "\nbuy 1 1 at 5".repeat(100),
@@ -249,7 +249,7 @@ test "a player who stops reading during a rush gets all of its news afterward" {
   set_time_limit(120s)
   with_server(() => {
     _ = join("ann")
-    rush_of_bids()
+    rush_of_bids(30)
     expect send_and_listen("ann", "", 1s).count("offers to buy") == 3_000
   })
 }
@@ -552,6 +552,27 @@ test "each reply agrees with just the news that came before it, however commands
   })
 }
 
+test "a refusal never rests on another player's change that hasn't been saved and told" {
+  (fault, expected) = each(
+    (DiskFault.slow(20s), "* #1 ann gives bo 1 share.\n! You hold 1 share of that piece.\n"),
+    (DiskFault.full, "! You hold 0 shares of that piece.\n"),
+    (DiskFault.error, "! The yard can't write in its books, so check what was done.\n"),
+  )
+  with_server(() => {
+    _ = join_giver()
+    _ = join("bo")
+    set_disk_fault(fault)
+    (_, heard) = tasks.all(
+      () => send("ann", "give 1 1 to bo"),
+      () => {
+        _ = tasks.sleep(1ms)
+        send_and_listen("bo", "give 1 5 to ann", 30s)
+      },
+    )
+    expect heard == expected
+  })
+}
+
 // A line for each command, and how its reply begins.
 table example(verb: Verb) -> (Str, Str) {
   :join     => ("join cy", "Welcome, cy.")
@@ -596,12 +617,12 @@ test "whatever a client that's far behind sends, all of its news comes before th
       _ = send("reader-{i}", if is_guest { "news on" } else { login })
     }
 
-    rush_of_bids()
+    rush_of_bids(40)
     wait(2s)  // The last of the bids are saved.
     for i, (line, answer) in cases {
       lines = send_and_listen("reader-{i}", line, 1s).lines().map(it => "{it}")
-      expect lines[..3_000].all(it => it.contains("offers to buy"))
-      expect lines[3_000].starts_with(answer)
+      expect lines[..4_000].all(it => it.contains("offers to buy"))
+      expect lines[4_000].starts_with(answer)
     }
   })
 }

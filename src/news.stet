@@ -35,18 +35,25 @@ pub fn News.tell(edit self, audience: Audience, text: Str) {
   @count += 1
 }
 
-// The next lines for a reader who has had the first `seen` items, and how many they've had after
-// those. `reader` is none for a guest.
-pub fn News.next_batch(self, seen: Size, reader: Name?) -> (Text, Size) {
-  var lines = "", had = seen
+// The next lines for a reader who has had the first `seen` items and is due the first `due`, and
+// how many they've had after those. `reader` is none for a guest.
+pub fn News.next_batch(self, seen: Size, due: Size, reader: Name?) -> (Text, Size) {
+  require seen <= due <= @count
+
+  var lines = "", had = due
   if @count - seen > max_items { lines.add("* You fell behind, and missed some news.\n") }
   @items.scan_from(seen, (number, item) => {
+    if number >= due { return false }
+    if lines.size >= batch_bytes {
+      had = number
+      return false
+    }
+
     if item.audience.includes(reader) {
       for line in item.text.lines() { lines.add("* {line}\n") }
     }
 
-    had = number + 1
-    lines.size < batch_bytes
+    true
   })
 
   (lines, had)

@@ -19,6 +19,16 @@ test "a reader is told when news was dropped before they read it" {
   expect heard(news, 0, none).starts_with("* You fell behind, and missed some news.\n* 1\n")
 }
 
+test "a batch stops short of news that isn't due, even if all that was due has been dropped" {
+  var news = News()
+  for i in 0..max_items + 5 { news.tell(:everyone, "{i}") }
+
+  missed = "* You fell behind, and missed some news.\n"
+  expect news.next_batch(5, 7, none) == ("* 5\n* 6\n", 7)
+  expect news.next_batch(0, 6, none) == ("{missed}* 5\n", 6)
+  expect news.next_batch(0, 3, none) == (missed, 3)
+}
+
 test "a backlog comes in small batches, with each item once and in order" {
   var news = News(), expected = ""
   for i in 0..max_items {
@@ -26,6 +36,6 @@ test "a backlog comes in small batches, with each item once and in order" {
     if i % 3 != 0 { expected.add("* {i}\n") }
   }
 
-  expect news.next_batch(0, "ann").0.size < batch_bytes + 10 < expected.size
+  expect news.next_batch(0, news.count, "ann").0.size < batch_bytes + 10 < expected.size
   expect heard(news, 0, "ann") == expected
 }

@@ -1,4 +1,5 @@
-// Handles one connection. A change gets its reply only once it's on disk.
+// Handles one connection. A change gets its reply only once it's on disk, and each reply is sent in
+// its place among the news.
 import cores
 import error
 import net
@@ -48,6 +49,15 @@ type Session {
   is_over: Bool = false,
 }
 
+// `news_count` is how many items had been told when the command took effect, or was refused.
+data Reply { text: Text, news_count: Size }
+
+// For a command that has just taken effect. If there has been a wait since, later news may have
+// come.
+fn reply_now(text: Str) -> Reply { Reply { text, news_count: news_count() } }
+
+fn news_count() -> Size { database.state().news.count }
+
 pub fn handle_connection(edit connection: listener.Connection, beat: Duration) {
   // No reply or news is held back while the disk is written, where a crash would lose it.
   claim before saved_state.Database.change {
@@ -60,9 +70,17 @@ pub fn handle_connection(edit connection: listener.Connection, beat: Duration) {
     // A player may only be watching. TCP keepalive drops one who has gone.
     if session.player is not none { connection.idle_timeout = forever }
 
-    line = session.next_line(edit connection)
-    connection.flush()  // A read only does this if it has to wait for its line.
-    if session.reply_to(line, connection) is some(reply) { connection.send("{reply}\n") }
+    line = session.next_line(edit connection) catch :too_long {
+      session.catch_up(edit connection, news_count(), session.player)
+      connection.mark_idle()  // Or that news would count as half a reply, and be cut off.
+      fail listener.EndReason.too_long
+    }
+
+    connection.flush()       // A read only does this if it has to wait for its line.
+    reader = session.player  // The news from before a sign-in is a guest's.
+    reply = session.reply_to(line, connection) else continue
+    session.catch_up(edit connection, reply.news_count, reader)
+    connection.send("{reply.text}\n")
   }
 }
 
@@ -78,10 +96,11 @@ pub fn send_goodbye(socket: net.Conn, reason: listener.EndReason) {
   _ = Net.write(socket, goodbye)
 }
 
-// Waits for the client's next line, and meanwhile passes on the news.
+// Waits for the client's next line, and meanwhile passes on the news. It looks for a line after
+// each batch, so that a backlog doesn't put off a command.
 fn Session.next_line(edit self, edit connection: listener.Connection) -> List<u8> {
   while @news_seen is some(seen) {
-    (lines, count) = database.state().news.next_batch(seen, @player)
+    (lines, count) = database.state().news.next_batch(seen, news_count(), @player)
     @news_seen = count
     connection.send(lines)
     more = database.watch(state => state.news.count > count) catch _ {
@@ -96,27 +115,38 @@ fn Session.next_line(edit self, edit connection: listener.Connection) -> List<u8
   connection.read_line(max_line_size)
 }
 
-fn Session.follow_news(edit self) {
-  if @news_seen is none { @news_seen = database.state().news.count }
+// Sends what's left of the first `due` items, if the news is on.
+fn Session.catch_up(edit self, edit connection: listener.Connection, due: Size, reader: Name?) {
+  while @news_seen is some(seen) and seen < due {
+    (lines, had) = database.state().news.next_batch(seen, due, reader)
+    @news_seen = had
+    connection.send(lines)
+  }
 }
 
-fn Session.sign_in(edit self, name: Name) {
+fn Session.follow_news(edit self, from: Size) {
+  if @news_seen is none { @news_seen = from }
+}
+
+fn Session.sign_in(edit self, name: Name, news_from: Size) {
   @player = name
-  @follow_news()
+  @follow_news(news_from)
 }
 
-fn Session.reply_to(edit self, line: [u8], connection: listener.Connection) -> Text? {
+fn Session.reply_to(edit self, line: [u8], connection: listener.Connection) -> Reply? {
   @carry_out(try protocol.parse(line), connection) catch e {
     match e {
       Refusal(reason) => {
         // A stranger may be guessing keys, or speaking another protocol. A player has made a typo.
         @is_over = @player is none and reason is :unknown_command | :wrong_key
-        "! {reason.message()}"
+        reply_now(refuse(reason))
       }
-      error.Error(failure) => report_failed_save(failure)
+      error.Error(failure) => reply_now(report_failed_save(failure))
     }
   }
 }
+
+fn refuse(reason: Refusal) -> Text { "! {reason.message()}" }
 
 // Logs the cause, and returns the reply.
 fn report_failed_save(failure: error.Error) -> Text {
@@ -129,20 +159,20 @@ fn Session.carry_out(
   edit self,
   request: protocol.Request,
   connection: listener.Connection,
-) -> Text {
+) -> Reply {
   match request {
     :join(name) => @join(name, connection)
     :login(name, key) => @login(name, key, connection)
-    :query(query) => views.answer(database.state(), @player, query, @beat)
+    :query(query) => reply_now(views.answer(database.state(), @player, query, @beat))
     :appraise(id) => appraise(@player else fail Refusal.not_signed_in, id)
     :act(action) => act(@player else fail Refusal.not_signed_in, action)
     :follow_news(is_on) => {
-      if is_on { @follow_news() } else { @news_seen = none }
-      "The news is {if is_on { "on" } else { "off" }}."
+      if is_on { @follow_news(news_count()) } else { @news_seen = none }
+      reply_now("The news is {if is_on { "on" } else { "off" }}.")
     }
     :quit => {
       @is_over = true
-      "Goodbye."
+      reply_now("Goodbye.")
     }
   }
 }
@@ -160,49 +190,61 @@ fn check_room() {
 
 // The search runs on a helper thread, so it holds up no beat and no other connection. A player's
 // appraisals take turns, so that one with many connections can't keep every helper busy.
-fn appraise(name: Name, id: PieceId) -> Text {
+fn appraise(name: Name, id: PieceId) -> Reply {
   count_action(name)
   slots.run_when_free("appraise {name}", () => 1, forever, () => {
     evidence = appraisal.gather(database.state(), name, id)
-    cores.compute(() => appraisal.report(evidence)) else fail Refusal.interrupted
+    told = news_count()
+    text = cores.compute(() => appraisal.report(evidence)) else fail Refusal.interrupted
+    Reply { text, news_count: told }
   }) else fail Refusal.interrupted
 }
 
-fn act(name: Name, action: protocol.Action) -> Text {
+fn act(name: Name, action: protocol.Action) -> Reply {
   if action.needs_room() { check_room() }
   count_action(name)
-  database.change(rules.no_caller(), (state, _) => actions.perform(edit state, name, action))
+  database.change(rules.no_caller(), (state, _) => {
+    told = state.news.count
+    text = actions.perform(edit state, name, action) catch reason {
+      fail Reply { text: refuse(reason), news_count: told }  // Failing discards the edits.
+    }
+
+    Reply { text, news_count: told }
+  }) catch Reply(refusal) {
+    refusal
+  }
 }
 
-fn Session.join(edit self, name: Name, connection: listener.Connection) -> Text {
+fn Session.join(edit self, name: Name, connection: listener.Connection) -> Reply {
   if @player is not none { fail Refusal.already_signed_in }
   check_room()
   if not rate.spend(joins_per_address, "{connection.source()}", 1) { fail Refusal.too_fast }
 
   key = players.new_key()
   key_hash = players.hash_key(key)
-  database.change(
-    rules.no_caller(),
-    (state, _) => state.join(name, key_hash),
-  ) catch error.Error(failure) {
+  told = database.change(rules.no_caller(), (state, _) => {
+    state.join(name, key_hash)
+    state.news.count
+  }) catch error.Error(failure) {
     if failure.had_no_effect() { fail failure }
 
     // The player may have been saved, and this is the only copy of their key.
-    return """
+    return reply_now("""
       {report_failed_save(failure)}
       ! If you did join, you can come back with: login {name} {key}
-      """
+      """)
   }
 
-  @sign_in(name)
-  """
+  @sign_in(name, told)
+  text = """
     Welcome, {name}. You have {players.starting_coins} coins.
     Keep this line, to come back with: login {name} {key}
     To begin, try: rules, and then: yard
     """
+  Reply { text, news_count: told }
 }
 
-fn Session.login(edit self, name: Name, key: Str, connection: listener.Connection) -> Text {
+fn Session.login(edit self, name: Name, key: Str, connection: listener.Connection) -> Reply {
   if @player is not none { fail Refusal.already_signed_in }
   outcome = auth_throttle.attempt(
     auth_throttle.from_conn(connection.socket).unless_long_token_text(key),
@@ -210,10 +252,10 @@ fn Session.login(edit self, name: Name, key: Str, connection: listener.Connectio
   )
 
   match outcome {
-    :valid(player) => @sign_in(player)
+    :valid(player) => @sign_in(player, news_count())
     :invalid => fail Refusal.wrong_key
     :try_later => fail Refusal.too_fast
   }
 
-  "Welcome back, {name}."
+  reply_now("Welcome back, {name}.")
 }

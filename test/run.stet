@@ -103,23 +103,38 @@ fn give_in_a_crowd(port: net.Port) {
   ensure(exec.stop(restarted, :term, 10s) is :exited(0), "the server stops cleanly")
 }
 
-// Bo stops reading while he's shown a piece 19,000 times. He then sends a line, and reads again.
-fn reply_to_slow_reader(port: net.Port, folder: Str, line: Str, reply: Str) {
-  server = start_server(port, "1h", folder)
+// Bo stops reading on three connections while he's shown a piece 19,000 times. He then sends a line
+// on each, and reads again.
+fn reply_to_slow_reader(port: net.Port) {
+  server = start_server(port, "1h", "unread")
   logins = tasks.map_index(190, i => login_in(visit(port, "join p{i}")))
   ann = login_in(visit(port, "join ann"))
+  bo = login_in(visit(port, "join bo\nbuy 1 1 at 1000"))
 
-  socket = net.connect("127.0.0.1", port)
-  var bo = listener.wrap_outgoing(socket.id(), 60s)
-  bo.send("join bo\nbuy 1 1 at 1000\n")
-  _ = read_through(edit bo, "bo buys")
+  cases: List<(Text, Text)> = [
+    ("give 1 1 to ann", "bo gives ann 1 share"),
+    ("quit", "Goodbye."),
+    ("x".repeat(2_000), "too long"),
+  ]
+  sockets = cases.map(_ => net.connect("127.0.0.1", port))
+  var readers = sockets.map(socket => listener.wrap_outgoing(socket.id(), 60s))
+  for edit reader in readers {
+    reader.send("{bo}\n")
+    _ = read_through(edit reader, "Welcome back")
+  }
+
   _ = tasks.map(logins, login => visit(port, "{login}\nnews off" + "\nshow 1 to bo".repeat(100)))
-  bo.send("{line}\n")
-  bo.flush()
+  for i, (line, _) in cases { readers[i].send("{line}\n") }
 
   order = time_visit(port, "{ann}\nbuy 1 1 at 1000", "ann buys 1 share")
   ensure(order < 1s, "a slow reader doesn't hold up an order")
-  ensure(read_through(edit bo, reply).count("shows you") == 19_000, "older news comes first")
+  for i, (_, reply) in cases {
+    ensure(
+      read_through(edit readers[i], reply).count("shows you") == 19_000,
+      "older news comes first",
+    )
+  }
+
   ensure(exec.stop(server, :term, 10s) is :exited(0), "the server stops cleanly")
 }
 
@@ -141,6 +156,5 @@ fn main() {
 
   appraise_in_a_crowd(port)
   give_in_a_crowd(port)
-  reply_to_slow_reader(port, "gave", "give 1 1 to ann", "bo gives ann 1 share")
-  reply_to_slow_reader(port, "quit", "quit", "Goodbye.")
+  reply_to_slow_reader(port)
 }
