@@ -71,6 +71,24 @@ test "a line that isn't a command ends a stranger's connection, but not a player
   })
 }
 
+const telnet_requests: List<u8> = [255, 251, 31, 255, 251, 32, 255, 253, 1, 255, 253, 3]
+
+test "a telnet client's option requests are ignored, and never answered" {
+  with_server(() => {
+    greeting = send("guest", "")
+    reply = write_bytes("ann", concat([telnet_requests, "join ann\r\n"]), 2s).bytes()
+    expect reply.starts_with("{greeting}Welcome, ann.") and reply.is_ascii()
+
+    for name in ["ann", "guest"] {
+      expect write_bytes(name, concat([telnet_requests, "\r\n"]), 2s).bytes().is_empty()
+      expect not is_closed(name)
+    }
+
+    stray = write_bytes("guest", concat([[255], "join bo\r\n"]), 2s)
+    expect stray.bytes().starts_with("! That isn't a command.") and stray.is_closed()
+  })
+}
+
 test "a shutdown doesn't wait for an idle player" {
   with_server(() => {
     _ = join("ann")
