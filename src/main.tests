@@ -89,6 +89,29 @@ test "a telnet client's option requests are ignored, and never answered" {
   })
 }
 
+test "a line of one option request is blank, whatever its option and its ending" {
+  with_server(() => {
+    _ = send("guest", each("", "news on"))
+    ending = each("\n", "\r\n")
+    for code in 0..=255 {
+      if code == 10 { continue }
+      expect write_bytes("guest", concat([[255, 253, u8(code)], ending]), 10ms).bytes().is_empty()
+    }
+
+    expect send("guest", "join ann").starts_with("Welcome, ann.")
+  })
+}
+
+test "option requests count toward a line's 1,024 bytes" {
+  with_server(() => {
+    size = each(1_024, 1_025)
+    line = concat([telnet_requests, "join ann".pad_end(size - telnet_requests.size), "\r\n"])
+    expect write_bytes("ann", line, 2s)
+      .bytes()
+      .contains(if size == 1_024 { "Welcome, ann." } else { "too long" })
+  })
+}
+
 test "a shutdown doesn't wait for an idle player" {
   with_server(() => {
     _ = join("ann")
