@@ -112,6 +112,8 @@ The `rules` and `carvers` commands give the main ones. These are the details.
 - A guest can look but not act, and is disconnected after a wrong key, a word that isn't a command,
   or 10 silent minutes. Anyone is disconnected after a line of over 1,024 bytes, or after stalling
   for 2 minutes partway through sending one.
+- Telnet's option requests at the start of a line are ignored, and never answered. Each is 255, then
+  251 to 254, and then any byte but 10. They're part of the line, for its 1,024 bytes and 2 minutes.
 - News starts when you sign in. A client that falls 35,000 items behind is told that it missed some.
 - A command doesn't wait for my unread news, but its reply does. That goes for `quit`, and for the
   refusal of a line that's too long. `news off` drops what's waiting. If I had the news on as a

@@ -70,11 +70,14 @@ pub fn handle_connection(edit connection: listener.Connection, beat: Duration) {
     // A player may only be watching. TCP keepalive drops one who has gone.
     if session.player is not none { connection.idle_timeout = forever }
 
-    line = session.next_line(edit connection) catch :too_long {
+    var line = session.next_line(edit connection) catch :too_long {
       session.catch_up(edit connection, news_count(), session.player)
       connection.mark_idle()  // Or that news would count as half a reply, and be cut off.
       fail listener.EndReason.too_long
     }
+
+    // To the parser a CR is only a space, unless it's the last byte of an option request.
+    if connection.had_crlf { line.push('\r') }
 
     connection.flush()       // A read only does this if it has to wait for its line.
     reader = session.player  // The news from before a sign-in is a guest's.
