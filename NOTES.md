@@ -39,8 +39,9 @@ The `rules` and `carvers` commands give the main ones. These are the details.
 - The yard runs whether or not anyone is connected. It pauses while the server is down, and takes a
   beat as soon as it starts.
 - A lamp costs 100 coins, and works on any surface cell of a piece, even during a cut. Its light
-  reaches one cell past rock and up to three through jade. It never passes a crack or leaves the
-  piece, but crosses a cut until the piece falls open.
+  starts at 4, loses 2 through rock, 1 through jade and all at a crack, and shows each cell that it
+  enters with any left. It goes from face to face and never leaves the piece, but crosses a cut until
+  the piece falls open.
 - What a lamp shows is private, unless it's shown. What the saw shows is public.
 - A cut wastes no stone, and has to leave both halves at least 2 cells thick. The piece falls open
   one beat after the last stroke. Its halves get new numbers, and keep the boulder's coordinates.

@@ -17,6 +17,11 @@ test "a lamp reaches three cells into jade, but not past a crack or a cut" {
   expect lit_by_lamp(jade, "a1/1-c1/1", "a1/1") == "a1/1 b1/1 c1/1"
 }
 
+test "a lamp held to rock reaches two cells into jade" {
+  expect lit_by_lamp(boulder_with([("b1/1-c1/1", :pale)]), "a1/1-h6/4", "a1/1")
+    == "a1/1 a1/2 a2/1 b1/1 b1/2 b2/1 c1/1"
+}
+
 test "what's exposed stays exposed" {
   var boulder = boulder_with([("a1/1", :imperial), ("h6/4", :crack)])
   boulder.expose(helpers.region("a1/1-b1/1"))
