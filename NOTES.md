@@ -1,9 +1,7 @@
 # Notes
 
 ## Open questions
-- **May I give away shares that my waiting order offers for sale?** The ticket for `give` doesn't
-  say, and rule 6 needs those shares to be there. So that gift is refused, just as coins behind a bid
-  can't be spent. The other way would be to make the gift, and shrink or withdraw the order.
+None.
 
 ## Rules that must always hold
 1. What's inside a boulder never changes after it arrives.

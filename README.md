@@ -55,6 +55,9 @@ for sale, so cancel it first.
 One person may have several players, and feed one purse from the others by lopsided trades. So `top`
 can be gamed.
 
+Names are never freed, so one whose key is lost stays taken. The yard has room for 100,000 players,
+and they're never removed, even from a full yard. Nobody can join it after that.
+
 ## What's proved
 
 **Of every change that's saved**
