@@ -32,6 +32,7 @@ pub fn perform(edit state: State, name: Name, action: Action) -> Text {
   claim if succeeds { spares_others_shares(old state, state, name) }
   claim if succeeds and (old state).covers_bids() { state.covers_bids() }
   claim if (old state).is_valid() and (old state).has_true_notes() { state.has_true_notes() }
+  claim state.remembers(old state)
 
   lines = match action {
     :lamp(id, spot) => shine_lamp(edit state, name, id, spot)

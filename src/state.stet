@@ -79,6 +79,7 @@ pub State is saved_state.Stored {
       proved require after.balances_with(before)
       proved require if before.is_valid() { after.is_valid() and after.keeps_interiors(before) }
       proved require if before.is_valid() and before.has_true_notes() { after.has_true_notes() }
+      proved require after.remembers(before)
     }
   }
 }
@@ -243,10 +244,18 @@ pub spec fn State.has_true_notes(self) -> Bool {
   }
 }
 
-pub spec fn State.has_no_new_notes(self, before: State) -> Bool {
+// Nobody has forgotten a cell of a boulder that's still in the yard.
+pub spec fn State.remembers(self, before: State) -> Bool {
   every key: (BoulderId, Name) {
-    @notebooks.row(key) is none or identical(@notebooks.row(key), before.notebooks.row(key))
+    if @boulders.row(key.0) is not none and before.notebooks.row(key) is some(was) {
+      @notebooks.row(key) is some(now)
+        and every cell: Cell { was.at(cell) is none or now.at(cell) is not none }
+    }
   }
+}
+
+pub spec fn State.has_same_notes(self, before: State) -> Bool {
+  identical(@notebooks, before.notebooks)
 }
 
 // What a player's notebook says of a cell.
@@ -264,6 +273,8 @@ fn State.notes(self, name: Name, boulder: BoulderId) -> Notebook {
 
 // A boulder that has left the yard, but that someone still has a notebook on.
 pub fn State.unswept_boulder(self) -> BoulderId? {
+  claim if result is some(boulder) { @boulders.row(boulder) is none }
+
   var passed: BoulderId? = none
   loop {
     (boulder, _) = try @notebooks.all().after(passed).limit(1).keys().first()

@@ -104,7 +104,7 @@ spec fn has_given(
     and (every trader: Trader { after.purse(trader) == before.purse(trader) })
     and now.orders == was.orders
     and (every side: Side { now.dealer_price(side) == was.dealer_price(side) })
-    and after.has_no_new_notes(before)
+    and after.has_same_notes(before)
 }
 
 // Whatever `name` does, another player loses only shares that they had on offer, and is paid their

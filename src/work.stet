@@ -21,7 +21,7 @@ const beats_between_arrivals = 15
 // `seed` decides what's inside a boulder that arrives, so players mustn't be able to guess it.
 pub fn beat(edit state: State, seed: u64) {
   claim state.balances_with(old state)
-  claim state.has_no_new_notes(old state)
+  claim state.has_same_notes(old state)
   claim if (old state).is_valid() { state.is_valid() and is_beat(old state, state) }
   claim if (old state).is_valid() and (old state).has_true_notes() { state.has_true_notes() }
 
@@ -38,7 +38,7 @@ pub fn beat(edit state: State, seed: u64) {
 
 fn advance_all(edit state: State) {
   claim state.balances_with(old state)
-  claim state.has_no_new_notes(old state)
+  claim state.has_same_notes(old state)
   claim if (old state).is_valid() {
     state.is_valid()
       and state.boulders_made == old state.boulders_made
@@ -59,7 +59,7 @@ fn advance_all(edit state: State) {
 // One piece's part of a beat.
 pub fn advance(edit state: State, id: PieceId, piece: Piece) {
   claim state.balances_with(old state)
-  claim state.has_no_new_notes(old state)
+  claim state.has_same_notes(old state)
   claim if (old state).has_piece(id, piece) { is_step(old state, state, id, piece) }
 
   match piece.stage {
