@@ -37,11 +37,38 @@ pub Receipt is store.Row {
 // while they were away.
 pub data Player { key_hash: KeyHash, coins: Coins, receipts: List<Receipt> = [] }
 
+pub spec fn of_kind(receipts: [Receipt], kind: ReceiptKind) -> [Receipt] {
+  receipts.filter(receipt => receipt.kind == kind)
+}
+
 pub fn Player.keep(edit self, receipt: Receipt) {
+  claim every kind: ReceiptKind {
+    kind == receipt.kind or of_kind(@receipts, kind) == of_kind(old @receipts, kind)
+  }
+
   @receipts.push(receipt)
   if @receipts.count(kept => kept.kind == receipt.kind) > max_receipts_of_kind
       and @receipts.find_where(kept => kept.kind == receipt.kind) is some(oldest) {
+    proof removal_spares_other_kinds(@receipts, oldest)
     _ = @receipts.remove(oldest)
+  }
+}
+
+proof fn removal_spares_other_kinds(receipts: [Receipt], at: Int) {
+  require 0 <= at < receipts.size
+
+  claim every kind: ReceiptKind {
+    kind == receipts[at].kind
+      or of_kind(receipts[..at] + receipts[at + 1..], kind) == of_kind(receipts, kind)
+  } by {
+    prove receipts == receipts[..at] + [receipts[at]] + receipts[at + 1..]
+    filter_join(receipts[..at], receipts[at + 1..], receipt => receipt.kind == kind)
+    filter_join(receipts[..at], [receipts[at]], receipt => receipt.kind == kind)
+    filter_join(
+      receipts[..at] + [receipts[at]],
+      receipts[at + 1..],
+      receipt => receipt.kind == kind,
+    )
   }
 }
 

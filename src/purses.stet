@@ -1,7 +1,7 @@
 // The players' purses and the yard's books, and the only two ways that a player's row is edited.
 // These are handed just the tables that they change, so they can't see into a boulder.
 import ./news { Audience, News }
-import ./players { Name, Player, Receipt, ReceiptKind, Trader }
+import ./players { Name, Player, Receipt, ReceiptKind, Trader, of_kind }
 import ./state { Books, Players }
 
 // Coins that go into a purse, or out of it if they're negative.
@@ -47,11 +47,31 @@ pub fn post(edit players: Players, edit books: Books, entries: [Entry]) {
   }
 }
 
+spec fn Message.is_other_receipt_for(self, name: Name) -> Bool {
+  self is :receipt(owner, :other, _) and owner == name
+}
+
+// All of a player's receipts are as they were, apart from the gifts that they've received.
+pub spec fn has_same_other_receipts(before: Players, after: Players, name: Name) -> Bool {
+  if before.row(name) is some(was) {
+    after.row(name) is some(now) and of_kind(now.receipts, :other) == of_kind(was.receipts, :other)
+  }
+}
+
 pub fn deliver(edit players: Players, edit news: News, messages: [Message]) {
   claim every name: Name { players.row(name)?.coins == (old players).row(name)?.coins }
   claim players.sum_change(old players, player => player.coins) == 0
+  claim every name: Name {
+    messages.any(message => message.is_other_receipt_for(name))
+      or has_same_other_receipts(old players, players, name)
+  }
 
-  for message in messages {
+  for done, message in messages {
+    invariant every name: Name {
+      messages[..done].any(earlier => earlier.is_other_receipt_for(name))
+        or has_same_other_receipts(old players, players, name)
+    }
+
     match message {
       :news(audience, text) => news.tell(audience, text)
       :receipt(name, kind, text) =>

@@ -80,7 +80,7 @@ spec fn has_shown(before: State, after: State, name: Name, id: PieceId, partner:
 }
 
 // Just `count` shares have gone from `name` to the partner. No coin, order or dealer's price has
-// moved, and nobody has seen anything new.
+// moved, and nobody has seen anything new. Only the giver's other receipts have changed.
 spec fn has_given(
   before: State,
   after: State,
@@ -105,6 +105,9 @@ spec fn has_given(
     and now.orders == was.orders
     and (every side: Side { now.dealer_price(side) == was.dealer_price(side) })
     and after.has_same_notes(before)
+    and every other: Name {
+      other == name or purses.has_same_other_receipts(before.players, after.players, other)
+    }
 }
 
 // Whatever `name` does, another player loses only shares that they had on offer, and is paid their
