@@ -11,6 +11,15 @@ blocks in each piece, and its shareholders are paid. You can play alone, against
 The yard is saved in ./data, or in the folder that `--data` names. `--beat 5s` doubles its pace. By
 default a beat is 10 seconds, and a boulder lasts about five and a half minutes.
 
+**A full yard needs 640 MB of memory.** That's for 100,000 players who each have 20 long receipts, and
+have each been shown three boulders, whose data measured 353 MB. Without receipts or shows they take
+under 10 MB, and each boulder that's shown to all of them adds about 45 MB. Set the limit with
+`STET_MEMORY=640M`, or else it's the container's or the machine's.
+
+With less, joins, lamps and shows are refused once about two thirds of it is in use, until a boulder
+leaves. The beats, orders, cancellations, votes and gifts go on. Receipts are never refused, though,
+so on a smaller server enough trades and gifts could still use up the rest.
+
 ## Playing
 
 Connect with any line client, such as netcat or telnet, and type:
@@ -66,6 +75,7 @@ and they're never removed, even from a full yard. Nobody can join it after that.
 - Every player could pay for all of their waiting bids at once, and holds every share that they
   offer. A piece always has exactly 100 shares.
 - Each cell that has been exposed, or that a lamp or a partner has shown a player, is really there.
+- Nobody forgets a cell that a lamp or a partner has shown them, while its boulder is in the yard.
 
 **Of an action** (an order, a cancellation, a vote, a lamp, a show or a gift)
 - It's accepted exactly when the game's rules allow it, and touches only the piece that it names.
@@ -81,6 +91,7 @@ and they're never removed, even from a full yard. Nobody can join it after that.
 - A gift moves exactly the shares that it names, from the giver to the partner, and nobody else's. It
   changes no purse, waiting order or dealer's price, and shows nobody any stone. It's allowed
   exactly when the partner is another player, and the giver has that many shares not on offer.
+- A gift to you leaves all of your receipts as they were, apart from those for gifts to you.
 - No action takes shares from another player, except those that their waiting order offered, at its
   price. So no other player's action can give away your shares.
 
@@ -97,7 +108,8 @@ and they're never removed, even from a full yard. Nobody can join it after that.
   piece is in exactly one half, and everyone has as many shares of each as they had of the whole.
   The only other new pieces are the dealer's sealed boulders.
 - Each purse gains exactly its shares' part of what the carvers pay in that beat, and nothing else.
-- The only cells that are newly exposed are those at a blade.
+- The only cells that are newly exposed are those at a blade. What lamps and shows have given each
+  player is left as it was.
 - Whatever wins a vote is legal, and nothing has more shares behind it. With no votes, the foreman
   always has a legal choice.
 
@@ -121,9 +133,7 @@ players have seen. These proofs are in src/privacy.stet.
   - an auction, by the stone in the piece that's sold
 
 **Of a connection**
-- All of its earlier replies and news should be sent before it begins to save a change. It's proved
-  only that whatever it has begun to send goes out first. A client that's far behind on the news can
-  get a reply ahead of older news (see REVIEWS.md).
+- Whatever it has begun to send goes out before it begins to save a change.
 
 ### Where the proofs stop
 - They cover calls that return. They don't rule out a panic or an endless loop, and they take the
@@ -134,8 +144,9 @@ players have seen. These proofs are in src/privacy.stet.
   may also have a gap at a crack's rim.
 - Those of the game begin once a line has been parsed and its player is known, and end before a reply
   is sent. That nobody can act or look in your name is only tested.
-- An action that the game allows can still be refused, if its player is over the limit on actions or
-  the yard can't save it.
+- An action that the game allows can still be refused, if its player is over the limit on actions,
+  the yard can't save it, or it's a lamp or a show and memory is short. That last refusal depends on
+  all of the yard's data, including how many players have seen something of each boulder.
 - They don't say that the dealer gets a fair price, or how many coins are granted, or to whom.
 - Whether a crack passes between two cells is worked out by code that the claim shares, so that
   geometry is only tested.
@@ -159,7 +170,11 @@ Before any change is saved, the server checks these, so they also bind code that
 - That a lamp's cells are remembered, and how ties are broken in votes and auctions.
 - That only a show's partner hears of it, that they get no receipt, and the count in its reply.
 - That a refused action changes nothing.
-- Who hears of a trade or a gift, and the receipts in `me`.
+- Who hears of a trade or a gift, and that `me` lists the last 10 of each kind of receipt.
+- That each reply comes after older news and before later news.
+- That a flood of shows stops no beat, payout or trade, and that its memory is freed when the boulder
+  goes. test/flood.stet tries that on the built server, with limits of 128 MB and 32 MB.
+- That receipts and notebooks from an earlier version are converted.
 - Of an appraisal: that unseen stone counts as rock, the further ties between plans, the foreman's
   choices, the marks on the rows, and that the reply prints what the search found.
 - That an appraisal is quick, and holds up no order. A fully seen boulder took about 30 ms, and four
@@ -168,8 +183,8 @@ Before any change is saved, the server checks these, so they also bind code that
 - The dealer's prices, the shapes of veins and cracks, when boulders arrive, and how things are
   worded and drawn.
 - That the news has room for all that one beat can tell.
-- Parsing, joining and signing in, the limits on a client, players who act at once, and recovery
-  from crashes and disk faults.
+- Parsing, telnet's option requests, joining and signing in, the limits on a client, players who act
+  at once, and recovery from crashes and disk faults.
 
 ## The code
 
