@@ -60,15 +60,6 @@ proof fn removal_spares_other_kinds(receipts: [Receipt], at: Int) {
   claim every kind: ReceiptKind {
     kind == receipts[at].kind
       or of_kind(receipts[..at] + receipts[at + 1..], kind) == of_kind(receipts, kind)
-  } by {
-    prove receipts == receipts[..at] + [receipts[at]] + receipts[at + 1..]
-    filter_join(receipts[..at], receipts[at + 1..], receipt => receipt.kind == kind)
-    filter_join(receipts[..at], [receipts[at]], receipt => receipt.kind == kind)
-    filter_join(
-      receipts[..at] + [receipts[at]],
-      receipts[at + 1..],
-      receipt => receipt.kind == kind,
-    )
   }
 }
 

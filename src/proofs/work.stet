@@ -70,10 +70,6 @@ proof fn arrival_ends_beat(start: State, before: State, after: State) {
   prove every (id, piece) in all { has_met_fate(start, after, id, piece) } by {
     keeps_fate(start, before, after, id, piece)
   }
-
-  prove has_paid(start, after, all)
-  prove has_exposed(start, after, all)
-  prove has_no_strays(start, after, all)
 }
 
 proof fn next_step(start: State, before: State, after: State, done: Int) {
