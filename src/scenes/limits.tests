@@ -1,0 +1,48 @@
+// How often a player may act, and an address may join.
+import server/scenarios { wait }
+import ../main { holders, join, join_ann_with_shares, send, with_server }
+
+with scenarios
+
+test "a player's connections share one limit on actions, which doesn't slow anyone else" {
+  with_server(() => {
+    _ = send("again", join("ann"))
+    _ = join("bo")
+    expect send("ann", "cancel 1\n".repeat(100)).count("! You have no order") == 100
+    expect send("again", "cancel 1").starts_with("! That's too many")
+    expect send("bo", "cancel 1").starts_with("! You have no order")
+    wait(1s)
+    expect send("again", "cancel 1\n".repeat(5)).count("! You have no order") == 5
+  })
+}
+
+test "appraising and showing count toward the limit on actions" {
+  with_server(() => {
+    for name in ["ann", "bo"] { _ = join(name) }
+    line = each("appraise 1", "show 1 to bo")
+    replies = send("ann", "cancel 1\n".repeat(99) + "{line}\ncancel 1\n{line}")
+    expect replies.count("! You have no order") == 99 and replies.count("! That's too many") == 2
+    expect replies.count("#1") == 1
+  })
+}
+
+test "giving counts toward the limit on actions" {
+  with_server(() => {
+    _ = join_ann_with_shares()
+    _ = join("bo")
+    wait(1s)  // The purchase no longer counts.
+    replies = send("ann", "cancel 1\n".repeat(99) + "give 1 1 to bo\ncancel 1\ngive 1 1 to bo")
+    expect replies.count("! You have no order") == 99 and replies.count("! That's too many") == 2
+    expect holders() == "Holders: dealer 90, ann 9, bo 1"
+  })
+}
+
+test "an address may try to join 200 times at once, and then once a minute" {
+  with_server(() => {
+    _ = join("ann")
+    expect send("guest", "join ann\n".repeat(199)).count("! That name is taken.") == 199
+    expect send("guest", "join bo").starts_with("! That's too many")
+    wait(1m)
+    expect send("guest", "join bo").starts_with("Welcome, bo.")
+  })
+}
