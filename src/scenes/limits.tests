@@ -16,24 +16,16 @@ test "a player's connections share one limit on actions, which doesn't slow anyo
   })
 }
 
-test "appraising and showing count toward the limit on actions" {
-  with_server(() => {
-    for name in ["ann", "bo"] { _ = join(name) }
-    line = each("appraise 1", "show 1 to bo")
-    replies = send("ann", "cancel 1\n".repeat(99) + "{line}\ncancel 1\n{line}")
-    expect replies.count("! You have no order") == 99 and replies.count("! That's too many") == 2
-    expect replies.count("#1") == 1
-  })
-}
-
-test "giving counts toward the limit on actions" {
+test "appraising, showing and giving count toward the limit on actions" {
+  (line, holdings) =
+    each(("appraise 1", "ann 10"), ("show 1 to bo", "ann 10"), ("give 1 1 to bo", "ann 9, bo 1"))
   with_server(() => {
     _ = join_ann_with_shares()
     _ = join("bo")
     wait(1s)  // The purchase no longer counts.
-    replies = send("ann", "cancel 1\n".repeat(99) + "give 1 1 to bo\ncancel 1\ngive 1 1 to bo")
+    replies = send("ann", "cancel 1\n".repeat(99) + "{line}\ncancel 1\n{line}")
     expect replies.count("! You have no order") == 99 and replies.count("! That's too many") == 2
-    expect holders() == "Holders: dealer 90, ann 9, bo 1"
+    expect replies.count("#1") == 1 and holders() == "Holders: dealer 90, {holdings}"
   })
 }
 
