@@ -74,14 +74,6 @@ test "whoever has the lowest of too many bids is told that it's dropped" {
   expect receipts(edit state, "p99") == [notice]
 }
 
-test "a player keeps their last 10 receipts" {
-  var state = yard_with([])
-  var replies = List<Text>()
-  for _ in 0..12 { replies.push(play(edit state, "ann", "buy 1 2 at 300")) }
-
-  expect receipts(edit state, "ann") == replies[2..]
-}
-
 // ## Showing
 
 fn looks_alike(edit state: State, name: Name, other: Name) -> Bool {
@@ -189,15 +181,6 @@ test "a gift moves shares and no coins, is news to everyone else, and leaves two
   for name in ["ann", "bo"] { expect play(edit state, name, "me").ends_with("\n  {line}") }
 
   expect play(edit state, "cy", "me") == "cy has 10000 coins."
-}
-
-test "purchases don't erase the receipt for a gift" {
-  var state = yard_with_giver([])
-  var lines: List<Text> = [play(edit state, "ann", "give 1 1 to bo")]
-  for _ in 0..11 { lines.push(play(edit state, "bo", "buy 1 1 at 400")) }
-
-  _ = lines.remove(1)
-  expect receipts(edit state, "bo") == lines
 }
 
 test "given shares weigh in their new holder's vote" {

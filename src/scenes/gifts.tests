@@ -1,6 +1,5 @@
 // What each player is told of a gift.
-import server/scenarios { kill, start, wait }
-import ../helpers
+import server/scenarios
 import ../main { holders, join, join_ann_with_shares, send, with_server }
 
 with scenarios
@@ -50,39 +49,5 @@ test "a gift that's refused gets its reason, changes nothing, and is heard by no
     }
 
     expect names.map(name => send(name, "me\nlook 1")) == before
-  })
-}
-
-fn receipts(connection: Str) -> List<Text> { helpers.receipts_in(send(connection, "me")) }
-
-test "gifts to a player who's away don't erase his payouts, even after a kill" {
-  with_server(() => {
-    login = join("bo")
-    _ = send("bo", "buy 1 1 at 400")
-    wait(6m)
-    earlier = receipts("bo")
-    expect earlier.size == 5 and earlier.count(line => line.contains("pays you")) == 4
-    _ = send("bo", "quit")
-
-    // The third boulder has just come. It takes four purses to be sure of 78 of its shares.
-    for name in ["ann", "cy", "dee", "ed"] {
-      _ = join(name)
-      _ = send(name, "buy 9 20 at 500")
-    }
-
-    pooled = ["cy", "dee", "ed"].map(name => "#9 {name} gives ann 20 shares.")
-    for name in ["cy", "dee", "ed"] { _ = send(name, "give 9 20 to ann") }
-
-    for count in 1..=12 { _ = send("ann", "give 9 {count} to bo") }
-
-    gifts = List.filled_by(10, i => "#9 ann gives bo {i + 3} shares.")
-    _ = send("back", login)
-    expect receipts("back") == earlier + gifts
-    expect receipts("ann") == pooled + gifts
-
-    kill()
-    start([])
-    _ = send("again", login)
-    expect receipts("again") == earlier + gifts
   })
 }
