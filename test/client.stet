@@ -1,4 +1,4 @@
-// What the scripts share: starting the built server, and talking to it.
+// What the scripts share: talking to the built server, and starting and stopping it.
 import exec
 import net
 import tasks
@@ -38,23 +38,6 @@ pub fn numbers_after(text: Str, words: Str) -> List<Int> {
   numbers
 }
 
-// `memory` is the server's limit, as in "128M".
-pub fn start_server(
-  port: net.Port,
-  beat: Str,
-  folder: Str = "data",
-  memory: Str? = none,
-) -> exec.Child {
-  program = Env.get("PROGRAM") else panic("PROGRAM isn't set")
-  command =
-    exec.any_program(program, ["--listen", "127.0.0.1:{port}", "--beat", beat, "--data", folder])
-  var start = exec.Start { output: :pipe, error: :inherit }
-  if memory is some(limit) { start.settings.push(exec.any_env("STET_MEMORY", limit)) }
-  :started(server) = exec.start(command, start) else panic("the server didn't start")
-  ensure(Exec.stream(server, :output)?.next() is not none, "the server listens")
-  server
-}
-
 // The 96 lamps that light a whole boulder from above and below.
 pub fn lamps_on_top_and_bottom(piece: Int) -> Text {
   var lamps = ""
@@ -65,4 +48,29 @@ pub fn lamps_on_top_and_bottom(piece: Int) -> Text {
   }
 
   lamps
+}
+
+// ## The server's process
+
+// `memory` is its limit, as in "128M".
+pub type Server { process: exec.Child, port: net.Port, folder: Text, memory: Text? }
+
+pub fn start_server(port: net.Port, beat: Str, folder: Str, memory: Text? = none) -> Server {
+  program = Env.get("PROGRAM") else panic("PROGRAM isn't set")
+  command =
+    exec.any_program(program, ["--listen", "127.0.0.1:{port}", "--beat", beat, "--data", folder])
+  var start = exec.Start { output: :pipe, error: :inherit }
+  if memory is some(limit) { start.settings.push(exec.any_env("STET_MEMORY", limit)) }
+  :started(process) = exec.start(command, start) else panic("the server didn't start")
+  ensure(Exec.stream(process, :output)?.next() is not none, "the server listens")
+  Server { process, port, folder, memory }
+}
+
+pub fn Server.kill_and_restart(edit self, beat: Str) {
+  _ = exec.stop(@process, :kill, 10s)
+  self = start_server(@port, beat, @folder, @memory)
+}
+
+pub fn Server.stop(self) {
+  ensure(exec.stop(@process, :term, 10s) is :exited(0), "the server stops cleanly")
 }

@@ -1,5 +1,4 @@
 // Floods the built server with shows while its memory is limited. The game has to go on.
-import exec
 import net
 import settings
 import tasks
@@ -7,7 +6,7 @@ import server/rules
 import server/saved_state
 import ../src/players { Name }
 import ../src/state { database }
-import ./client { ensure, lamps_on_top_and_bottom, start_server, visit }
+import ./client { Server, ensure, lamps_on_top_and_bottom, start_server, visit }
 
 const key = "00112233445566778899aabbccddeeff"
 
@@ -29,7 +28,7 @@ fn Yard.found(self) {
   }
 }
 
-fn Yard.start(self, beat: Str) -> exec.Child { start_server(@port, beat, "{@folder}", @memory) }
+fn Yard.start(self, beat: Str) -> Server { start_server(@port, beat, "{@folder}", @memory) }
 
 // Returns the replies to a player's lines.
 fn Yard.play(self, name: Str, lines: Str) -> Text {
@@ -79,21 +78,17 @@ fn play_through_flood(yard: Yard) {
 
   ensure(visit(yard.port, "join cy").contains("Welcome, cy."), "a player can join afterward")
   ensure(yard.accepts("bo", "lamp 9 a1/1\nshow 9 to cy"), "lamps and shows work afterward")
-  ensure(exec.stop(server, :term, 10s) is :exited(0), "the server stops cleanly")
+  server.stop()
 }
 
 // The yard takes one beat each time that it starts, and here it takes no others until the end.
 fn restart_after_floods(yard: Yard) {
   var server = yard.start("1h")
   for (lighter, piece) in [("ann", 1), ("dee", 2)] {
-    while not yard.accepts("bo", "buy {piece} 10 at 500") {
-      _ = exec.stop(server, :kill, 10s)
-      server = yard.start("1h")
-    }
+    while not yard.accepts("bo", "buy {piece} 10 at 500") { server.kill_and_restart("1h") }
 
     shown = yard.flood(lighter, piece)
-    _ = exec.stop(server, :kill, 10s)
-    server = yard.start("1h")
+    server.kill_and_restart("1h")
 
     // Once this is saved, so is the opening beat.
     ensure(yard.accepts("bo", "buy {piece} 1 at 1\ncancel {piece}"), "trade goes on")
@@ -102,10 +97,9 @@ fn restart_after_floods(yard: Yard) {
     ensure(not shown.is_empty() and not are_kept.has(false), "every confirmed show is kept")
   }
 
-  _ = exec.stop(server, :kill, 10s)
-  server = yard.start("20ms")
+  server.kill_and_restart("20ms")
   yard.await_payouts("bo", 8, 30s)
-  ensure(exec.stop(server, :term, 10s) is :exited(0), "the server stops cleanly")
+  server.stop()
 }
 
 // ## A yard that's always short of room
@@ -147,9 +141,8 @@ fn play_while_full(yard: Yard) {
   _ = yard.flood("ann", 1)
   ensure(yard.accepts("bo", "buy 1 1 at 1\ncancel 1\ngive 1 1 to ann"), "a full yard trades")
   expect_refusals_change_nothing(yard)
-  _ = exec.stop(server, :kill, 10s)
 
-  server = yard.start("300ms")
+  server.kill_and_restart("300ms")
   end = Clock.monotonic() + 15s
   _ = tasks.all(
     () => tasks.map_index(4, _ => {
@@ -168,16 +161,15 @@ fn play_while_full(yard: Yard) {
     },
     () => yard.await_payouts("bo", 4, 30s),
   )
-  _ = exec.stop(server, :kill, 10s)
 
   // The room comes back as the boulders go.
-  server = yard.start("20ms")
+  server.kill_and_restart("20ms")
   deadline = Clock.monotonic() + 20s
   while yard.take_room().contains(no_room) {
     ensure(Clock.monotonic() < deadline and tasks.sleep(1s) is :woke, "there's room again")
   }
 
-  ensure(exec.stop(server, :term, 10s) is :exited(0), "the server stops cleanly")
+  server.stop()
 }
 
 fn expect_refusals_change_nothing(yard: Yard) {

@@ -1,10 +1,6 @@
-// Plays the built server over real sockets. A crowd rushes for one boulder, the server is killed,
-// and after a restart each of the hundred who got a share has to be paid the same for it. Then
-// another crowd appraises a boulder, which mustn't hold up an order. A third pools its shares, and
-// a fourth buries a player in news.
+// Plays the built server over real sockets, with a new yard and a large crowd for each scenario.
 //
 // It runs in an empty folder, with the program's path in PROGRAM and a free port in PORT.
-import exec
 import net
 import settings
 import tasks
@@ -15,10 +11,32 @@ import ./client {
 
 const crowd_size = 200  // As many as one address may join at once.
 
+fn main() {
+  port = settings.port("PORT") else panic("PORT isn't set")
+  buy_in_a_crowd(port)
+  appraise_in_a_crowd(port)
+  give_in_a_crowd(port)
+  reply_to_slow_reader(port)
+}
+
 fn login_in(transcript: Str) -> Text {
   (_, rest) = transcript.cut_text("come back with: ")
   (rest else panic("a player couldn't join")).lines()[0]
 }
+
+// Joins players from p0 up, and returns their logins.
+fn join_crowd(port: net.Port, size: Int) -> List<Text> {
+  tasks.map_index(size, i => login_in(visit(port, "join p{i}")))
+}
+
+// How long the server takes over these lines. Its replies have to contain the `expected` words.
+fn time_visit(port: net.Port, lines: Str, expected: Str) -> Duration {
+  began = Clock.monotonic()
+  ensure(visit(port, lines).contains(expected), "a timed command is carried out")
+  Clock.monotonic() - began
+}
+
+// ## Buying
 
 // Waits until a shareholder has been paid for all four quarters, and returns the total.
 fn collect(port: net.Port, transcript: Str) -> Int {
@@ -39,17 +57,29 @@ fn collect(port: net.Port, transcript: Str) -> Int {
   panic("the boulder was never carved")
 }
 
-// How long the server takes over these lines. Its replies have to contain the `expected` words.
-fn time_visit(port: net.Port, lines: Str, expected: Str) -> Duration {
-  began = Clock.monotonic()
-  ensure(visit(port, lines).contains(expected), "a timed command is carried out")
-  Clock.monotonic() - began
+// A crowd rushes for one boulder, and the server is killed. After a restart, each of the hundred
+// who got a share has to be paid the same for it.
+fn buy_in_a_crowd(port: net.Port) {
+  var server = start_server(port, "1h", "bought")
+  transcripts =
+    tasks.map_index(crowd_size, i => visit(port, "join p{i}\nnews off\nbuy 1 1 at 10000\nme"))
+  holders = transcripts.filter(transcript => transcript.contains("#1: 1 share\n"))
+  ensure(holders.size == 100, "exactly 100 shares are sold")
+  ensure(visit(port, "look 1").contains("95 more"), "the other 100 bids wait")
+  ensure(visit(port, "x".repeat(100_000)).contains("too long"), "a long line is refused")
+
+  server.kill_and_restart("10ms")
+  payouts = holders.map(transcript => collect(port, transcript))
+  ensure(Set.of(payouts).size == 1, "every share pays the same")
+  server.stop()
 }
+
+// ## Appraising
 
 // Returns the logins of a crowd who have seen all of the first boulder that a lamp can reach from
 // above or below.
 fn informed_crowd(port: net.Port) -> List<Text> {
-  logins = tasks.map_index(crowd_size, i => login_in(visit(port, "join p{i}")))
+  logins = join_crowd(port, crowd_size)
   _ = visit(port, "{logins[0]}\n{lamps_on_top_and_bottom(1)}")
   for i in 1..crowd_size { _ = visit(port, "{logins[i - 1]}\nshow 1 to p{i}") }
 
@@ -69,6 +99,7 @@ fn time_in_rush(port: net.Port, busy: [Text], count: Int, lines: Str, expected: 
   time
 }
 
+// A crowd appraises a boulder, which mustn't hold up an order.
 fn appraise_in_a_crowd(port: net.Port) {
   server = start_server(port, "1h", "appraised")
   logins = informed_crowd(port)
@@ -85,29 +116,32 @@ fn appraise_in_a_crowd(port: net.Port) {
 
   order = time_in_rush(port, logins[3..], 3, "{logins[1]}\nbuy 1 1 at 1000", "p1 buys 1 share")
   ensure(order < 1s, "a crowd's appraisals don't hold up an order")
-  ensure(exec.stop(server, :term, 10s) is :exited(0), "the server stops cleanly")
+  server.stop()
 }
+
+// ## Giving
 
 // A hundred holders give p0 their shares at once, and p0 passes on all 100 in one gift.
 fn give_in_a_crowd(port: net.Port) {
-  server = start_server(port, "1h", "given")
-  logins = tasks.map_index(crowd_size, i => login_in(visit(port, "join p{i}")))
+  var server = start_server(port, "1h", "given")
+  logins = join_crowd(port, crowd_size)
   replies =
     tasks.map(logins[1..=100], login => visit(port, "{login}\nbuy 1 1 at 10000\ngive 1 1 to p0"))
   ensure(replies.all(reply => not reply.contains("\n! ")), "no gift is refused")
   _ = visit(port, "{logins[0]}\ngive 1 100 to p199")
-  _ = exec.stop(server, :kill, 10s)
 
-  restarted = start_server(port, "1h", "given")
+  server.kill_and_restart("1h")
   ensure(visit(port, "look 1").contains("Holders: p199 100\n"), "every gift is kept")
-  ensure(exec.stop(restarted, :term, 10s) is :exited(0), "the server stops cleanly")
+  server.stop()
 }
+
+// ## A backlog of news
 
 // Bo stops reading on three connections while he's shown a piece 19,000 times. He then sends a line
 // on each, and reads again.
 fn reply_to_slow_reader(port: net.Port) {
   server = start_server(port, "1h", "unread")
-  logins = tasks.map_index(190, i => login_in(visit(port, "join p{i}")))
+  logins = join_crowd(port, 190)
   ann = login_in(visit(port, "join ann"))
   bo = login_in(visit(port, "join bo\nbuy 1 1 at 1000"))
 
@@ -135,26 +169,5 @@ fn reply_to_slow_reader(port: net.Port) {
     )
   }
 
-  ensure(exec.stop(server, :term, 10s) is :exited(0), "the server stops cleanly")
-}
-
-fn main() {
-  port = settings.port("PORT") else panic("PORT isn't set")
-  paused = start_server(port, "1h")
-  transcripts =
-    tasks.map_index(crowd_size, i => visit(port, "join p{i}\nnews off\nbuy 1 1 at 10000\nme"))
-  holders = transcripts.filter(transcript => transcript.contains("#1: 1 share\n"))
-  ensure(holders.size == 100, "exactly 100 shares are sold")
-  ensure(visit(port, "look 1").contains("95 more"), "the other 100 bids wait")
-  ensure(visit(port, "x".repeat(100_000)).contains("too long"), "a long line is refused")
-  _ = exec.stop(paused, :kill, 10s)
-
-  hurried = start_server(port, "10ms")
-  payouts = holders.map(transcript => collect(port, transcript))
-  ensure(Set.of(payouts).size == 1, "every share pays the same")
-  ensure(exec.stop(hurried, :term, 10s) is :exited(0), "the server stops cleanly")
-
-  appraise_in_a_crowd(port)
-  give_in_a_crowd(port)
-  reply_to_slow_reader(port)
+  server.stop()
 }
