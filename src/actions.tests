@@ -1,6 +1,8 @@
 import ./helpers { heard, let_see, pass_beats, play, receipts, yard_with, yard_with_find }
 import ./stone
 
+// ## Lamps
+
 test "a lamp costs its fee, and draws what it shows" {
   var state = yard_with([("a1/1-b1/1", :green), ("c1/1", :crack)])
   reply = play(edit state, "ann", "lamp 1 a1/1")
@@ -28,6 +30,8 @@ test "a lamp can't be held inside a piece, or lit without coins" {
   expect play(edit state, "ann", "lamp 1 c3/1") fails :too_few_coins(0)
 }
 
+// ## Trading
+
 test "a trade moves coins one way and shares the other, and both sides hear of it" {
   var state = yard_with([])
   expect play(edit state, "ann", "buy 1 2 at 300") == "#1 ann buys 2 shares from dealer for 427."
@@ -48,6 +52,39 @@ test "a trade moves coins one way and shares the other, and both sides hear of i
     For sale: ann 1 at 200, dealer 98 from 214 up
     Wanted: dealer any at 177
     """)
+}
+
+test "a sale to several buyers has a line and a receipt for each, best price first" {
+  var state = yard_with([])
+  _ = play(edit state, "bo", "buy 1 2 at 190")
+  _ = play(edit state, "cy", "buy 1 1 at 200")
+  _ = play(edit state, "ann", "buy 1 4 at 400")
+
+  sales: List<Text> = [
+    "#1 cy buys 1 share from ann for 200.",
+    "#1 bo buys 2 shares from ann for 380.",
+    "#1 dealer buys 1 share from ann for 177.",
+  ]
+  expect play(edit state, "ann", "sell 1 4 at 1") == sales.join("\n")
+  expect receipts(edit state, "ann").last_items(3) == sales
+}
+
+test "a new order withdraws the last, and others hear of an offer but never of its withdrawal" {
+  var state = yard_with([])
+  expect play(edit state, "ann", "buy 1 5 at 100") == "Your order to buy 5 at 100 waits on #1."
+  since = state.news.count
+
+  expect play(edit state, "ann", "buy 1 3 at 120") == """
+    Your order to buy 5 at 100 is withdrawn.
+    Your order to buy 3 at 120 waits on #1.
+    """
+  expect play(edit state, "ann", "me") == """
+    ann has 10000 coins.
+    360 of them are set aside for bids.
+    #1: waiting to buy 3 at 120
+    """
+  expect play(edit state, "ann", "cancel 1") == "Your order to buy 3 at 120 is withdrawn."
+  expect heard(state.news, since, "bo") == "* #1 ann offers to buy 3 at 120.\n"
 }
 
 test "coins behind a bid can't be spent until it's replaced or withdrawn" {
@@ -72,6 +109,22 @@ test "whoever has the lowest of too many bids is told that it's dropped" {
   expect play(edit state, "ann", "buy 1 1 at 5") == notice
   _ = play(edit state, "ann", "buy 1 1 at 6")
   expect receipts(edit state, "p99") == [notice]
+}
+
+// ## Voting
+
+test "a vote that's cast again is news again, and loses a tie that it would have won" {
+  var state = yard_with([])
+  for name in ["ann", "bo"] { _ = play(edit state, name, "buy 1 2 at 400") }
+  _ = play(edit state, "ann", "saw 1 after row 2")
+  _ = play(edit state, "bo", "saw 1 after layer 2")
+  expect play(edit state, "cy", "look 1").ends_with("As it stands: saw after row 2")
+
+  since = state.news.count
+  expect play(edit state, "ann", "saw 1 after row 2") == "You vote to saw after row 2."
+  expect play(edit state, "cy", "look 1").ends_with("As it stands: saw after layer 2")
+  expect heard(state.news, since, "bo") == "* #1 ann votes to saw after row 2.\n"
+  expect heard(state.news, since, "ann") == ""
 }
 
 // ## Showing

@@ -61,12 +61,15 @@ test "a stalled line or a silent guest is dropped, even with the news on, but no
   })
 }
 
-test "a shutdown doesn't wait for an idle player" {
+test "a shutdown tells an idle player, and doesn't wait for them" {
   with_server(() => {
     _ = join("ann")
     since = checkpoint()
     send_sigterm()
     expect since.exit_codes() == [0]
     expect checkpoint().at - since.at < 1000
+
+    goodbye = write_bytes("ann", "", 1s)
+    expect goodbye.bytes().utf8_lossy() == "! The yard is closing.\n" and goodbye.is_closed()
   })
 }

@@ -67,6 +67,17 @@ test "news reaches a silent player, unless they've turned it off" {
   })
 }
 
+test "news that's turned back on starts from then" {
+  with_server(() => {
+    for name in ["ann", "bo"] { _ = join(name) }
+    expect send("bo", "news off") == "The news is off.\n"
+    _ = send("ann", "buy 1 1 at 5")
+    expect send("bo", "news on") == "The news is on.\n"
+    _ = send("ann", "buy 1 1 at 6")
+    expect send("bo", "") == "* #1 ann offers to buy 1 at 6.\n"
+  })
+}
+
 test "a player who stops reading during a rush gets all of its news afterward" {
   set_time_limit(120s)
   with_server(() => {
