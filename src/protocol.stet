@@ -80,18 +80,10 @@ fn Verb.usage(self) -> Text {
 
 // Returns none for a blank line.
 pub fn parse(line: [u8]) -> Request? {
-  text = skip_option_requests(line).utf8_lossy().lower_ascii()
+  text = line.utf8_lossy().lower_ascii()
   words = text.words().list()
   verb = Verb.from_name(try words.first()) else fail Refusal.unknown_command
   parse_arguments(verb, words[1..]) else fail Refusal.usage(verb.usage())
-}
-
-// A telnet client may open with some WILL, WON'T, DO or DON'T requests. It needs no answer.
-fn skip_option_requests(line: [u8]) -> [u8] {
-  var rest = line
-  while rest is [255, 251..=254, _, ..] { rest = rest[3..] }
-
-  rest
 }
 
 fn parse_arguments(verb: Verb, arguments: [Str]) -> Request? {

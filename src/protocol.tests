@@ -23,37 +23,3 @@ test "an order's numbers have to be in range" {
   expect parse("buy 1 {each(-1, 0, 101)} at 5") fails :bad_count
   expect parse("buy 1 5 at {each(-1, 0, 1_000_001)}") fails :bad_price
 }
-
-// ## Telnet
-
-type OptionVerb = u8 where 251 <= it <= 254
-type OptionCode = u8 where it != 10
-
-fn outcome(line: [u8]) -> (Request?, Refusal?) {
-  (parse(line) catch reason { return (none, reason) }, none)
-}
-
-test "option requests at the start of a line change nothing" (
-  requests: List<(OptionVerb, OptionCode)>,
-  verb: Verb?,
-  rest: List<u8>,
-) {
-  line = concat([verb?.name else "", rest])
-  start = requests.flat_map(((option_verb, code)) => concat([[255, option_verb, code]]))
-  expect outcome(start + line) == outcome(line)
-}
-
-test "other odd bytes aren't ignored, and nor is a request that's cut short or comes later" {
-  starts: List<List<u8>> = [
-    [255],
-    [255, 255],
-    [255, 250, 1],
-    [255, 255, 1],
-    [254, 251, 1],
-    [32, 255, 251, 1],
-  ]
-  for start in starts { expect parse(concat([start, "quit"])) fails :unknown_command }
-
-  expect parse([255, 251]) fails :unknown_command
-  expect parse(concat(["quit", [255, 251, 1]])) fails :unknown_command
-}

@@ -17,6 +17,7 @@ import ./players { Name }
 import ./protocol
 import ./refusal { Refusal }
 import ./state { database }
+import ./telnet
 import ./views
 
 const max_line_size = 1_024
@@ -70,18 +71,16 @@ pub fn handle_connection(edit connection: listener.Connection, beat: Duration) {
     // A player may only be watching. TCP keepalive drops one who has gone.
     if session.player is not none { connection.idle_timeout = forever }
 
-    var line = session.next_line(edit connection) catch :too_long {
+    line = session.next_line(edit connection) catch :too_long {
       session.catch_up(edit connection, news_count(), session.player)
       connection.mark_idle()  // Or that news would count as half a reply, and be cut off.
       fail listener.EndReason.too_long
     }
 
-    // To the parser a CR is only a space, unless it's the last byte of an option request.
-    if connection.had_crlf { line.push('\r') }
-
+    command = telnet.skip_option_requests(line, connection.had_crlf)
     connection.flush()       // A read only does this if it has to wait for its line.
     reader = session.player  // The news from before a sign-in is a guest's.
-    reply = session.reply_to(line, connection) else continue
+    reply = session.reply_to(command, connection) else continue
     session.catch_up(edit connection, reply.news_count, reader)
     connection.send("{reply.text}\n")
   }
