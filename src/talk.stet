@@ -4,14 +4,13 @@ import cores
 import error
 import net
 import server/auth_throttle
-import server/config
 import server/listener
-import server/rate
 import server/rules
 import server/saved_state
 import server/slots
 import ./actions
 import ./appraisal
+import ./limits
 import ./pieces { PieceId }
 import ./players { Name }
 import ./protocol
@@ -21,11 +20,6 @@ import ./telnet
 import ./views
 
 const max_line_size = 1_024
-const joins_per_address = rate.Rate { name: "joins", n: 60, per: 1h, burst: 200 }
-const actions_per_player = rate.Rate { name: "actions", n: 5, per: 1s, burst: 100 }
-
-// Joins, lamps and shows stop this far short of filling memory. It's about what the news can take.
-const memory_kept_free = 4 << 20
 
 const greeting = """
   Welcome to the Jade Saw Yard.
@@ -179,21 +173,10 @@ fn Session.carry_out(
   }
 }
 
-fn count_action(name: Name) {
-  if not rate.spend(actions_per_player, name, 1) { fail Refusal.too_fast }
-}
-
-// Once memory is full, the store refuses every change that adds data. So those that the game can do
-// without stop sooner, and before a rate limit counts them, which takes memory too. This doesn't
-// ask how much a show would add, since that would tell what its partner has seen.
-fn check_room() {
-  if not config.has_memory_for_growth(memory_kept_free) { fail Refusal.no_room }
-}
-
 // The search runs on a helper thread, so it holds up no beat and no other connection. A player's
 // appraisals take turns, so that one with many connections can't keep every helper busy.
 fn appraise(name: Name, id: PieceId) -> Reply {
-  count_action(name)
+  limits.count_action(name)
   slots.run_when_free("appraise {name}", () => 1, forever, () => {
     evidence = appraisal.gather(database.state(), name, id)
     told = news_count()
@@ -203,8 +186,8 @@ fn appraise(name: Name, id: PieceId) -> Reply {
 }
 
 fn act(name: Name, action: protocol.Action) -> Reply {
-  if action.needs_room() { check_room() }
-  count_action(name)
+  if action.needs_room() { limits.check_room() }
+  limits.count_action(name)
   database.change(rules.no_caller(), (state, _) => {
     told = state.news.count
     text = actions.perform(edit state, name, action) catch reason {
@@ -219,8 +202,8 @@ fn act(name: Name, action: protocol.Action) -> Reply {
 
 fn Session.join(edit self, name: Name, connection: listener.Connection) -> Reply {
   if @player is not none { fail Refusal.already_signed_in }
-  check_room()
-  if not rate.spend(joins_per_address, "{connection.source()}", 1) { fail Refusal.too_fast }
+  limits.check_room()
+  limits.count_join(connection)
 
   key = players.new_key()
   key_hash = players.hash_key(key)
