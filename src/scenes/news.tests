@@ -146,6 +146,33 @@ test "each reply agrees with just the news that came before it, however commands
   })
 }
 
+test "a join that waits for the disk is refused in its place among the bids around it" {
+  with_server(() => {
+    for name in ["ann", "bo", "cy"] { _ = join(name) }
+    _ = send("guest", "news on")
+    set_disk_fault(:slow(1s))
+
+    // The last three arrive while the first is being saved.
+    moves = [
+      ("ann", "buy 1 1 at 5", 0s),
+      ("cy", "buy 1 1 at 6", 50ms),
+      ("guest", "join ann", 100ms),
+      ("bo", "buy 1 1 at 7", 150ms),
+    ]
+    heard = simulate(only: [], () => tasks.map(moves, ((name, line, delay)) => {
+      _ = tasks.sleep(delay)
+      send_and_listen(name, line, 10s)
+    }))
+
+    expect heard[2].trim_end() == """
+      * #1 ann offers to buy 1 at 5.
+      * #1 cy offers to buy 1 at 6.
+      ! That name is taken.
+      * #1 bo offers to buy 1 at 7.
+      """
+  })
+}
+
 test "a refusal never rests on another player's change that hasn't been saved and told" {
   (fault, expected) = each(
     (DiskFault.slow(20s), "* #1 ann gives bo 1 share.\n! You hold 1 share of that piece.\n"),
