@@ -72,7 +72,7 @@ test "a sale to several buyers has a line and a receipt for each, best price fir
 test "a new order withdraws the last, and others hear of an offer but never of its withdrawal" {
   var state = yard_with([])
   expect play(edit state, "ann", "buy 1 5 at 100") == "Your order to buy 5 at 100 waits on #1."
-  since = state.news.count
+  since = state.news.end
 
   expect play(edit state, "ann", "buy 1 3 at 120") == """
     Your order to buy 5 at 100 is withdrawn.
@@ -120,7 +120,7 @@ test "a vote that's cast again is news again, and loses a tie that it would have
   _ = play(edit state, "bo", "saw 1 after layer 2")
   expect play(edit state, "cy", "look 1").ends_with("As it stands: saw after row 2")
 
-  since = state.news.count
+  since = state.news.end
   expect play(edit state, "ann", "saw 1 after row 2") == "You vote to saw after row 2."
   expect play(edit state, "cy", "look 1").ends_with("As it stands: saw after layer 2")
   expect heard(state.news, since, "bo") == "* #1 ann votes to saw after row 2.\n"
@@ -224,8 +224,8 @@ test "a gift moves shares and no coins, is news to everyone else, and leaves two
   drawn = play(edit state, "cy", "look 1")
   line = "#1 ann gives bo 4 shares."
   expect play(edit state, "ann", "give 1 4 to bo") == line
-  expect heard(state.news, before.news.count, each(some("bo"), some("cy"), none)) == "* {line}\n"
-  expect heard(state.news, before.news.count, "ann") == ""
+  expect heard(state.news, before.news.end, each(some("bo"), some("cy"), none)) == "* {line}\n"
+  expect heard(state.news, before.news.end, "ann") == ""
 
   // The dealer's prices are among what stays the same.
   expect drawn.contains("Holders: dealer 90, ann 10\n")
@@ -268,7 +268,7 @@ test "shares that are given during a cut carry over to both halves, and collect 
   pass_beats(edit state, 9 + 2)
   var undisturbed = copy state
   _ = play(edit state, "ann", "give 1 4 to bo")
-  (since, before) = (state.news.count, balances(state))
+  (since, before) = (state.news.end, balances(state))
 
   pass_beats(edit state, 5)
   pass_beats(edit undisturbed, 5)

@@ -3,7 +3,7 @@ import random
 import server/saved_state
 import ./actions
 import ./appraisal
-import ./news { News }
+import ./news { News, Place }
 import ./pieces { BoulderId, Piece, PieceId }
 import ./players { Name }
 import ./protocol
@@ -97,10 +97,10 @@ pub fn receipts(edit state: State, name: Name) -> List<Text> {
   receipts_in(play(edit state, name, "me"))
 }
 
-// All that a reader who has had the first `seen` items is sent, batch after batch.
-pub fn heard(news: News, seen: Size, reader: Name?) -> Text {
-  (lines, had) = news.next_batch(seen, news.count, reader)
-  if had == news.count { lines } else { lines + heard(news, had, reader) }
+// All that a reader is sent from this place on, batch after batch.
+pub fn heard(news: News, from: Place, reader: Name?) -> Text {
+  (lines, reached) = news.next_batch(from, news.end, reader)
+  if reached == news.end { lines } else { lines + heard(news, reached, reader) }
 }
 
 // ## Long games

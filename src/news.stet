@@ -22,30 +22,33 @@ fn Audience.includes(self, reader: Name?) -> Bool {
 
 data Item { audience: Audience, text: Text }
 
-// Items are numbered from 0, and `count` includes those that have been dropped.
-pub type News { items: store.Table<Int, Item> = store.Table(), pub readonly count: Size = 0 }
+// A place in the news is the number of items before it, including any that have been dropped.
+pub type Place = Size
 
-pub News is store.Tables
+// Each item is kept under its place, and the next will go at the `end`.
+pub type News { items: store.Table<Int, Item> = store.Table(), pub readonly end: Place = 0 }
+
+pub News is store.Tables { end as "count" }
 
 pub fn News.new() -> News { News {} }
 
 pub fn News.tell(edit self, audience: Audience, text: Str) {
-  @items.insert(@count, Item { audience, text })
-  @items.remove(@count - max_items)
-  @count += 1
+  @items.insert(@end, Item { audience, text })
+  @items.remove(@end - max_items)
+  @end += 1
 }
 
-// The next lines for a reader who has had the first `seen` items and is due the first `due`, and
-// how many they've had after those. `reader` is none for a guest.
-pub fn News.next_batch(self, seen: Size, due: Size, reader: Name?) -> (Text, Size) {
-  require seen <= due <= @count
+// A reader's first batch of lines between two places, and the place that it reaches. `reader` is
+// none for a guest.
+pub fn News.next_batch(self, from: Place, to: Place, reader: Name?) -> (Text, Place) {
+  require from <= to <= @end
 
-  var lines = "", had = due
-  if @count - seen > max_items { lines.add("* You fell behind, and missed some news.\n") }
-  @items.scan_from(seen, (number, item) => {
-    if number >= due { return false }
+  var lines = "", reached = to
+  if @end - from > max_items { lines.add("* You fell behind, and missed some news.\n") }
+  @items.scan_from(from, (place, item) => {
+    if place >= to { return false }
     if lines.size >= batch_bytes {
-      had = number
+      reached = place
       return false
     }
 
@@ -56,5 +59,5 @@ pub fn News.next_batch(self, seen: Size, due: Size, reader: Name?) -> (Text, Siz
     true
   })
 
-  (lines, had)
+  (lines, reached)
 }

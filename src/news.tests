@@ -36,6 +36,6 @@ test "a backlog comes in small batches, with each item once and in order" {
     if i % 3 != 0 { expected.add("* {i}\n") }
   }
 
-  expect news.next_batch(0, news.count, "ann").0.size < batch_bytes + 10 < expected.size
+  expect news.next_batch(0, news.end, "ann").0.size < batch_bytes + 10 < expected.size
   expect heard(news, 0, "ann") == expected
 }

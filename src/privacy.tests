@@ -3,6 +3,7 @@
 import random
 import ./appraisal
 import ./helpers { crowd, heard, play, random_command }
+import ./news { Place }
 import ./pieces { BoulderId }
 import ./players { Name }
 import ./protocol { Query }
@@ -64,15 +65,15 @@ fn twin_of(
   twin
 }
 
-// The reader's news from item `since` on, and the reply to everything that they can ask.
-fn all_sent(state: State, reader: Name?, since: Size) -> List<Text> {
+// The reader's news `since` that place, and the reply to everything that they can ask.
+fn all_sent(state: State, reader: Name?, since: Place) -> List<Text> {
   var queries: List<Query> = [:help, :rules, :me, :top, :carvers, :yard, :look(pieces.PieceId(0))]
   queries += state.pieces.all().keys().map(id => Query.look(id))
   replies = queries.map(query => views.answer(state, reader, query, 10s) catch e { e.message() })
   replies + [heard(state.news, since, reader)]
 }
 
-fn expect_alike(state: State, twin: State, reader: Name?, since: Size) {
+fn expect_alike(state: State, twin: State, reader: Name?, since: Place) {
   expect all_sent(state, reader, since) == all_sent(twin, reader, since)
 
   // An appraisal is made from its evidence alone, which is much quicker to compare.
@@ -124,7 +125,7 @@ fn act_in_both(
   var twin = twin_of(before, reader, known, edit rng, showing)
   twins_reply = reply_to(edit twin, actor, line)
   if actor == reader { expect reply == twins_reply }
-  expect_alike(state, twin, reader, before.news.count)
+  expect_alike(state, twin, reader, before.news.end)
 }
 
 // A seed for another boulder with the same skin.
@@ -156,7 +157,7 @@ fn beat_in_both(edit state: State, reader: Name?, edit known: Knowledge, edit rn
 
   var twin = twin_of(before, reader, known, edit rng)
   work.beat(edit twin, seed_like(seed, edit rng))
-  expect_alike(state, twin, reader, before.news.count)
+  expect_alike(state, twin, reader, before.news.end)
 }
 
 test "nothing that a player or a guest is sent depends on stone that they haven't seen" {

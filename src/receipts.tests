@@ -62,14 +62,14 @@ test "`me` lists the last 10 gifts received and the last 10 other receipts, in o
   for (event, length) in runs {
     for _ in 0..length {
       id = state.pieces.all().keys().first() else return
-      seen = state.news.count
+      since = state.news.end
       if event is :sees_beat { pass_beats(edit state, 3) }
       for (name, line) in event.commands(Int(id)) {
         reply = play(edit state, name, line) catch _ { continue }
         if name == "bo" { read_so_far.add("{reply}\n") }
       }
 
-      read_so_far.add(heard(state.news, seen, "bo"))
+      read_so_far.add(heard(state.news, since, "bo"))
     }
 
     expect receipts(edit state, "bo") == expected_receipts(read_so_far)

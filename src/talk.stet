@@ -5,12 +5,13 @@ import error
 import net
 import server/auth_throttle
 import server/listener
-import server/rules
 import server/saved_state
 import server/slots
 import ./actions
 import ./appraisal
+import ./feed { Feed, RefusedChange, Reply }
 import ./limits
+import ./news { Place }
 import ./pieces { PieceId }
 import ./players { Name }
 import ./protocol
@@ -36,22 +37,8 @@ pub const options: listener.Options = listener.Options {
   queues_new_callers: false,
 }
 
-// `player` is none until the client signs in, and `news_seen` is none while the news is off.
-type Session {
-  beat: Duration,
-  player: Name? = none,
-  news_seen: Size? = none,
-  is_over: Bool = false,
-}
-
-// `news_count` is how many items had been told when the command took effect, or was refused.
-data Reply { text: Text, news_count: Size }
-
-// For a command that has just taken effect. If there has been a wait since, later news may have
-// come.
-fn reply_now(text: Str) -> Reply { Reply { text, news_count: news_count() } }
-
-fn news_count() -> Size { database.state().news.count }
+// `player` is none until the client signs in.
+type Session { beat: Duration, player: Name? = none, feed: Feed = Feed(), is_over: Bool = false }
 
 pub fn handle_connection(edit connection: listener.Connection, beat: Duration) {
   // No reply or news is held back while the disk is written, where a crash would lose it.
@@ -65,18 +52,12 @@ pub fn handle_connection(edit connection: listener.Connection, beat: Duration) {
     // A player may only be watching. TCP keepalive drops one who has gone.
     if session.player is not none { connection.idle_timeout = forever }
 
-    line = session.next_line(edit connection) catch :too_long {
-      session.catch_up(edit connection, news_count(), session.player)
-      connection.mark_idle()  // Or that news would count as half a reply, and be cut off.
-      fail listener.EndReason.too_long
-    }
-
+    line = session.next_line(edit connection)
     command = telnet.skip_option_requests(line, connection.had_crlf)
     connection.flush()       // A read only does this if it has to wait for its line.
     reader = session.player  // The news from before a sign-in is a guest's.
     reply = session.reply_to(command, connection) else continue
-    session.catch_up(edit connection, reply.news_count, reader)
-    connection.send("{reply.text}\n")
+    session.feed.send_reply(edit connection, reader, reply)
   }
 }
 
@@ -92,57 +73,36 @@ pub fn send_goodbye(socket: net.Conn, reason: listener.EndReason) {
   _ = Net.write(socket, goodbye)
 }
 
-// Waits for the client's next line, and meanwhile passes on the news. It looks for a line after
-// each batch, so that a backlog doesn't put off a command.
 fn Session.next_line(edit self, edit connection: listener.Connection) -> List<u8> {
-  while @news_seen is some(seen) {
-    (lines, count) = database.state().news.next_batch(seen, news_count(), @player)
-    @news_seen = count
-    connection.send(lines)
-    more = database.watch(state => state.news.count > count) catch _ {
-      fail listener.EndReason.aborted
-    }
-
-    connection.mark_idle()
-    return connection.read_line_or(max_line_size, more.key, () => more.is_due()) else continue
-  }
-
-  connection.mark_idle()  // A shutdown doesn't wait for a connection that is between requests.
-  connection.read_line(max_line_size)
-}
-
-// Sends what's left of the first `due` items, if the news is on.
-fn Session.catch_up(edit self, edit connection: listener.Connection, due: Size, reader: Name?) {
-  while @news_seen is some(seen) and seen < due {
-    (lines, had) = database.state().news.next_batch(seen, due, reader)
-    @news_seen = had
-    connection.send(lines)
+  @feed.read_line(edit connection, @player, max_line_size) catch :too_long {
+    // `send_goodbye` will refuse the line, and like any reply that comes after the news so far.
+    @feed.catch_up(edit connection, @player, feed.end_of_news())
+    connection.mark_idle()  // Or that news would count as half a reply, and be cut off.
+    fail listener.EndReason.too_long
   }
 }
 
-fn Session.follow_news(edit self, from: Size) {
-  if @news_seen is none { @news_seen = from }
-}
-
-fn Session.sign_in(edit self, name: Name, news_from: Size) {
+fn Session.sign_in(edit self, name: Name, news_from: Place) {
   @player = name
-  @follow_news(news_from)
+  @feed.turn_on(news_from)
 }
 
+// Returns none for a blank line.
 fn Session.reply_to(edit self, line: [u8], connection: listener.Connection) -> Reply? {
   @carry_out(try protocol.parse(line), connection) catch e {
     match e {
-      Refusal(reason) => {
-        // A stranger may be guessing keys, or speaking another protocol. A player has made a typo.
-        @is_over = @player is none and reason is :unknown_command | :wrong_key
-        reply_now(refuse(reason))
-      }
-      error.Error(failure) => reply_now(report_failed_save(failure))
+      Refusal(reason) => @refuse(reason, feed.end_of_news())
+      RefusedChange(refused) => @refuse(refused.reason, refused.place)
+      error.Error(failure) => Reply.now(report_failed_save(failure))
     }
   }
 }
 
-fn refuse(reason: Refusal) -> Text { "! {reason.message()}" }
+fn Session.refuse(edit self, reason: Refusal, place: Place) -> Reply {
+  // A stranger may be guessing keys, or speaking another protocol. A player has made a typo.
+  @is_over = @player is none and reason is :unknown_command | :wrong_key
+  Reply { text: "! {reason.message()}", place }
+}
 
 // Logs the cause, and returns the reply.
 fn report_failed_save(failure: error.Error) -> Text {
@@ -159,16 +119,16 @@ fn Session.carry_out(
   match request {
     :join(name) => @join(name, connection)
     :login(name, key) => @login(name, key, connection)
-    :query(query) => reply_now(views.answer(database.state(), @player, query, @beat))
+    :query(query) => Reply.now(views.answer(database.state(), @player, query, @beat))
     :appraise(id) => appraise(@player else fail Refusal.not_signed_in, id)
     :act(action) => act(@player else fail Refusal.not_signed_in, action)
     :follow_news(is_on) => {
-      if is_on { @follow_news(news_count()) } else { @news_seen = none }
-      reply_now("The news is {if is_on { "on" } else { "off" }}.")
+      if is_on { @feed.turn_on(feed.end_of_news()) } else { @feed.turn_off() }
+      Reply.now("The news is {if is_on { "on" } else { "off" }}.")
     }
     :quit => {
       @is_over = true
-      reply_now("Goodbye.")
+      Reply.now("Goodbye.")
     }
   }
 }
@@ -179,25 +139,16 @@ fn appraise(name: Name, id: PieceId) -> Reply {
   limits.count_action(name)
   slots.run_when_free("appraise {name}", () => 1, forever, () => {
     evidence = appraisal.gather(database.state(), name, id)
-    told = news_count()
+    place = feed.end_of_news()
     text = cores.compute(() => appraisal.report(evidence)) else fail Refusal.interrupted
-    Reply { text, news_count: told }
+    Reply { text, place }
   }) else fail Refusal.interrupted
 }
 
 fn act(name: Name, action: protocol.Action) -> Reply {
   if action.needs_room() { limits.check_room() }
   limits.count_action(name)
-  database.change(rules.no_caller(), (state, _) => {
-    told = state.news.count
-    text = actions.perform(edit state, name, action) catch reason {
-      fail Reply { text: refuse(reason), news_count: told }  // Failing discards the edits.
-    }
-
-    Reply { text, news_count: told }
-  }) catch Reply(refusal) {
-    refusal
-  }
+  feed.save(state => actions.perform(edit state, name, action))
 }
 
 fn Session.join(edit self, name: Name, connection: listener.Connection) -> Reply {
@@ -207,26 +158,29 @@ fn Session.join(edit self, name: Name, connection: listener.Connection) -> Reply
 
   key = players.new_key()
   key_hash = players.hash_key(key)
-  told = database.change(rules.no_caller(), (state, _) => {
+  reply = feed.save(state => {
     state.join(name, key_hash)
-    state.news.count
+    welcome(name, key)
   }) catch error.Error(failure) {
     if failure.had_no_effect() { fail failure }
 
     // The player may have been saved, and this is the only copy of their key.
-    return reply_now("""
+    return Reply.now("""
       {report_failed_save(failure)}
       ! If you did join, you can come back with: login {name} {key}
       """)
   }
 
-  @sign_in(name, told)
-  text = """
+  @sign_in(name, reply.place)
+  reply
+}
+
+fn welcome(name: Name, key: Str) -> Text {
+  """
     Welcome, {name}. You have {players.starting_coins} coins.
     Keep this line, to come back with: login {name} {key}
     To begin, try: rules, and then: yard
     """
-  Reply { text, news_count: told }
 }
 
 fn Session.login(edit self, name: Name, key: Str, connection: listener.Connection) -> Reply {
@@ -237,10 +191,10 @@ fn Session.login(edit self, name: Name, key: Str, connection: listener.Connectio
   )
 
   match outcome {
-    :valid(player) => @sign_in(player, news_count())
+    :valid(player) => @sign_in(player, feed.end_of_news())
     :invalid => fail Refusal.wrong_key
     :try_later => fail Refusal.too_fast
   }
 
-  reply_now("Welcome back, {name}.")
+  Reply.now("Welcome back, {name}.")
 }

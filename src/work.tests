@@ -154,9 +154,9 @@ test "a holder hears of every payout when a crowd's boulder is carved in sixteen
   }
 
   pass_beats(edit state, 5)
-  seen = state.news.count
+  since = state.news.end
   pass_beats(edit state, 1)
-  expect heard(state.news, seen, holders[0]).count("pays you") == 16
+  expect heard(state.news, since, holders[0]).count("pays you") == 16
 }
 
 // As many pieces as the saw can make of this one.
