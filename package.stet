@@ -13,4 +13,4 @@ limits src/main.stet
   only src/work may use src/stone.Boulder.expose
   only src/work, src/carvers may use src/stone.Boulder.inspect
   only src/work, src/audit may use src/carvers.auction
-  only src/state may use src/stone.Boulder.has_same_interior
+  only src/audit may use src/stone.Boulder.has_same_interior

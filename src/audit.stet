@@ -1,10 +1,39 @@
-// Checks, before a change is saved, that whoever owned a piece that has gone has had their due. It
-// works that out afresh from the stone and the register, and takes nothing on trust from the beat.
+// The checks that run before any change is saved. Each compares the yard before and after, and
+// takes nothing on trust from the code that changed it.
 import ./carvers
 import ./pieces { Piece }
 import ./players { Trader }
 import ./shares
-import ./state { State }
+import ./state { Books, State }
+
+// The purses have gained just what the books say was granted, paid or won.
+pub fn coins_add_up(before: State, after: State) -> Bool {
+  after.players.total_change(before.players, player => player.coins)
+    == owed_to_players(after.books) - owed_to_players(before.books)
+}
+
+fn owed_to_players(books: Books) -> i128 {
+  i128(books.granted) + books.paid_by_carvers - books.dealer_profit
+}
+
+// No player has been removed, or given another key.
+pub fn keys_are_kept(before: State, after: State) -> Bool {
+  after.players.all_changes(before.players, (_, was, now) => {
+    was is none or now?.key_hash == was?.key_hash
+  })
+}
+
+pub fn interiors_are_fixed(before: State, after: State) -> Bool {
+  after.boulders.all_changes(before.boulders, (_, was, now) => {
+    if was is some(earlier) and now is some(later) {
+      later.has_same_interior(earlier)
+    } else {
+      true
+    }
+  })
+}
+
+// ## Pieces that have gone
 
 // Each piece that has gone has left two halves with the same owners, or no stone at all.
 pub fn carries_shares_over(before: State, after: State) -> Bool {

@@ -21,8 +21,6 @@ pub data Books { granted: Coins = 0, paid_by_carvers: Coins = 0, dealer_profit: 
 
 spec fn Books.owed(self) -> Int { @granted + @paid_by_carvers - @dealer_profit }
 
-fn Books.owed_to_players(self) -> i128 { i128(@granted) + @paid_by_carvers - @dealer_profit }
-
 pub data PlayerIndexes { coins: store.Index<Int> }
 
 pub PlayerIndexes is store.Indexes<Name, Player> {
@@ -52,26 +50,9 @@ pub fn State.new() -> State { State {} }
 pub State is saved_state.Stored {
   // This runs after every change, and nothing is saved if a rule is broken.
   fn rules(before: State, after: State, edit tx: saved_state.Tx) {
-    coins_add_up = after.players.total_change(before.players, player => player.coins)
-      == after.books.owed_to_players() - before.books.owed_to_players()
-    tx.guard_rule("no coin is made or lost", coins_add_up)
-
-    keys_are_kept = after.players.all_changes(before.players, (_, was, now) => {
-      was is none or now?.key_hash == was?.key_hash
-    })
-
-    tx.guard_rule("a player keeps their key", keys_are_kept)
-
-    interiors_are_fixed = after.boulders.all_changes(before.boulders, (_, was, now) => {
-      if was is some(earlier) and now is some(later) {
-        later.has_same_interior(earlier)
-      } else {
-        true
-      }
-    })
-
-    tx.guard_rule("a boulder's interior never changes", interiors_are_fixed)
-
+    tx.guard_rule("no coin is made or lost", audit.coins_add_up(before, after))
+    tx.guard_rule("a player keeps their key", audit.keys_are_kept(before, after))
+    tx.guard_rule("a boulder's interior never changes", audit.interiors_are_fixed(before, after))
     tx.guard_rule("shares carry over to both halves", audit.carries_shares_over(before, after))
     tx.guard_rule("a carved piece is paid to its holders", audit.pays_holders(before, after))
 
