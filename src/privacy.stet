@@ -6,13 +6,29 @@ import ./stone { Interior }
 import ./quarry { Origin }
 import ./work
 import ./carvers
-import ./pieces { PieceId }
+import ./pieces { BoulderId, PieceId }
 import ./space { Cell }
 import ./players { Name }
 import ./protocol { Action, Query }
 import ./refusal { Refusal }
 import ./state { State }
 import ./views
+
+// The two yards differ at most in what's inside their boulders, and in what players other than
+// `viewer` have seen.
+pub spec fn look_alike(state: State, twin: State, viewer: Name?) -> Bool {
+  identical(state.players, twin.players)
+    and identical(state.pieces, twin.pieces)
+    and identical(state.news, twin.news)
+    and state.books == twin.books
+    and state.beats_to_arrival == twin.beats_to_arrival
+    and state.boulders_made == twin.boulders_made
+    and state.pieces_made == twin.pieces_made
+    and every id: BoulderId {
+      identical(state.boulders.row(id)?.exposed, twin.boulders.row(id)?.exposed)
+        and if viewer is some(name) { state.has_same_notebook(twin, name, id) }
+    }
+}
 
 type Outcome = replied(Text) | refused(Refusal)
 
@@ -32,7 +48,7 @@ pub fn queries_keep_secrets(
   query: Query,
   beat: Duration,
 ) -> Bool fails nothing {
-  proved require state.looks_like(twin, viewer)
+  proved require look_alike(state, twin, viewer)
 
   claim result
 
@@ -48,7 +64,7 @@ fn appraise(state: State, viewer: Name, id: PieceId) -> Outcome {
 // So does `appraise`.
 pub fn appraisals_keep_secrets(state: State, twin: State, viewer: Name, id: PieceId) -> Bool
     fails nothing {
-  proved require state.looks_like(twin, viewer)
+  proved require look_alike(state, twin, viewer)
 
   claim result
 
@@ -65,13 +81,13 @@ pub fn actions_keep_secrets(
   actor: Name,
   action: Action,
 ) -> ProofOnly<Bool> fails nothing {
-  proved require state.looks_like(twin, viewer), action is not :lamp(_, _) | :show(_, _)
+  proved require look_alike(state, twin, viewer), action is not :lamp(_, _) | :show(_, _)
 
   claim result
 
   reply = attempt(edit state, actor, action)
   twins_reply = attempt(edit twin, actor, action)
-  proof_only(reply == twins_reply and state.looks_like(twin, viewer))
+  proof_only(reply == twins_reply and look_alike(state, twin, viewer))
 }
 
 // A lamp is refused alike in both yards. Whatever it shows, nobody else can tell.
@@ -83,7 +99,7 @@ pub fn lamps_keep_secrets(
   id: PieceId,
   spot: Cell,
 ) -> ProofOnly<Bool> fails nothing {
-  proved require state.looks_like(twin, viewer)
+  proved require look_alike(state, twin, viewer)
 
   claim result
 
@@ -91,9 +107,9 @@ pub fn lamps_keep_secrets(
   twins_reply = attempt(edit twin, actor, :lamp(id, spot))
   prove (reply is :refused(_)) == (twins_reply is :refused(_))
   prove reply is :replied(_) or reply == twins_reply
-  prove viewer == actor or state.looks_like(twin, viewer)
+  prove viewer == actor or look_alike(state, twin, viewer)
   is_refused_alike = reply == twins_reply or (reply is :replied(_) and twins_reply is :replied(_))
-  proof_only(is_refused_alike and (viewer == actor or state.looks_like(twin, viewer)))
+  proof_only(is_refused_alike and (viewer == actor or look_alike(state, twin, viewer)))
 }
 
 // Its owner learns what's in the cells that it lights, and no more.
@@ -104,7 +120,7 @@ pub fn own_lamps_keep_secrets(
   id: PieceId,
   spot: Cell,
 ) -> ProofOnly<Bool> fails nothing {
-  proved require state.looks_like(twin, viewer)
+  proved require look_alike(state, twin, viewer)
 
   claim result
 
@@ -113,17 +129,17 @@ pub fn own_lamps_keep_secrets(
   reply = attempt(edit state, viewer, :lamp(id, spot))
   twins_reply = attempt(edit twin, viewer, :lamp(id, spot))
   prove (reply is :refused(_)) == (twins_reply is :refused(_))
-  prove if reply is :refused(_) { reply == twins_reply and state.looks_like(twin, viewer) }
+  prove if reply is :refused(_) { reply == twins_reply and look_alike(state, twin, viewer) }
   proof if reply is :replied(_) and real.agrees_in_light(other, piece.region, spot) {
     stone.lamp_tells_only_of_lit_cells(real, other, piece.region, spot)
     prove identical(real.shine(piece.region, spot), other.shine(piece.region, spot))
-    prove state.looks_like(twin, viewer)
+    prove look_alike(state, twin, viewer)
     prove reply == twins_reply
   }
 
   proof_only(
     if real.agrees_in_light(other, piece.region, spot) {
-      reply == twins_reply and state.looks_like(twin, viewer)
+      reply == twins_reply and look_alike(state, twin, viewer)
     }
   )
 }
@@ -138,7 +154,7 @@ pub fn shows_keep_secrets(
   id: PieceId,
   partner: Name,
 ) -> ProofOnly<Bool> fails nothing {
-  proved require state.looks_like(twin, viewer)
+  proved require look_alike(state, twin, viewer)
 
   claim result
 
@@ -148,7 +164,7 @@ pub fn shows_keep_secrets(
   proof_only(
     is_refused_alike
       and (viewer != actor or reply == twins_reply)
-      and (viewer == partner or state.looks_like(twin, viewer))
+      and (viewer == partner or look_alike(state, twin, viewer))
   )
 }
 
@@ -160,7 +176,7 @@ pub fn being_shown_keeps_secrets(
   actor: Name,
   id: PieceId,
 ) -> ProofOnly<Bool> fails nothing {
-  proved require state.looks_like(twin, viewer)
+  proved require look_alike(state, twin, viewer)
 
   claim result
 
@@ -168,7 +184,7 @@ pub fn being_shown_keeps_secrets(
   (seen, twins_seen) = (state.seen_of(actor, piece), twin.seen_of(actor, piece))
   _ = attempt(edit state, actor, :show(id, viewer))
   _ = attempt(edit twin, actor, :show(id, viewer))
-  proof_only(if identical(seen, twins_seen) { state.looks_like(twin, viewer) })
+  proof_only(if identical(seen, twins_seen) { look_alike(state, twin, viewer) })
 }
 
 // ## Beats
@@ -182,13 +198,13 @@ pub fn arrivals_keep_secrets(
   interior: Interior,
   twins_interior: Interior,
 ) -> ProofOnly<Bool> fails nothing {
-  proved require state.looks_like(twin, viewer)
+  proved require look_alike(state, twin, viewer)
 
   claim result
 
   work.receive_boulder(edit state, origin, interior)
   work.receive_boulder(edit twin, origin, twins_interior)
-  proof_only(state.looks_like(twin, viewer))
+  proof_only(look_alike(state, twin, viewer))
 }
 
 // A vote that goes on, or that sends a piece to the saw, reveals nothing.
@@ -198,7 +214,7 @@ pub fn votes_keep_secrets(
   viewer: Name?,
   id: PieceId,
 ) -> ProofOnly<Bool> fails nothing {
-  proved require state.looks_like(twin, viewer)
+  proved require look_alike(state, twin, viewer)
 
   claim result
 
@@ -206,7 +222,7 @@ pub fn votes_keep_secrets(
   if piece.stage is :sawing(_, _) or work.winner(piece) is some(:carve) { return proof_only(true) }
   work.advance(edit state, id, piece)
   work.advance(edit twin, id, piece)
-  proof_only(state.looks_like(twin, viewer))
+  proof_only(look_alike(state, twin, viewer))
 }
 
 // Nor does a piece that falls open, though the dealer appraises its halves.
@@ -216,7 +232,7 @@ pub fn splits_keep_secrets(
   viewer: Name?,
   id: PieceId,
 ) -> ProofOnly<Bool> fails nothing {
-  proved require state.looks_like(twin, viewer)
+  proved require look_alike(state, twin, viewer)
 
   claim result
 
@@ -225,7 +241,7 @@ pub fn splits_keep_secrets(
   if done < cut.stroke_count(piece.region) { return proof_only(true) }
   work.advance(edit state, id, piece)
   work.advance(edit twin, id, piece)
-  proof_only(state.looks_like(twin, viewer))
+  proof_only(look_alike(state, twin, viewer))
 }
 
 // A stroke, and its news, tell only of the two lines of cells at the blade.
@@ -235,7 +251,7 @@ pub fn strokes_keep_secrets(
   viewer: Name?,
   id: PieceId,
 ) -> ProofOnly<Bool> fails nothing {
-  proved require state.looks_like(twin, viewer)
+  proved require look_alike(state, twin, viewer)
 
   claim result
 
@@ -264,7 +280,7 @@ pub fn strokes_keep_secrets(
     prove identical(state.players, twin.players)
   }
 
-  proof_only(if agree { state.looks_like(twin, viewer) })
+  proof_only(if agree { look_alike(state, twin, viewer) })
 }
 
 // An auction tells only of the piece that's sold, and not of the rest of its boulder.
@@ -274,7 +290,7 @@ pub fn auctions_keep_secrets(
   viewer: Name?,
   id: PieceId,
 ) -> ProofOnly<Bool> fails nothing {
-  proved require state.looks_like(twin, viewer)
+  proved require look_alike(state, twin, viewer)
 
   claim result
 
@@ -298,5 +314,5 @@ pub fn auctions_keep_secrets(
     prove identical(state.players, twin.players)
   }
 
-  proof_only(if agree { state.looks_like(twin, viewer) })
+  proof_only(if agree { look_alike(state, twin, viewer) })
 }

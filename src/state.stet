@@ -1,9 +1,10 @@
 // All that the yard saves, and the rules that every change to it has to follow.
+part notebooks
+
 import server/saved_state
 import server/store
 import ./audit
 import ./news { News }
-import ./notebooks { Notebook }
 import ./pieces { BoulderId, Piece, PieceId }
 import ./players { Coins, KeyHash, Name, Player, Trader }
 import ./purses { Entry, Message }
@@ -12,9 +13,6 @@ import ./space { Cell }
 import ./stone { Boulder, Chart, Grain }
 
 const max_players = 100_000
-
-// Removing a row takes about a kilobyte until the change is saved, and other changes wait for it.
-const notebooks_per_sweep = 500
 
 // Where the coins in the players' purses came from. The dealer's credit has no limit.
 pub data Books { granted: Coins = 0, paid_by_carvers: Coins = 0, dealer_profit: Int = 0 }
@@ -207,103 +205,4 @@ pub fn State.remove_piece(edit self, id: PieceId, boulder: BoulderId) {
 
   @pieces.remove(id)
   if not @pieces.all().values().any(piece => piece.boulder == boulder) { @boulders.remove(boulder) }
-}
-
-// ## What each player has seen
-
-// Each notebook has only what's really in its boulder. Every change keeps this true as well.
-pub spec fn State.has_true_notes(self) -> Bool {
-  every key: (BoulderId, Name) {
-    if @notebooks.row(key) is some(notebook) {
-      Int(key.0) <= @boulders_made
-        and if @boulders.row(key.0) is some(boulder) {
-          every cell: Cell {
-            notebook.at(cell) is none or notebook.at(cell) == boulder.true_grain(cell)
-          }
-        }
-    }
-  }
-}
-
-// Nobody has forgotten a cell of a boulder that's still in the yard.
-pub spec fn State.remembers(self, before: State) -> Bool {
-  every key: (BoulderId, Name) {
-    if @boulders.row(key.0) is not none and before.notebooks.row(key) is some(was) {
-      @notebooks.row(key) is some(now)
-        and every cell: Cell { was.at(cell) is none or now.at(cell) is not none }
-    }
-  }
-}
-
-pub spec fn State.has_same_notes(self, before: State) -> Bool {
-  identical(@notebooks, before.notebooks)
-}
-
-// What a player's notebook says of a cell.
-pub spec fn State.noted(self, name: Name, boulder: BoulderId, cell: Cell) -> Grain? {
-  (try @notebooks.row((boulder, name))).at(cell)
-}
-
-pub fn State.remember(edit self, name: Name, boulder: BoulderId, lit: Chart) {
-  @notebooks.put((boulder, name), @notes(name, boulder).adding(lit))
-}
-
-fn State.notes(self, name: Name, boulder: BoulderId) -> Notebook {
-  @notebooks.get((boulder, name)) else Notebook.blank()
-}
-
-// A boulder that has left the yard, but that someone still has a notebook on.
-pub fn State.unswept_boulder(self) -> BoulderId? {
-  claim if result is some(boulder) { @boulders.row(boulder) is none }
-
-  var passed: BoulderId? = none
-  loop {
-    (boulder, _) = try @notebooks.all().after(passed).limit(1).keys().first()
-    if not @boulders.has(boulder) { return boulder }
-    passed = boulder
-  }
-}
-
-// Drops some of the notebooks on a boulder that has gone. There may be too many for one change.
-pub fn State.sweep(edit self) {
-  boulder = @unswept_boulder() else return
-  _ = @notebooks.remove_range(:under(boulder), notebooks_per_sweep)
-}
-
-// All that a viewer may know of a boulder. `viewer` is none for a guest.
-pub fn State.chart_for(self, viewer: Name?, boulder: BoulderId) -> Chart {
-  claim if @has_true_notes() and @boulders.row(boulder) is some(real) {
-    every cell, grain in result { grain == real.true_grain(cell) }
-  }
-
-  exposed = @boulder(boulder).exposed
-  if viewer is some(name) { stone.overlay(exposed, @notes(name, boulder).chart()) } else { exposed }
-}
-
-// The cells that `look` shows a player, and none from the rest of the piece's boulder.
-pub fn State.seen_of(self, name: Name, piece: Piece) -> Chart {
-  claim every cell: Cell {
-    result.get(cell)
-      == if piece.region.contains(cell) { @chart_for(name, piece.boulder).get(cell) } else { none }
-  }
-
-  @chart_for(name, piece.boulder).filter((cell, _) => piece.region.contains(cell))
-}
-
-// The two yards differ at most in what's inside their boulders, and in what players other than
-// `viewer` have seen.
-pub spec fn State.looks_like(self, twin: State, viewer: Name?) -> Bool {
-  identical(@players, twin.players)
-    and identical(@pieces, twin.pieces)
-    and identical(@news, twin.news)
-    and @books == twin.books
-    and @beats_to_arrival == twin.beats_to_arrival
-    and @boulders_made == twin.boulders_made
-    and @pieces_made == twin.pieces_made
-    and every id: BoulderId {
-      identical(@boulders.row(id)?.exposed, twin.boulders.row(id)?.exposed)
-        and if viewer is some(name) {
-          identical(@notebooks.row((id, name)), twin.notebooks.row((id, name)))
-        }
-    }
 }
