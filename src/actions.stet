@@ -68,13 +68,27 @@ fn shine_lamp(edit state: State, name: Name, id: PieceId, spot: Cell) -> List<Te
   lines
 }
 
+fn cast_vote(edit state: State, id: PieceId, vote: Vote) -> List<Text> {
+  var piece = state.piece(id)
+  piece.cast(vote)
+  state.pieces.put(id, piece)
+  state.news.tell(:all_but(vote.voter), "#{id} {vote.voter} votes to {vote.choice.label()}.")
+  ["You vote to {vote.choice.label()}."]
+}
+
+// ## Showing and giving
+
+fn check_partner(state: State, name: Name, partner: Name, if_self: Refusal) {
+  if partner == name { fail if_self }
+  if not state.players.has(partner) { fail Refusal.no_such_player }
+}
+
 fn show_piece(edit state: State, name: Name, id: PieceId, partner: Name) -> List<Text> {
   claim if succeeds { has_shown(old state, state, name, id, partner) }
   claim if (old state).is_valid() and (old state).has_true_notes() { state.has_true_notes() }
 
   piece = state.piece(id)
-  if partner == name { fail Refusal.own_name }
-  if not state.players.has(partner) { fail Refusal.no_such_player }
+  check_partner(state, name, partner, if_self: :show_to_self)
 
   seen = state.seen_of(name, piece)
   state.remember(partner, piece.boulder, seen)
@@ -97,8 +111,7 @@ fn give_shares(
   claim if succeeds { has_given(old state, state, name, id, count, partner) }
 
   var piece = state.piece(id)
-  if partner == name { fail Refusal.gift_to_self }
-  if not state.players.has(partner) { fail Refusal.no_such_player }
+  check_partner(state, name, partner, if_self: :gift_to_self)
 
   piece.give(name, partner, count)
   state.pieces.put(id, piece)
@@ -110,14 +123,6 @@ fn give_shares(
     :receipt(partner, :gift_received, line),
   ])
   [line]
-}
-
-fn cast_vote(edit state: State, id: PieceId, vote: Vote) -> List<Text> {
-  var piece = state.piece(id)
-  piece.cast(vote)
-  state.pieces.put(id, piece)
-  state.news.tell(:all_but(vote.voter), "#{id} {vote.voter} votes to {vote.choice.label()}.")
-  ["You vote to {vote.choice.label()}."]
 }
 
 // ## Trading

@@ -175,7 +175,7 @@ test "what I'm shown joins what I'd seen, and can be shown onward, but later lam
 
 test "a show needs a piece that's in the yard, and another player" {
   var state = yard_with_find()
-  expect play(edit state, "ann", "show 1 to {each("ann", "ANN")}") fails :own_name
+  expect play(edit state, "ann", "show 1 to {each("ann", "ANN")}") fails :show_to_self
   expect play(edit state, "ann", "show 1 to {each("nobody", "dealer", "b*")}") fails :no_such_player
   expect play(edit state, "ann", "show 99 to bo") fails :no_such_piece
   expect play(edit state, "ann", "show 1 bo") fails :usage("show PIECE to NAME")

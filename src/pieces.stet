@@ -92,16 +92,21 @@ pub fn Piece.count_stroke(edit self) {
   }
 }
 
-// ## Trading
+// ## Trading and giving
 
 pub fn Piece.place(edit self, order: Order) -> List<Fill> {
   fills = @market.place(order)
-  if edit @stage is :voting(ballot) { ballot.drop_former_holders(@market.register) }
+  @drop_former_holders_votes()
   fills
 }
 
 pub fn Piece.give(edit self, giver: Name, partner: Name, count: Count) {
   @market.give(giver, partner, count)
+  @drop_former_holders_votes()
+}
+
+// This has to follow whatever moves shares.
+fn Piece.drop_former_holders_votes(edit self) {
   if edit @stage is :voting(ballot) { ballot.drop_former_holders(@market.register) }
 }
 

@@ -121,7 +121,7 @@ fn parse_partner(word: Str) -> Name { Name.of(word) else fail Refusal.no_such_pl
 fn parse_piece(word: Str) -> PieceId? { PieceId(try word.trim_prefix("#").to_int()) }
 
 fn parse_order(side: Side, piece: Str, count_word: Str, price_word: Str) -> Action? {
-  count = Count.of(try count_word.to_int()) else fail Refusal.bad_count
+  count = Count.of(try count_word.to_int()) else fail Refusal.bad_order_count
   limit = Price.of(try price_word.to_int()) else fail Refusal.bad_price
   :order(try parse_piece(piece), side, count, limit)
 }

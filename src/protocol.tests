@@ -20,6 +20,6 @@ test "no line makes the parser panic" (verb: Verb, arguments: List<List<u8>>) {
 
 test "an order's numbers have to be in range" {
   expect parse("sell #7 100 at 1000000") == :act(:order(PieceId(7), :sell, 100, 1_000_000))
-  expect parse("buy 1 {each(-1, 0, 101)} at 5") fails :bad_count
+  expect parse("buy 1 {each(-1, 0, 101)} at 5") fails :bad_order_count
   expect parse("buy 1 5 at {each(-1, 0, 1_000_001)}") fails :bad_price
 }

@@ -13,14 +13,14 @@ pub type Refusal =
   | interrupted
   | no_such_piece
   | no_such_player
-  | own_name
+  | show_to_self
   | gift_to_self
   | not_on_surface
   | too_few_coins(free: Int)
   | too_few_shares(held: Int)
   | shares_on_offer(offered: Int)
   | no_order
-  | bad_count
+  | bad_order_count
   | bad_gift_count
   | bad_price
   | voting_closed
@@ -42,7 +42,7 @@ pub fn Refusal.message(self) -> Text {
     :interrupted => "The yard couldn't finish that. Try again in a while."
     :no_such_piece => "There's no such piece. It may have been cut or carved. Try: yard"
     :no_such_player => "There's no player with that name."
-    :own_name => "That's your own name. Show it to another player."
+    :show_to_self => "That's your own name. Show it to another player."
     :gift_to_self => "That's your own name. Give them to another player."
     :not_on_surface => "That cell isn't on the surface of this piece."
     :too_few_coins(free) => "You have only {free} coins to spend."
@@ -50,7 +50,7 @@ pub fn Refusal.message(self) -> Text {
     :shares_on_offer(offered) =>
       "Your order to sell sets aside {offered} of your shares. Cancel it first, or give fewer."
     :no_order => "You have no order waiting on that piece."
-    :bad_count => "An order is for 1 to 100 shares."
+    :bad_order_count => "An order is for 1 to 100 shares."
     :bad_gift_count => "A gift is of 1 to 100 shares."
     :bad_price => "A price is 1 to 1000000 coins for each share."
     :voting_closed => "That piece is on the saw already."
