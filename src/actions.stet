@@ -25,10 +25,6 @@ pub fn perform(edit state: State, name: Name, action: Action) -> Text {
     has_shown(old state, state, name, id, partner)
   }
 
-  claim if succeeds and action is :give(id, count, partner) {
-    has_given(old state, state, name, id, count, partner)
-  }
-
   claim if succeeds { spares_others_shares(old state, state, name) }
   claim if succeeds and (old state).covers_bids() { state.covers_bids() }
   claim if (old state).is_valid() and (old state).has_true_notes() { state.has_true_notes() }
@@ -107,8 +103,6 @@ fn give_shares(
   claim if succeeds {
     keeps_to_terms(old state, state, name, :give(id, count, partner))
   }
-
-  claim if succeeds { has_given(old state, state, name, id, count, partner) }
 
   var piece = state.piece(id)
   check_partner(state, name, partner, if_self: :gift_to_self)

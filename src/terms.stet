@@ -33,16 +33,29 @@ spec fn keeps_to_terms(before: State, after: State, name: Name, action: Action) 
     and now.boulder == was.boulder
     and now.region == was.region
     and keeps_stage(was, now, name, action)
-    and is_as_asked(was.market, now.market, name, action, earnings(before, after, name))
-    and every other: Name {
-      earned = earnings(before, after, other)
-      other == name
-        or if action is :give(_, count, partner) and other == partner {
-          is_gift(was.market, now.market, other, count, earned)
-        } else {
-          is_as_ordered(was.market, now.market, other, earned)
-        }
-    }
+    and is_as_asked(before, after, name, action)
+}
+
+// What an action does to shares, coins and orders.
+spec fn is_as_asked(before: State, after: State, name: Name, action: Action) -> Bool {
+  was = before.pieces.row(action.piece())?.market else return false
+  now = after.pieces.row(action.piece())?.market else return false
+  earned = earnings(before, after, name)
+  others_are_as_ordered = every other: Name {
+    other == name or is_as_ordered(was, now, other, earnings(before, after, other))
+  }
+
+  match action {
+    :order(_, side, count, limit) => others_are_as_ordered
+      and is_within_order(was, now, Order { owner: name, side, count, limit }, earned)
+    :lamp(_, _) => others_are_as_ordered and identical(now, was) and earned == -lamp_fee
+    :vote(_, _) | :show(_, _) => others_are_as_ordered and identical(now, was) and earned == 0
+    :cancel(_) => others_are_as_ordered
+      and now.register == was.register
+      and now.order_of(name) is none
+      and earned == 0
+    :give(id, count, partner) => has_given(before, after, name, id, count, partner)
+  }
 }
 
 // No action moves the saw or a vote's deadline. A vote stands until its voter casts another, or
@@ -134,24 +147,6 @@ spec fn earnings(before: State, after: State, name: Name) -> Int {
 
 spec fn gained(was: Market, now: Market, name: Name) -> Int {
   now.register.held_by(:player(name)) - was.register.held_by(:player(name))
-}
-
-// What an action does to the player who takes it.
-spec fn is_as_asked(was: Market, now: Market, name: Name, action: Action, earned: Int) -> Bool {
-  match action {
-    :order(_, side, count, limit) =>
-      is_within_order(was, now, Order { owner: name, side, count, limit }, earned)
-    :lamp(_, _) => identical(now, was) and earned == -lamp_fee
-    :vote(_, _) | :show(_, _) => identical(now, was) and earned == 0
-    :cancel(_) => now.register == was.register and now.order_of(name) is none and earned == 0
-    :give(_, count, _) => is_gift(was, now, name, -count, earned)
-  }
-}
-
-// A player has gained `count` shares, or lost them if it's negative. Their coins and their order
-// are as they were.
-spec fn is_gift(was: Market, now: Market, name: Name, count: Int, earned: Int) -> Bool {
-  gained(was, now, name) == count and earned == 0 and now.order_of(name) == was.order_of(name)
 }
 
 // The owner of an order has traded no more than it said, at its price or better.
