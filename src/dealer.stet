@@ -1,5 +1,5 @@
-// The dealer's prices. He appraises a piece just once, from what everyone can see as it arrives or
-// comes off the saw. So a player with a lamp, or an eye on the blade, can know better.
+// The dealer's prices. He guesses a piece's worth just once, from what everyone can see as it
+// arrives or comes off the saw. So a player with a lamp, or an eye on the blade, can know better.
 import ./quarry { Origin }
 import ./shares
 import ./space { Region }
@@ -9,7 +9,7 @@ import ./stone { Chart }
 const strings_per_grade = 2
 
 // What he expects one share to pay.
-pub fn appraise(origin: Origin, piece: Region, exposed: Chart) -> Size {
+pub fn guess_worth(origin: Origin, piece: Region, exposed: Chart) -> Size {
   seen = piece.cells().filter_map(cell => exposed.get(cell))
   unseen = piece.volume() - seen.size
 
@@ -20,15 +20,15 @@ pub fn appraise(origin: Origin, piece: Region, exposed: Chart) -> Size {
   strings_per_grade * piece.volume() * evidence / weight
 }
 
-// What he asks for his next share, which climbs from 90% to 120% of his appraisal as they sell.
-pub fn ask(appraisal: Size, stock: Int) -> Int {
+// What he asks for his next share, which climbs from 90% to 120% of his guess as they sell.
+pub fn ask(guess: Size, stock: Int) -> Int {
   require 1 <= stock <= shares.per_piece
 
   // Nobody can make money by buying from him and selling straight back.
-  claim result > bid(appraisal)
+  claim result > bid(guess)
 
   sold = shares.per_piece - stock
-  appraisal * (900 + 3 * sold) / 1000 + 1
+  guess * (900 + 3 * sold) / 1000 + 1
 }
 
-pub fn bid(appraisal: Size) -> Size { appraisal * 3 / 4 }
+pub fn bid(guess: Size) -> Size { guess * 3 / 4 }

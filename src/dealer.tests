@@ -5,18 +5,18 @@ import ./stone { Boulder, Grain }
 
 expect (bid(200), ask(200, 100), ask(200, 1)) == (150, 181, 240)
 
-fn appraisal_with_face(grain: Grain) -> Int {
+fn guess_with_face(grain: Grain) -> Int {
   var boulder = boulder_with([("d1/1-d6/4", grain)])
   boulder.expose(region("d1/1-d6/4"))
-  appraise(:river, region("a1/1-d6/4"), boulder.exposed)
+  guess_worth(:river, region("a1/1-d6/4"), boulder.exposed)
 }
 
-test "a cut face of jade raises the appraisal, and one of rock lowers it" {
-  sealed = appraise(:river, region("a1/1-d6/4"), Chart())
-  expect appraisal_with_face(:rock) < sealed < appraisal_with_face(:green)
+test "a cut face of jade raises the dealer's guess, and one of rock lowers it" {
+  sealed = guess_worth(:river, region("a1/1-d6/4"), Chart())
+  expect guess_with_face(:rock) < sealed < guess_with_face(:green)
 }
 
-test "on average, a sealed boulder is appraised within 15% of what its quarters fetch" {
+test "on average, his guess at a sealed boulder is within 15% of what its quarters fetch" {
   origin = each(Origin.all)
   var rng = random.new(1), fetched = 0
   for _ in 0..100 {
@@ -26,6 +26,6 @@ test "on average, a sealed boulder is appraised within 15% of what its quarters 
     }
   }
 
-  appraisal = appraise(origin, space.whole, Chart())
-  expect 85 * appraisal <= fetched <= 115 * appraisal
+  guess = guess_worth(origin, space.whole, Chart())
+  expect 85 * guess <= fetched <= 115 * guess
 }

@@ -24,7 +24,7 @@ pub data Fill { other_party: Trader, price: Price }
 pub type Market {
   pub readonly register: Register,
   pub readonly orders: List<Order> = [],
-  appraisal: Size,
+  dealers_guess: Size,
 }
   // A player has one order at most, and holds every share that they offer.
   // allow(slow-guard): A piece has at most 100 bids, and 100 shares to offer.
@@ -35,9 +35,12 @@ pub type Market {
     order.side is :buy or order.count <= @register.held_by(:player(order.owner))
   }
 
-pub Market is store.Row, Equal
+pub Market is store.Row { dealers_guess as "appraisal" }
+pub Market is Equal
 
-pub fn Market.new(register: Register, appraisal: Size) -> Market { Market { register, appraisal } }
+pub fn Market.new(register: Register, dealers_guess: Size) -> Market {
+  Market { register, dealers_guess }
+}
 
 pub fn Market.order_of(self, name: Name) -> Order? {
   claim if result is some(order) { order.owner == name and @orders.has(order) }
@@ -125,8 +128,8 @@ pub spec fn count_with(fills: [Fill], party: Trader) -> Int {
 pub fn Market.dealer_price(self, side: Side) -> Price? {
   stock = @register.held_by(:dealer)
   match side {
-    :buy => if stock > 0 { dealer.ask(@appraisal, stock) } else { none }
-    :sell => Price.of(dealer.bid(@appraisal))
+    :buy => if stock > 0 { dealer.ask(@dealers_guess, stock) } else { none }
+    :sell => Price.of(dealer.bid(@dealers_guess))
   }
 }
 

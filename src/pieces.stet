@@ -36,7 +36,7 @@ pub type Piece {
 pub Piece is store.Row, Equal
 
 pub fn Piece.uncut(boulder: BoulderId, origin: Origin) -> Piece {
-  market = Market(Register(), dealer.appraise(origin, space.whole, Chart()))
+  market = Market(Register(), dealer.guess_worth(origin, space.whole, Chart()))
   stage = Stage.voting(Ballot { beats_left: beats_to_vote_on_boulder })
   Piece { boulder, origin, region: space.whole, market, stage }
 }
@@ -56,7 +56,7 @@ pub fn Piece.split(self, cut: Cut, exposed: Chart) -> (Piece, Piece) {
 }
 
 fn Piece.half(self, region: Region, exposed: Chart) -> Piece {
-  market = Market(@market.register, dealer.appraise(@origin, region, exposed))
+  market = Market(@market.register, dealer.guess_worth(@origin, region, exposed))
   Piece { ..self, region, market, stage: :voting(Ballot { beats_left: beats_to_vote_on_half }) }
 }
 

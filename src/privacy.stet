@@ -225,7 +225,7 @@ pub fn votes_keep_secrets(
   proof_only(look_alike(state, twin, viewer))
 }
 
-// Nor does a piece that falls open, though the dealer appraises its halves.
+// Nor does a piece that falls open, though the dealer prices its halves.
 pub fn splits_keep_secrets(
   edit state: State,
   edit twin: State,
