@@ -186,10 +186,10 @@ test "showing one half gives away nothing of the other" {
   for spot in ["a1/1", "h6/4"] { _ = play(edit state, "ann", "lamp 1 {spot}") }
 
   pass_beats(edit state, 16)
-  far_half = play(edit state, "bo", "look 3")
+  upper_half = play(edit state, "bo", "look 3")
   _ = play(edit state, "ann", "show 2 to bo")
   expect play(edit state, "bo", "look 2").contains("\n1 @ . . . ")
-  expect play(edit state, "bo", "look 3") == far_half and far_half.contains("6 . ? ? ?\n")
+  expect play(edit state, "bo", "look 3") == upper_half and upper_half.contains("6 . ? ? ?\n")
 }
 
 test "a show during a cut counts the blade's cells too, and is still drawn in both halves" {

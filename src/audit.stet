@@ -39,10 +39,10 @@ pub fn interiors_are_fixed(before: State, after: State) -> Bool {
 pub fn carries_shares_over(before: State, after: State) -> Bool {
   pieces_gone(before, after).all(whole => match remains(after, whole) {
     [] => true
-    [near, far] => is_part(near, whole)
-      and is_part(far, whole)
-      and not near.region.overlaps(far.region)
-      and near.region.volume() + far.region.volume() == whole.region.volume()
+    [lower, upper] => is_part(lower, whole)
+      and is_part(upper, whole)
+      and not lower.region.overlaps(upper.region)
+      and lower.region.volume() + upper.region.volume() == whole.region.volume()
     else => false
   })
 }

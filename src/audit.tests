@@ -96,13 +96,13 @@ fn allows_split(into: [Piece]) -> Bool {
 }
 
 test "a cut has to leave all of the stone, with the same owners" {
-  (near, far) = halves_of(yard_with_holder(), 3)
-  (_, thin_far) = halves_of(yard_with_holder(), 4)
-  (_, dealers_far) = halves_of(yard_with([]), 3)
-  expect allows_split([near, far])
-  expect not allows_split([near])
-  expect not allows_split([near, near])
-  expect not allows_split([near, thin_far])
-  expect not allows_split([near, dealers_far])
-  expect not allows_split([near, far, far])
+  (lower, upper) = halves_of(yard_with_holder(), 3)
+  (_, thin_upper) = halves_of(yard_with_holder(), 4)
+  (_, dealers_upper) = halves_of(yard_with([]), 3)
+  expect allows_split([lower, upper])
+  expect not allows_split([lower])
+  expect not allows_split([lower, lower])
+  expect not allows_split([lower, thin_upper])
+  expect not allows_split([lower, dealers_upper])
+  expect not allows_split([lower, upper, upper])
 }

@@ -20,6 +20,7 @@ pub fn through_middle(piece: Region) -> Cut? {
   if cut.fits(piece) { cut } else { none }
 }
 
+// The lower half, which has the positions up to `after`, and then the upper.
 pub fn Cut.halves(self, piece: Region) -> (Region, Region) {
   require @fits(piece)
 
@@ -42,7 +43,7 @@ pub fn Cut.travel(self) -> Axis {
 
 pub fn Cut.stroke_count(self, piece: Region) -> Int { piece.length(@travel()) }
 
-// The line of cells that a stroke exposes on each side of the blade. Strokes count from 0.
+// The line of cells that a stroke exposes on each side, lower first. Strokes count from 0.
 pub fn Cut.stroke(self, piece: Region, number: Int) -> (Region, Region) {
   require @fits(piece) and 0 <= number < @stroke_count(piece)
 

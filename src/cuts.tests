@@ -6,8 +6,8 @@ test "the strokes expose the two faces of a cut, and each of their cells once" (
 
     var exposed = List<Cell>()
     for number in 0..cut.stroke_count(piece) {
-      (near, far) = cut.stroke(piece, number)
-      exposed += near.cells() + far.cells()
+      (lower, upper) = cut.stroke(piece, number)
+      exposed += lower.cells() + upper.cells()
     }
 
     faces = piece.cells().filter(cell => after <= cell.along(axis) <= after + 1)

@@ -59,7 +59,7 @@ spec fn has_moved_on(was: Piece, now: Piece) -> Bool {
 }
 
 // One side of a finished cut, with the same owners as the whole, and no orders.
-spec fn is_half(half: Piece?, whole: Piece, is_near: Bool) -> Bool {
+spec fn is_half(half: Piece?, whole: Piece, is_lower: Bool) -> Bool {
   piece = half else return false
   cut = finished_cut(whole) else return false
   piece.boulder == whole.boulder
@@ -67,7 +67,7 @@ spec fn is_half(half: Piece?, whole: Piece, is_near: Bool) -> Bool {
     and piece.market.orders.is_empty()
     and every cell: Cell {
       piece.region.contains(cell)
-        == (whole.region.contains(cell) and (cell.along(cut.axis) <= cut.after) == is_near)
+        == (whole.region.contains(cell) and (cell.along(cut.axis) <= cut.after) == is_lower)
     }
 }
 
@@ -92,9 +92,9 @@ spec fn has_met_fate(before: State, after: State, id: PieceId, piece: Piece) -> 
   }
 }
 
-spec fn has_new_half(before: State, after: State, whole: Piece, is_near: Bool) -> Bool {
+spec fn has_new_half(before: State, after: State, whole: Piece, is_lower: Bool) -> Bool {
   any id: PieceId {
-    Int(id) > before.pieces_made and is_half(after.pieces.row(id), whole, is_near)
+    Int(id) > before.pieces_made and is_half(after.pieces.row(id), whole, is_lower)
   }
 }
 
@@ -147,15 +147,15 @@ spec fn is_step(before: State, after: State, id: PieceId, piece: Piece) -> Bool 
 
 spec fn moves_piece(before: State, after: State, id: PieceId, piece: Piece) -> Bool {
   if finished_cut(piece) is not none {
-    (near, far) = (PieceId(after.pieces_made - 1), PieceId(after.pieces_made))
+    (lower, upper) = (PieceId(after.pieces_made - 1), PieceId(after.pieces_made))
     after.pieces_made == before.pieces_made + 2
       and after.pieces.row(id) is none
-      and is_half(after.pieces.row(near), piece, true)
-      and is_half(after.pieces.row(far), piece, false)
+      and is_half(after.pieces.row(lower), piece, true)
+      and is_half(after.pieces.row(upper), piece, false)
       and every other: PieceId {
         other == id
-          or other == near
-          or other == far
+          or other == lower
+          or other == upper
           or identical(after.pieces.row(other), before.pieces.row(other))
       }
   } else {

@@ -51,8 +51,8 @@ pub fn Piece.split(self, cut: Cut, exposed: Chart) -> (Piece, Piece) {
       and result.1.market.register.held_by(holder) == @market.register.held_by(holder)
   }
 
-  (near, far) = cut.halves(@region)
-  (@half(near, exposed), @half(far, exposed))
+  (lower, upper) = cut.halves(@region)
+  (@half(lower, exposed), @half(upper, exposed))
 }
 
 fn Piece.half(self, region: Region, exposed: Chart) -> Piece {

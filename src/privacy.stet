@@ -258,18 +258,18 @@ pub fn strokes_keep_secrets(
   piece = state.pieces.get(id) else return proof_only(true)
   :sawing(cut, done) = piece.stage else return proof_only(true)
   if done >= cut.stroke_count(piece.region) { return proof_only(true) }
-  (near, far) = cut.stroke(piece.region, done)
+  (lower, upper) = cut.stroke(piece.region, done)
   (real, other) = (state.boulder(piece.boulder), twin.boulder(piece.boulder))
   work.advance(edit state, id, piece)
   work.advance(edit twin, id, piece)
-  spec agree = real.agrees_in(other, near) and real.agrees_in(other, far)
+  spec agree = real.agrees_in(other, lower) and real.agrees_in(other, upper)
   proof if agree {
     // The stroke finds the same in both yards, on each side of the blade.
-    stone.inspection_tells_only_of_region(real, other, near)
-    stone.inspection_tells_only_of_region(real, other, far)
+    stone.inspection_tells_only_of_region(real, other, lower)
+    stone.inspection_tells_only_of_region(real, other, upper)
     prove identical(real.exposed, other.exposed)
-    prove identical(real.inspect(near), other.inspect(near))
-    prove identical(real.inspect(far), other.inspect(far))
+    prove identical(real.inspect(lower), other.inspect(lower))
+    prove identical(real.inspect(upper), other.inspect(upper))
     prove identical(state.pieces, twin.pieces)
     prove identical(
       state.boulders.row(piece.boulder)?.exposed,

@@ -115,10 +115,10 @@ fn make_stroke(edit state: State, id: PieceId, piece: Piece, cut: Cut, number: S
     is_step(old state, state, id, piece)
   }
 
-  (near, far) = cut.stroke(piece.region, number)
+  (lower, upper) = cut.stroke(piece.region, number)
   var boulder = state.boulder(piece.boulder)
-  boulder.expose(near)
-  boulder.expose(far)
+  boulder.expose(lower)
+  boulder.expose(upper)
   state.news.tell(:everyone, report_stroke(id, piece.region, cut, number, boulder.exposed))
   state.boulders.put(piece.boulder, boulder)
 
@@ -128,11 +128,11 @@ fn make_stroke(edit state: State, id: PieceId, piece: Piece, cut: Cut, number: S
 }
 
 fn report_stroke(id: PieceId, piece: Region, cut: Cut, number: Size, chart: Chart) -> Text {
-  (near, far) = cut.stroke(piece, number)
+  (lower, upper) = cut.stroke(piece, number)
   progress = "{number + 1}/{cut.stroke_count(piece)}"
-  faces = "{drawing.strip(chart, near)} | {drawing.strip(chart, far)}"
-  cry = sawyers_cry((near.cells() + far.cells()).map(cell => chart[cell]))
-  "#{id} stroke {progress}   {near.label()} {faces} {far.label()}{cry}"
+  faces = "{drawing.strip(chart, lower)} | {drawing.strip(chart, upper)}"
+  cry = sawyers_cry((lower.cells() + upper.cells()).map(cell => chart[cell]))
+  "#{id} stroke {progress}   {lower.label()} {faces} {upper.label()}{cry}"
 }
 
 fn sawyers_cry(grains: [Grain]) -> Str {
@@ -148,14 +148,17 @@ fn split(edit state: State, id: PieceId, piece: Piece, cut: Cut) {
     is_step(old state, state, id, piece)
   }
 
-  (near, far) = piece.split(cut, state.boulder(piece.boulder).exposed)
-  prove if finished_cut(piece) == cut { is_half(near, piece, true) and is_half(far, piece, false) }
-  prove every name: Name {
-    near.market.promise(name) == 0 and far.market.promise(name) == 0
+  (lower, upper) = piece.split(cut, state.boulder(piece.boulder).exposed)
+  prove if finished_cut(piece) == cut {
+    is_half(lower, piece, true) and is_half(upper, piece, false)
   }
 
-  (near_id, far_id) = (state.add_piece(near), state.add_piece(far))
-  halves = "#{near_id} ({near.region.label()}) and #{far_id} ({far.region.label()})"
+  prove every name: Name {
+    lower.market.promise(name) == 0 and upper.market.promise(name) == 0
+  }
+
+  (lower_id, upper_id) = (state.add_piece(lower), state.add_piece(upper))
+  halves = "#{lower_id} ({lower.region.label()}) and #{upper_id} ({upper.region.label()})"
   state.news.tell(:everyone, "#{id} falls open into {halves}.")
   retire(edit state, id, piece)
   prove every name: Name { state.promises(name) <= (old state).promises(name) }

@@ -165,8 +165,8 @@ fn smallest_parts(piece: Piece) -> List<Piece> {
     for after in 0..axis.size {
       cut = Cut { axis, after }
       if not cut.fits(piece.region) { continue }
-      (near, far) = piece.split(cut, Chart())
-      return smallest_parts(near) + smallest_parts(far)
+      (lower, upper) = piece.split(cut, Chart())
+      return smallest_parts(lower) + smallest_parts(upper)
     }
   }
 

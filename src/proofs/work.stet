@@ -22,10 +22,10 @@ proof fn step_keeps_valid(before: State, after: State, id: PieceId, piece: Piece
   claim after.covers_bids()
 }
 
-proof fn names_half(before: State, after: State, whole: Piece, is_near: Bool, id: PieceId) {
-  require Int(id) > before.pieces_made, is_half(after.pieces.row(id), whole, is_near)
+proof fn names_half(before: State, after: State, whole: Piece, is_lower: Bool, id: PieceId) {
+  require Int(id) > before.pieces_made, is_half(after.pieces.row(id), whole, is_lower)
 
-  claim has_new_half(before, after, whole, is_near)
+  claim has_new_half(before, after, whole, is_lower)
 }
 
 // A fate stands, as long as later steps leave that piece and all the new ones alone.
