@@ -122,7 +122,7 @@ and they're never removed, even from a full yard. Nobody can join it after that.
   no block holds both. A boulder's veins are all laid before its cracks.
 
 **Of secrets.** Take two yards that differ only in stone that a reader hasn't seen, and in what other
-players have seen. These proofs are in src/privacy.stet.
+players have seen. These proofs are in src/proofs/privacy.stet.
 - Each reply or refusal that a reader gets to a query, an appraisal, a show, an order, a
   cancellation, a gift or a vote is the same in both. So is each refusal of a lamp.
 - After any action, or any step of a beat, the two still look alike to the reader, with the same

@@ -1,6 +1,6 @@
 // What players do. Each action edits a draft of the State, which is discarded if the action is
 // refused, so none has to undo its earlier edits.
-part terms
+part specs/actions, proofs/actions
 
 import ./ballots { Vote }
 import ./drawing

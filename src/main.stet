@@ -6,7 +6,7 @@ import tasks
 import server/listener
 import server/rules
 import server/saved_state
-import ./privacy
+import ./proofs/privacy
 import ./state { database }
 import ./talk
 import ./work

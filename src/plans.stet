@@ -1,6 +1,6 @@
 // Ways to finish a piece, and the search for the one that pays the most. It's given only a chart,
 // so it can't see into a boulder.
-part worth
+part specs/plans, proofs/plans
 
 import ./ballots { Choice }
 import ./carvers

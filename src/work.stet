@@ -1,5 +1,5 @@
 // What the yard does by itself. Its time goes by in beats, which stop while the server is down.
-part fates, proofs/work
+part specs/work, proofs/work
 
 import random
 import ./ballots

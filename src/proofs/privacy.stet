@@ -1,18 +1,18 @@
 // Proofs that a viewer can't tell a yard from a twin that has other stone wherever they haven't
 // looked. Nothing calls these functions.
-import ./actions
-import ./appraisal
-import ./stone { Interior }
-import ./quarry { Origin }
-import ./work
-import ./carvers
-import ./pieces { BoulderId, PieceId }
-import ./space { Cell }
-import ./players { Name }
-import ./protocol { Action, Query }
-import ./refusal { Refusal }
-import ./state { State }
-import ./views
+import ../actions
+import ../appraisal
+import ../stone { Interior }
+import ../quarry { Origin }
+import ../work
+import ../carvers
+import ../pieces { BoulderId, PieceId }
+import ../space { Cell }
+import ../players { Name }
+import ../protocol { Action, Query }
+import ../refusal { Refusal }
+import ../state { State }
+import ../views
 
 // The two yards differ at most in what's inside their boulders, and in what players other than
 // `viewer` have seen.
