@@ -2,17 +2,17 @@
 // looked. Nothing calls these functions.
 import ../actions
 import ../appraisal
-import ../stone { Interior }
-import ../quarry { Origin }
-import ../work
 import ../carvers
 import ../pieces { BoulderId, PieceId }
-import ../space { Cell }
 import ../players { Name }
 import ../protocol { Action, Query }
+import ../quarry { Origin }
 import ../refusal { Refusal }
+import ../space { Cell }
 import ../state { State }
+import ../stone { Interior }
 import ../views
+import ../work
 
 // The two yards differ at most in what's inside their boulders, and in what players other than
 // `viewer` have seen.
@@ -31,6 +31,11 @@ pub spec fn look_alike(state: State, twin: State, viewer: Name?) -> Bool {
 }
 
 type Outcome = replied(Text) | refused(Refusal)
+
+// It's refused for the same reason in both yards, or in neither.
+spec fn is_refused_alike(reply: Outcome, twins_reply: Outcome) -> Bool {
+  reply == twins_reply or (reply is :replied(_) and twins_reply is :replied(_))
+}
 
 fn ask(state: State, viewer: Name?, query: Query, beat: Duration) -> Outcome {
   :replied(views.answer(state, viewer, query, beat) catch reason { return :refused(reason) })
@@ -73,8 +78,9 @@ pub fn appraisals_keep_secrets(state: State, twin: State, viewer: Name, id: Piec
 
 // ## Actions
 
-// Whoever trades or votes is sent the same in both yards, which then still look alike.
-pub fn actions_keep_secrets(
+// An order, a cancellation, a gift or a vote gets the same reply in both yards, which then still
+// look alike. Lamps and shows do reveal stone, so they have their own proofs below.
+pub fn dealings_and_votes_keep_secrets(
   edit state: State,
   edit twin: State,
   viewer: Name?,
@@ -108,8 +114,9 @@ pub fn lamps_keep_secrets(
   prove (reply is :refused(_)) == (twins_reply is :refused(_))
   prove reply is :replied(_) or reply == twins_reply
   prove viewer == actor or look_alike(state, twin, viewer)
-  is_refused_alike = reply == twins_reply or (reply is :replied(_) and twins_reply is :replied(_))
-  proof_only(is_refused_alike and (viewer == actor or look_alike(state, twin, viewer)))
+  proof_only(
+    is_refused_alike(reply, twins_reply) and (viewer == actor or look_alike(state, twin, viewer))
+  )
 }
 
 // Its owner learns what's in the cells that it lights, and no more.
@@ -160,9 +167,8 @@ pub fn shows_keep_secrets(
 
   reply = attempt(edit state, actor, :show(id, partner))
   twins_reply = attempt(edit twin, actor, :show(id, partner))
-  is_refused_alike = reply == twins_reply or (reply is :replied(_) and twins_reply is :replied(_))
   proof_only(
-    is_refused_alike
+    is_refused_alike(reply, twins_reply)
       and (viewer != actor or reply == twins_reply)
       and (viewer == partner or look_alike(state, twin, viewer))
   )
@@ -189,6 +195,16 @@ pub fn being_shown_keeps_secrets(
 
 // ## Beats
 
+// After a stroke or an auction, there's too much for the prover to compare at once. Calling this
+// has it take one at a time the parts of the yards that may have changed.
+proof fn compare_parts(state: State, twin: State, boulder: BoulderId) {
+  require identical(state.pieces, twin.pieces)
+  require identical(state.boulders.row(boulder)?.exposed, twin.boulders.row(boulder)?.exposed)
+  require state.books == twin.books
+  require identical(state.news, twin.news)
+  require identical(state.players, twin.players)
+}
+
 // Nothing tells a new boulder from another with the same skin, not even the dealer's price.
 pub fn arrivals_keep_secrets(
   edit state: State,
@@ -208,7 +224,7 @@ pub fn arrivals_keep_secrets(
 }
 
 // A vote that goes on, or that sends a piece to the saw, reveals nothing.
-pub fn votes_keep_secrets(
+pub fn countdowns_keep_secrets(
   edit state: State,
   edit twin: State,
   viewer: Name?,
@@ -270,14 +286,7 @@ pub fn strokes_keep_secrets(
     prove identical(real.exposed, other.exposed)
     prove identical(real.inspect(lower), other.inspect(lower))
     prove identical(real.inspect(upper), other.inspect(upper))
-    prove identical(state.pieces, twin.pieces)
-    prove identical(
-      state.boulders.row(piece.boulder)?.exposed,
-      twin.boulders.row(piece.boulder)?.exposed,
-    )
-    prove state.books == twin.books
-    prove identical(state.news, twin.news)
-    prove identical(state.players, twin.players)
+    compare_parts(state, twin, piece.boulder)
   }
 
   proof_only(if agree { look_alike(state, twin, viewer) })
@@ -304,14 +313,7 @@ pub fn auctions_keep_secrets(
     stone.inspection_tells_only_of_region(real, other, piece.region)
     prove identical(real.inspect(piece.region), other.inspect(piece.region))
     prove carvers.auction(real, piece.region) == carvers.auction(other, piece.region)
-    prove identical(state.pieces, twin.pieces)
-    prove identical(
-      state.boulders.row(piece.boulder)?.exposed,
-      twin.boulders.row(piece.boulder)?.exposed,
-    )
-    prove state.books == twin.books
-    prove identical(state.news, twin.news)
-    prove identical(state.players, twin.players)
+    compare_parts(state, twin, piece.boulder)
   }
 
   proof_only(if agree { look_alike(state, twin, viewer) })
