@@ -1,15 +1,129 @@
 # The Jade Saw Yard
 
-A trading game that's played over TCP, a line at a time. Sealed boulders arrive with veins of jade
-and cracks inside. Players buy shares, shine lamps into the stone and vote on where to saw. The blade
-shows its cut a stroke at a time while trading goes on. In the end, carvers bid for the flawless
-blocks in each piece, and its shareholders are paid. You can play alone, against the yard's dealer.
+This is the server for a trading game, in which players bet on what's inside sealed boulders. Each
+boulder has hidden veins of jade, and hidden cracks. Players buy shares in it, shine lamps into it
+and vote on where to saw. The blade shows its cut a stroke at a time while trading goes on. In the
+end, carvers bid for the flawless blocks in each piece, and its shareholders are paid.
+
+You play by typing lines over TCP, with other people or alone against the yard's dealer.
+
+## Starting a yard
+
+Build the server and start it:
 
     stet build
     tmp/main --listen 127.0.0.1:7000
 
-The yard is saved in ./data, or in the folder that `--data` names. `--beat 5s` doubles its pace. By
-default a beat is 10 seconds, and a boulder lasts about five and a half minutes.
+It's ready when it prints `listening on 127.0.0.1:7000`. A new yard also warns that it has no data
+or backup yet. The yard is saved in ./data, or in the folder that `--data` names, so you can stop it
+with Ctrl-C and carry on later. Its time goes by in beats of 10 seconds, and a boulder lasts about
+five and a half minutes. `--beat 5s` doubles that pace.
+
+Connect from another terminal with any line client, such as netcat or telnet:
+
+    nc 127.0.0.1 7000
+
+## Playing one boulder
+
+This is a real game. Type what follows each `>`. A line that begins with `*` is news, which comes by
+itself, and one that begins with `!` would be a refusal. `[...]` marks what's left out here.
+
+**Your key will differ, and so will the skin, the stone, the prices and the payouts,** since every
+boulder is random. So will the time left to vote, and in a yard that isn't new, the pieces' numbers.
+
+    Welcome to the Jade Saw Yard.
+    New here? Type: join NAME    Been before? Type: login NAME KEY    Or try: help
+    > join ann
+    Welcome, ann. You have 10000 coins.
+    Keep this line, to come back with: login ann edba8af832f9168d20c8d0365ce60c17
+    To begin, try: rules, and then: yard
+    > yard
+    piece  skin      size   bid  ask  yours  now
+    #1     mountain  8x6x4  256  308  0      vote closes within 80s
+
+Choose a whole boulder, of size 8x6x4, whose vote is still open. For a yard's first 90 seconds that's
+#1. Later on, use another's number in place of `1` below, or wait for the news that one has arrived.
+
+Hold a lamp to `c4/1`, which is column c, row 4, layer 1. Only you see what it shows.
+
+    > lamp 1 c4/1
+    You pay 100 for oil. The lamp shows 6 rock.
+      layer 1             layer 2             layer 3             layer 4
+      a b c d e f g h     a b c d e f g h     a b c d e f g h     a b c d e f g h
+    1 ? ? ? ? ? ? ? ?   1 ? ? ? ? ? ? ? ?   1 ? ? ? ? ? ? ? ?   1 ? ? ? ? ? ? ? ?
+    2 ? ? ? ? ? ? ? ?   2 ? ? ? ? ? ? ? ?   2 ? ? ? ? ? ? ? ?   2 ? ? ? ? ? ? ? ?
+    3 ? ? . ? ? ? ? ?   3 ? ? ? ? ? ? ? ?   3 ? ? ? ? ? ? ? ?   3 ? ? ? ? ? ? ? ?
+    4 ? . . . ? ? ? ?   4 ? ? . ? ? ? ? ?   4 ? ? ? ? ? ? ? ?   4 ? ? ? ? ? ? ? ?
+    5 ? ? . ? ? ? ? ?   5 ? ? ? ? ? ? ? ?   5 ? ? ? ? ? ? ? ?   5 ? ? ? ? ? ? ? ?
+    6 ? ? ? ? ? ? ? ?   6 ? ? ? ? ? ? ? ?   6 ? ? ? ? ? ? ? ?   6 ? ? ? ? ? ? ? ?
+    ? unseen   . rock   / crack   o pale   O green   @ imperial
+
+Buy 10 of its 100 shares, for at most 500 each. As a holder, you can then vote on where to saw.
+
+    > buy 1 10 at 500
+    #1 ann buys 10 shares from dealer for 3127.
+    > saw 1 after column d
+    You vote to saw after column d.
+
+When the vote closes, each stroke shows a line of cells on both sides of the blade. The dealer
+doesn't guess again at the stone's worth until the cut is done, so if you see green, buy quickly.
+
+    * #1 goes to the saw, for a cut after column d.
+    * #1 stroke 1/6   d1/1-d1/4 .//o | .//O e1/1-e1/4   The blade grates on a crack.
+    * #1 stroke 2/6   d2/1-d2/4 /.oo | /oOO e2/1-e2/4
+    [...]
+    * #1 falls open into #3 (a1/1-d6/4) and #4 (e1/1-h6/4).
+
+You now hold 10 shares of each half. If nobody votes on them, the foreman halves them again, and
+about three minutes later the four quarters go to the carvers.
+
+    [...]
+    * #7 goes to the carvers, who pay 12200 (statue, pendant, hairpin, bead).
+    [...]
+    *   Master Lu takes e2/3-g3/4 for a statue at 9600, the best of 6 bids.
+    [...]
+    * #7 pays you 1220 for 10 shares.
+    [...]
+    > me
+    ann has 9163 coins.
+    Lately:
+      #1 ann buys 10 shares from dealer for 3127.
+      #5 pays you 10 for 10 shares.
+      #6 pays you 0 for 10 shares.
+      #7 pays you 1220 for 10 shares.
+      #8 pays you 1160 for 10 shares.
+    > quit
+    Goodbye.
+
+## More to do
+
+`help` lists every command, and `rules` explains the game. `look 1` draws what you've seen of a
+piece, with its holders, orders and votes. `sell 1 5 at 300` offers shares, and `cancel 1` withdraws
+an order that's waiting.
+
+`appraise 1` works out what a vote could do. A plan finishes the piece by legal cuts and carves
+every part. For each choice that could be voted for, you get what a share would collect under the
+best plan that begins with it. Then come the foreman's figure, and the best plan's steps and sales.
+It's free, and nobody else hears of it. It uses only the cells that `look` shows you, and counts the
+others as rock, so **a figure for partly seen stone is neither a promise nor a forecast.** Unseen
+jade usually adds to it, but can also change who wins a round of bids, and leave you with less.
+
+`show 1 to bo` gives bo every cell of that piece that you've seen so far, even if he's away or it's
+on the saw. He keeps them as if his own lamp had lit them, and may show them onward. He gets nothing
+from the rest of the boulder, and nothing that you see later. It's free, and nobody else is told.
+
+`give 1 4 to bo` moves 4 of your shares to bo, at once and for nothing, even if he's away or the
+piece is on the saw. Everyone hears of it, and you both get a receipt. They're then his like any
+others, to vote, sell, give onward or collect on. What you've seen doesn't go with them. You can't
+give shares that your waiting order offers for sale, so cancel it first.
+
+## Running a yard for a crowd
+
+Nothing is encrypted, and anyone who can reach the port can join. One person may have several
+players, and feed one purse from the others by lopsided trades, so `top` can be gamed.
+
+The yard has room for 100,000 players. They're never removed, so nobody can join after that, and a
+name whose key is lost stays taken.
 
 **A full yard needs 640 MB of memory.** That's for 100,000 players who each have 20 long receipts, and
 have each been shown three boulders, whose data measured 353 MB. Without receipts or shows they take
@@ -20,173 +134,105 @@ With less, joins, lamps and shows are refused once about two thirds of it is in 
 leaves. The beats, orders, cancellations, votes and gifts go on. Receipts are never refused, though,
 so on a smaller server enough trades and gifts could still use up the rest.
 
-## Playing
+A fully seen boulder took about 30 ms to appraise, and four cores answered about 200 a second. If a
+crowd asks for more, appraisals wait, but the game doesn't.
 
-Connect with any line client, such as netcat or telnet, and type:
+## What's proved, and what's only tested
 
-    join ann
-    rules
-    yard
-    lamp 1 c4/1
-    buy 1 10 at 350
-    saw 1 after column d
-    look 1
+The heart of the game is proved. A boulder's interior never changes, no coin or share is made or
+lost, a carver buys only flawless blocks that fit, shares carry over to both halves of a cut, and
+payouts add up exactly. No command, and no single step of a beat, tells a player of stone that they
+have no right to see.
 
-`1` is a piece's number, from `yard`, and `c4/1` is column c, row 4, layer 1. `help` lists every
-command. `join` gives you a key to log in with next time. Nothing is encrypted, and anyone who can
-reach the port can join.
+The server around the game is mostly only tested. That includes reading lines, signing in, who hears
+what and in what order, the limits on clients and memory, players who act at once, and recovery from
+crashes and bad disks.
 
-A line that begins with `!` is a refusal, and one that begins with `*` is news. Each stroke of the
-saw shows a line of cells on both sides of the blade:
-
-    * #1 stroke 2/6   d2/1-d2/4 OOO/ | oOOO e2/1-e2/4   A streak of green!
-
-`.` is rock and `/` is a crack. `o`, `O` and `@` are pale, green and imperial jade. The dealer doesn't
-appraise the stone again until the cut is done, so that's the time to buy.
-
-`appraise 1` works out what a vote could do. A plan finishes the piece by legal cuts and carves
-every part. For each choice that could be voted for, you get what a share would collect under the
-best plan that begins with it. Then come the foreman's figure, and the best plan's steps and sales.
-It's free, and nobody else hears of it. It uses only the cells that `look` shows you, and counts the
-others as rock, so **a figure for partly seen stone is neither a promise nor a forecast.** Unseen
-jade usually adds to it, but can also change who wins a round of bids, and leave you with less.
-
-`show 1 to bo` gives bo every cell of that piece that you've seen so far, even if he's away. He
-keeps them as if his own lamp had lit them, and may show them onward. He gets nothing from the rest
-of the boulder, and nothing that you see later. It's free, and nobody else is told.
-
-`give 1 4 to bo` moves 4 of your shares to bo, at once and for nothing, even if he's away or the
-piece is on the saw. Everyone hears of it, and you both get a receipt. They're then his like any
-others, to vote, sell, give onward or collect on. What you've seen doesn't go with them, and if you
-give away your last share, your vote is dropped. You can't give shares that your waiting order offers
-for sale, so cancel it first.
-
-One person may have several players, and feed one purse from the others by lopsided trades. So `top`
-can be gamed.
-
-Names are never freed, so one whose key is lost stays taken. The yard has room for 100,000 players,
-and they're never removed, even from a full yard. Nobody can join it after that.
-
-## What's proved
-
-**Of every change that's saved**
-- No coin is made or lost: the purses gain just what the books say was granted, paid by carvers or
-  won from the dealer. No boulder's interior changes, and no stone is in two pieces.
-- Every player could pay for all of their waiting bids at once, and holds every share that they
-  offer. A piece always has exactly 100 shares.
-- Each cell that has been exposed, or that a lamp or a partner has shown a player, is really there.
-- Nobody forgets a cell that a lamp or a partner has shown them, while its boulder is in the yard.
-
-**Of an action** (an order, a cancellation, a vote, a lamp, a show or a gift)
-- It's accepted exactly when the game's rules allow it, and touches only the piece that it names.
-- An order trades no more shares than it says, at its price or better. It moves any other
-  player's shares only as their own waiting order said, and they pay or get just its price for each.
-- The rest of an order waits only if nothing within its limit is on offer.
-- It never moves the saw or a vote's deadline. A vote is saved as it was cast, and no action removes
-  it unless its voter votes again, or sells or gives away their last share.
-- A lamp costs just its fee. It shows the cells that its light gets to, and no others. Those are in
-  the piece, at most three steps away, and never reached only through a crack.
-- A show moves no coin or share. Your partner gains just the cells of that piece which you've seen,
-  and forgets none. Nobody else sees anything new.
-- A gift moves exactly the shares that it names, from the giver to the partner, and nobody else's. It
-  changes no purse, waiting order or dealer's price, and shows nobody any stone. It's allowed
-  exactly when the partner is another player, and the giver has that many shares not on offer.
-- A gift to you leaves all of your receipts as they were, apart from those for gifts to you.
-- No action takes shares from another player, except those that their waiting order offered, at its
-  price. So no other player's action can give away your shares.
-
-**Of an appraisal's search**
-- There's a plan for each choice that's open. It's legal, its worth and its number of cuts are
-  right, and no plan that begins the same way is worth more, or as much with fewer cuts. They're
-  ranked by the same rule.
-- If a player has seen all of a piece, the real auctions of its best plan pay a share exactly the
-  plan's figure, and those of no other legal plan pay more. During a cut, that's among the plans
-  that begin with it.
-
-**Of a beat**
-- Each piece moves on with its owners and orders, or is halved, or is carved. Each cell of a halved
-  piece is in exactly one half, and everyone has as many shares of each as they had of the whole.
-  The only other new pieces are the dealer's sealed boulders.
-- Each purse gains exactly its shares' part of what the carvers pay in that beat, and nothing else.
-- The only cells that are newly exposed are those at a blade. What lamps and shows have given each
-  player is left as it was.
-- Whatever wins a vote is legal, and nothing has more shares behind it. With no votes, the foreman
-  always has a legal choice.
-
-**Of the stone**
-- A block that's sold has its carver's shape, lies inside the piece, and is all jade. No two blocks
-  in an auction share a cell.
-- Each round of an auction fetches the best price that a carver who has yet to buy would pay for any
-  block that's left, which is their rate times its grade. The rounds go on while anyone can buy.
-- Wherever a crack passes between the middles of two neighboring cells, one of them is cracked, so
-  no block holds both. A boulder's veins are all laid before its cracks.
-
-**Of secrets.** Take two yards that differ only in stone that a reader hasn't seen, and in what other
-players have seen. These proofs are in src/proofs/privacy.stet.
-- Each reply or refusal that a reader gets to a query, an appraisal, a show, an order, a
-  cancellation, a gift or a vote is the same in both. So is each refusal of a lamp.
-- After any action, or any step of a beat, the two still look alike to the reader, with the same
-  news, prices, purses and receipts. Only these can tell them apart:
-  - the reader's own lamp, by the cells that it lights
-  - a show to the reader, by what its sender has seen of that piece
-  - a stroke, by the cells at the blade
-  - an auction, by the stone in the piece that's sold
-
-**Of a connection**
-- Whatever it has begun to send goes out before it begins to save a change.
+`stet prove --thorough` checks the proofs, and `stet test --thorough --scripts` runs the tests.
 
 ### Where the proofs stop
+
 - They cover calls that return. They don't rule out a panic or an endless loop, and they take the
   store's tables on trust.
-- They start from a new yard. In one that was saved by a version without these proofs, nothing
-  checks that players can pay for their bids, that no stone is in two pieces, or that what players
-  have seen is true. What's proved of a beat rests on the first two. A boulder from such a version
-  may also have a gap at a crack's rim.
 - Those of the game begin once a line has been parsed and its player is known, and end before a reply
-  is sent. That nobody can act or look in your name is only tested.
+  is sent. That nobody can act or look in your name is only tested, and so are wording and drawing.
+- They start from a new yard. In one that was saved by a version without these proofs, nothing checks
+  that players can pay for their bids, that no stone is in two pieces, or that what players have seen
+  is true. What's proved of a beat rests on the first two. A boulder from such a version may also
+  have a gap at a crack's rim. Converting older receipts and notebooks is only tested.
 - An action that the game allows can still be refused, if its player is over the limit on actions,
   the yard can't save it, or it's a lamp or a show and memory is short. That last refusal depends on
   all of the yard's data, including how many players have seen something of each boulder.
-- They don't say that the dealer gets a fair price, or how many coins are granted, or to whom.
-- Whether a crack passes between two cells is worked out by code that the claim shares, so that
-  geometry is only tested.
-- The proofs of secrets take a beat one piece at a time, and say nothing of how long a reply takes.
 
-## What's checked at run time
+### Subject by subject
 
-Before any change is saved, the server checks these, so they also bind code that's added later:
-- The coins add up, and no boulder has been replaced by one with another interior.
-- No player has been removed, or given another key.
-- A piece that has gone has left two halves with the same owners, or else has been paid for at its
-  auction's price. Then each holder has had just their part, and no other purse has moved.
+In each of these paragraphs, everything before "Only tests" is proved.
 
-## What's only tested
+**Actions.** An order, a cancellation, a vote, a lamp, a show or a gift is accepted exactly when the
+game's rules allow it. It touches only the piece that it names, and never moves the saw or a vote's
+deadline. Only tests show that a refused action changes nothing.
 
-- That a whole beat keeps secrets, and that only a piece's holders are sent its interior when it's
-  carved. Each step of some long games is also played in a twin yard whose unseen stone is scrambled.
-- That each connection acts and looks as its own player, and gets only that player's news.
-- That an order takes the best price first, then the oldest order and then the dealer, and that a
-  waiting order is dropped only when it's the lowest of too many bids.
-- That a lamp's cells are remembered, and how ties are broken in votes and auctions.
-- That only a show's partner hears of it, that they get no receipt, and the count in its reply.
-- That a refused action changes nothing.
-- Who hears of a trade or a gift, and that `me` lists the last 10 of each kind of receipt.
-- That each reply comes after older news and before later news.
-- That a flood of shows stops no beat, payout or trade, and that its memory is freed when the boulder
-  goes. test/flood.stet tries that on the built server, with limits of 128 MB and 32 MB.
-- That receipts and notebooks from an earlier version are converted.
-- Of an appraisal: that unseen stone counts as rock, the further ties between plans, the foreman's
-  choices, the marks on the rows, and that the reply prints what the search found.
-- That an appraisal is quick, and holds up no order. A fully seen boulder took about 30 ms, and four
-  cores answered about 200 a second. If a crowd asks for more, appraisals wait, but the game
-  doesn't.
-- The dealer's prices, the shapes of veins and cracks, when boulders arrive, and how things are
-  worded and drawn.
-- That the news has room for all that one beat can tell.
-- Parsing, telnet's option requests, joining and signing in, the limits on a client, players who act
-  at once, and recovery from crashes and disk faults.
+**Coins and trades.** The purses gain just what the books say was granted, paid by carvers or won from
+the dealer. A piece always has 100 shares. Every player could pay for all of their bids at once, and
+holds every share that they offer. An order trades no more than it says, at its price or better, and
+the rest waits only if nothing within its limit is on offer. No action takes another player's shares
+or coins, except as their own waiting order said and at its price. Only tests cover which offer is
+taken first, which bid is dropped when there are too many, the dealer's prices, and who is granted
+how many coins.
+
+**Gifts.** A gift moves exactly the shares that it names, from the giver to the partner. It changes no
+purse, order or dealer's price, shows nobody any stone, and leaves the partner's other kind of
+receipts alone. Only tests show that `me` lists the last 10 of each kind.
+
+**Votes.** A vote stands as it was cast until it closes, or its voter votes again or parts with their
+last share. Whatever wins is legal, and nothing has more shares behind it. With no votes, the foreman
+always has a legal choice. Only tests cover ties.
+
+**Beats.** Each piece moves on with its owners and orders, or is halved, or is carved. Each cell of a
+halved piece is in exactly one half, and both have the owners of the whole. The only other new pieces
+are the dealer's sealed boulders. Each purse gains exactly its part of what the carvers pay, and only
+the cells at a blade are newly exposed. Only tests cover when boulders arrive, and that the news has
+room for all that a beat can tell.
+
+**Auctions.** A block that's sold has its carver's shape, lies in the piece, is all jade and shares no
+cell with another. Wherever a crack passes between two neighboring cells, one of them is cracked.
+Each round fetches the best price that's left, and the rounds go on while anyone can buy. Only tests
+cover ties, the shapes of veins and cracks, and the geometry that says where a crack passes, which
+the claim shares with the code.
+
+**Lamps and shows.** A lamp costs just its fee, and shows just the cells that its light gets to. A show
+moves no coin or share, and gives only the partner just what its sender has seen of that piece. All
+that a player has seen is really there, and what's in their notebook stays there while its boulder is
+in the yard. Only tests show that a lamp's cells go into the notebook.
+
+**Appraisals.** The search finds the best legal plan for each open choice, by worth and then by fewest
+cuts, and ranks them the same way. If a player has seen all of a piece, the real auctions of its best
+plan pay exactly its figure, and no other plan that's still open pays more. Only tests cover unseen
+stone counting as rock, further ties, the foreman's choices, the search's speed, and that the reply
+prints what it found.
+
+**Secrets.** Take two yards that differ only in stone that a reader hasn't seen, and in what others
+have seen. The reader gets the same replies and refusals in both, and after any action or any one
+piece's step of a beat, they still have the same news, prices, purses and receipts. The four
+exceptions are the reader's own lamp, a show to the reader, a stroke and an auction. These tell only
+of the cells that are lit, shown, at the blade or in the piece that's sold. Only tests show that a
+whole beat keeps secrets, and that a carved piece's interior goes just to its holders. Nothing checks
+what the time that a reply takes could give away.
+
+**Connections.** Whatever a connection has begun to send goes out before it begins to save a change.
+Only tests cover the rest, such as that a flood of shows stops no beat, payout or trade, which
+test/flood.stet tries with limits of 128 MB and 32 MB.
+
+### What's checked at run time
+
+Before any change is saved, it has to pass the five checks in src/audit.stet, so they also bind code
+that's added later. The coins have to add up, every player has to keep their key, and every boulder
+its interior. A piece that's cut has to leave two halves with the same owners. One that's carved has
+to be paid for at its auction's price, with just their part to each holder.
 
 ## The code
+
+These are the modules in src/:
 
 - **space**, **cuts**, **stone**, **quarry** and **carvers** are the stone, and what's done to it.
 - **shares**, **dealer**, **market**, **ballots** and **pieces** are who owns it, and who decides.
@@ -194,8 +240,10 @@ Before any change is saved, the server checks these, so they also bind code that
   each change. **actions** changes it for a player, **work** changes it at each beat, and **views**
   and **drawing** show it. None of them waits for anything.
 - **plans** searches for the best way to finish a piece, and **appraisal** reports on it.
-- **terms**, **fates** and **worth** say what the claims on an action, a beat and a plan mean.
-  **privacy** and **proofs/** have only proofs.
-- **main**, **talk**, **protocol** and **refusal** are the server.
+- **main** starts the server, and **talk** is a connection's loop. **telnet** and **protocol** read a
+  line. **sessions** and **signing_in** carry it out within the **limits**, or give a **refusal**.
+  **feed** sends each reply in its place among the news.
+- **specs/** says what the claims on an action, a beat and a plan mean, and **proofs/** says why they
+  hold. **proofs/privacy** has the proofs of secrets.
 
-NOTES.md has the open questions and the finer rules.
+NOTES.md has the rules that must always hold and the finer ones, and AGENTS.md says where the tests are.
