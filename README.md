@@ -141,8 +141,8 @@ crowd asks for more, appraisals wait, but the game doesn't.
 
 The heart of the game is proved. A boulder's interior never changes, no coin or share is made or
 lost, a carver buys only flawless blocks that fit, shares carry over to both halves of a cut, and
-payouts add up exactly. No command, and no single step of a beat, tells a player of stone that they
-have no right to see.
+payouts add up exactly. No query or action, and no single step of a beat, tells a player of stone
+that they have no right to see.
 
 The server around the game is mostly only tested. That includes reading lines, signing in, who hears
 what and in what order, the limits on clients and memory, players who act at once, and recovery from
@@ -196,9 +196,9 @@ room for all that a beat can tell.
 
 **Auctions.** A block that's sold has its carver's shape, lies in the piece, is all jade and shares no
 cell with another. Wherever a crack passes between two neighboring cells, one of them is cracked.
-Each round fetches the best price that's left, and the rounds go on while anyone can buy. Only tests
-cover ties, the shapes of veins and cracks, and the geometry that says where a crack passes, which
-the claim shares with the code.
+Each round fetches the most that a carver who has yet to buy would pay for any block that's left, and
+the rounds go on while anyone can buy. Only tests cover ties, the shapes of veins and cracks, and the
+geometry that says where a crack passes, which the claim shares with the code.
 
 **Lamps and shows.** A lamp costs just its fee, and shows just the cells that its light gets to. A show
 moves no coin or share, and gives only the partner just what its sender has seen of that piece. All
